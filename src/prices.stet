@@ -1,0 +1,74 @@
+// Which prices a lot may be marked down to.
+
+pub type Money = Decimal(2)
+
+// The cents that a price may end in.
+pub type Ending = Int where 0 <= it <= 99, "an ending is from 0 to 99 cents"
+
+// Zero is no price, even in a store that permits the ending 00.
+pub spec fn is_permitted(price: Money, endings: [Ending]) -> Bool {
+  price > 0 and any ending in endings { price.units % 100 == ending }
+}
+
+// Returns the nearest permitted price at or below `target`, or none if there isn't one.
+fn round_down(target: Money, endings: [Ending]) -> Money? {
+  claim if result is some(price) { price <= target and is_permitted(price, endings) }
+  claim every other: Money {
+    if other <= target and is_permitted(other, endings) { result is some(price) and other <= price }
+  }
+
+  var price = target
+  while price > 0 {
+    invariant price <= target
+    invariant every other: Money {
+      if price < other <= target { not is_permitted(other, endings) }
+    }
+
+    if endings.has(price.units % 100) { return price }
+    price -= 0.01
+  }
+
+  none
+}
+
+// The spec's rounding rule: `target` moves down to the nearest permitted ending, unless that would
+// cross salvage, in which case `previous` is held.
+fn round_or_hold(target: Money, previous: Money, salvage: Money, endings: [Ending]) -> Money {
+  claim result
+    == if round_down(target, endings) is some(price) and price >= salvage {
+      price
+    } else {
+      previous
+    }
+
+  rounded = round_down(target, endings) else return previous
+  if rounded < salvage { previous } else { rounded }
+}
+
+// Returns every permitted price from `current` down to `salvage`, highest first.
+pub fn candidates(current: Money, salvage: Money, endings: [Ending]) -> List<Money> {
+  claim every price in result { salvage <= price <= current and is_permitted(price, endings) }
+  claim every i in 0..result.size {
+    every j in i + 1..result.size { result[j] < result[i] }
+  }
+
+  claim every price: Money {
+    if salvage <= price <= current and is_permitted(price, endings) { result.has(price) }
+  }
+
+  // There's no earlier step to hold here, since `current` itself may not be permitted.
+  var price = round_down(current, endings) else return []
+  if price < salvage { return [] }
+
+  var found: List<Money> = [price]
+  loop {
+    invariant every other: Money {
+      if price <= other <= current and is_permitted(other, endings) { found.has(other) }
+    }
+
+    next = round_or_hold(price - 0.01, price, salvage, endings)
+    if next == price { return found }
+    found.push(next)
+    price = next
+  }
+}
