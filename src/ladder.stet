@@ -1,0 +1,92 @@
+// A lot's price for each day, from today until it sells out or reaches its sell-by date.
+import time
+import ./lots { Lot }
+import ./prices { Ending, Money, is_permitted }
+import ./search { Strategy }
+
+// `sold` is the day's forecast, and `left` is what then remains.
+pub data Step { date: time.Date, price: Money, sold: Size, left: Size }
+
+pub type Ladder { pub readonly lot: Lot, endings: List<Ending>, pub readonly steps: List<Step> }
+  // A price never goes up.
+  claim every step in @steps { step.price <= @lot.price }
+  claim never_rises(@steps)
+
+  // Nothing is priced below salvage or given away, and every price has a permitted ending.
+  claim every step in @steps { step.price >= @lot.salvage and step.price > 0 }
+  claim every step in @steps { is_permitted(step.price, @endings) }
+
+  // A day never sells more than remains, and every unit is either sold or left.
+  claim accounts_for(@lot.quantity, @steps)
+
+spec fn never_rises(steps: [Step]) -> Bool {
+  every i in 1..steps.size { steps[i].price <= steps[i - 1].price }
+}
+
+spec fn accounts_for(quantity: Int, steps: [Step]) -> Bool {
+  every i, step in steps {
+    step.sold + step.left == if i == 0 { quantity } else { steps[i - 1].left }
+  }
+}
+
+pub table Unplannable | message: Str {
+  no_units            | "it has no units"
+  expired             | "its sell-by date has passed"
+  no_price            | "no permitted price lies between its salvage value and its current price"
+}
+
+// `forecast(candidates, days_left, remaining)` gives the units that would sell in a day at each
+// candidate price. `days_left` is 0 on the sell-by date.
+pub fn Ladder.plan<E>(
+  lot: Lot,
+  endings: [Ending],
+  today: time.Date,
+  forecast: fn([Money], Size, Size) -> List<Size> fails E,
+) -> Ladder {
+  claim if succeeds { result.lot == lot and result.endings == endings }
+
+  // It never stops while there are units to sell and days to sell them in, and never runs late.
+  claim if succeeds {
+    result.steps.last() is some(last) and (last.left == 0 or last.date == lot.sell_by)
+  }
+
+  claim if succeeds {
+    every step in result.steps { today <= step.date <= lot.sell_by }
+  }
+
+  if lot.quantity == 0 { fail Unplannable.no_units }
+  if lot.sell_by < today { fail Unplannable.expired }
+  candidates = prices.candidates(lot.price, lot.salvage, endings)
+  if candidates.is_empty() { fail Unplannable.no_price }
+
+  dates = today.through(lot.sell_by)
+  strategy = Strategy.find(lot.quantity, candidates, lot.salvage, dates.size, (day, remaining) => {
+    forecast(candidates, dates.size - 1 - day, remaining)
+  })
+
+  var steps = List<Step>(), rung: Size = 0, left = lot.quantity
+  for day, date in dates {
+    invariant steps.size == day
+    invariant left == if day == 0 { lot.quantity } else { steps[day - 1].left }
+    invariant if day > 0 {
+      rung < candidates.size and steps[day - 1].price == candidates[rung]
+    }
+
+    invariant every i, step in steps { step.date == dates[i] and candidates.has(step.price) }
+    invariant never_rises(steps) and accounts_for(lot.quantity, steps)
+
+    (chosen, sold) = strategy.choose(day, left, rung)
+    rung = chosen
+    left -= sold
+    steps.push(Step { date, price: candidates[rung], sold, left })
+    if left == 0 { break }
+  }
+
+  Ladder { lot, endings, steps }
+}
+
+// The takings, plus salvage for what's left, less what the whole lot cost.
+pub fn Ladder.expected_return(self) -> Money {
+  left = @steps.last()?.left else @lot.quantity
+  @steps.sum(step => step.price * step.sold) + @lot.salvage * left - @lot.cost * @lot.quantity
+}

@@ -1,0 +1,138 @@
+const usual: List<Ending> = [99, 49, 29]
+
+fn january(day: Int) -> time.Date { time.Date.of(2027, 1, day) else panic("that's a date") }
+
+// Its candidates are 1.99, 1.49, 1.29 and 0.99.
+fn kale(quantity: Size, days: Int) -> Lot {
+  Lot {
+    id: "K1",
+    item: "kale",
+    quantity,
+    cost: 1.00,
+    salvage: 0.50,
+    price: 2.00,
+    sell_by: january(days),
+  }
+}
+
+// Plans from January 1, with the same demand every day.
+fn plan_steady(lot: Lot, demand: [Size]) -> Ladder {
+  Ladder.plan(
+    lot,
+    usual,
+    january(1),
+    (_, _, remaining) => demand.map(units => min(units, remaining)),
+  )
+}
+
+fn Ladder.prices(self) -> List<Money> { @steps.map(step => step.price) }
+
+test "a lot that will sell anyway isn't marked down, and its ladder ends when it's gone" {
+  expect plan_steady(kale(7, days: 5), [4, 8, 9, 20]).steps == [
+    Step { date: january(1), price: 1.99, sold: 4, left: 3 },
+    Step { date: january(2), price: 1.99, sold: 3, left: 0 },
+  ]
+}
+
+test "the price falls only as far and as soon as clearing the lot takes" {
+  ladder = plan_steady(kale(16, days: 3), [4, 8, 9, 20])
+  expect ladder.prices() == [1.99, 1.99, 1.49]
+  expect ladder.expected_return() == 11.84
+}
+
+test "clearing the lot comes before the return" {
+  expect plan_steady(kale(10, days: 1), [9, 9, 9, 10]).prices() == [0.99]
+}
+
+test "a lot that can't be cleared gets the best return, counting salvage" {
+  ladder = plan_steady(kale(100, days: 2), [4, 8, 9, 12])
+  expect ladder.prices() == [1.49, 1.49]
+  expect ladder.expected_return() == -34.16
+}
+
+test "a lot that nobody wants keeps its price" {
+  expect plan_steady(kale(5, days: 3), [0, 0, 0, 0]).prices() == [1.99, 1.99, 1.99]
+}
+
+test "a sell-by date far in the future isn't searched once the lot has to be gone" {
+  sell_by = time.Date.of(9999, 12, 31) else panic("that's a date")
+  expect plan_steady(Lot { ..kale(7, days: 1), sell_by }, [4, 8, 9, 20]).prices() == [1.99, 1.99]
+}
+
+test "the model is told the days left, and the most units that could remain" {
+  var asked = List<(Size, Size)>()
+  _ = Ladder.plan(kale(30, days: 3), usual, january(1), (_, days_left, remaining) => {
+    asked.push((days_left, remaining))
+    [4, 8, 9, 20]
+  })
+
+  expect asked == [(2, 30), (1, 26), (0, 22)]
+}
+
+test "some lots can't have a ladder" {
+  lot = kale(5, days: 1)
+  expect plan_steady(Lot { ..lot, quantity: 0 }, []) fails Unplannable.no_units
+  expect Ladder.plan(lot, usual, january(2), (_, _, _) => []) fails Unplannable.expired
+  expect plan_steady(Lot { ..lot, price: 1.20, salvage: 1.10 }, []) fails Unplannable.no_price
+  expect plan_steady(Lot { ..lot, price: 0.49 }, []) fails Unplannable.no_price
+}
+
+// A slow model, from the spec's words: try every falling run of prices, and keep the best.
+type Trial { cents: List<Int> = [], left: Int, takings: Int = 0 }
+
+fn every_ladder(quantity: Int, highest_first: [Int], demand: [[Units; 6]]) -> List<Trial> {
+  var trials: List<Trial> = [Trial { left: quantity }]
+  for day in demand {
+    var longer = List<Trial>()
+    for trial in trials {
+      if trial.left == 0 {
+        longer.push(trial)
+        continue
+      }
+
+      for index, cents in highest_first {
+        if trial.cents.any(earlier => earlier < cents) { continue }
+        sold = min(day[index], trial.left)
+        longer.push(Trial {
+          cents: trial.cents + [cents],
+          left: trial.left - sold,
+          takings: trial.takings + cents * sold,
+        })
+      }
+    }
+
+    trials = longer
+  }
+
+  trials
+}
+
+type Units = Int where 0 <= it <= 12
+type Quantity = Int where 1 <= it <= 40
+type SalvageCents = Int where 0 <= it <= 199
+type Week = List<[Units; 6]> where 1 <= it.size <= 7
+
+// The demand is arbitrary, so it may rise with the price or jump from day to day.
+test "the ladder is the best of all ladders" (
+  quantity: Quantity,
+  salvage: SalvageCents,
+  demand: Week,
+) {
+  lot = Lot { ..kale(quantity, days: demand.size), salvage: Money.units(salvage) }
+  ladder = Ladder.plan(lot, usual, january(1), (candidates, days_left, remaining) => {
+    List.filled_by(
+      candidates.size,
+      index => min(demand[demand.size - 1 - days_left][index], remaining),
+    )
+  })
+
+  permitted = [199, 149, 129, 99, 49, 29].filter(cents => cents >= salvage)
+  trials = every_ladder(quantity, permitted, demand)
+  best = trials.max_by(
+    trial => (trial.left == 0, trial.takings + salvage * trial.left, trial.cents)
+  ) else panic("holding the price is a ladder")
+
+  expect ladder.steps.map(step => step.price.units) == best.cents
+  expect ladder.steps.last()?.left == best.left
+  expect ladder.expected_return().units == best.takings + salvage * best.left - 100 * quantity
+}
