@@ -1,0 +1,63 @@
+// These tests run the real Python.
+
+fn load(history: [Sale]) -> Model {
+  :ok(model) = Model.load(history) else panic("the model didn't load")
+  model
+}
+
+fn kale(price: Price, days_left: Size, sold: Size) -> Sale {
+  Sale { item: "kale", price, days_left, sold }
+}
+
+test "the model learns how price and age change demand" {
+  // Each 50 cents off doubles the sales, and a lot's last day has half the sales of the day before.
+  model = load(
+    [kale(2.00, 1, 400), kale(1.50, 1, 800), kale(2.00, 0, 200), kale(1.50, 0, 400)].flat_map(
+      sale => List.filled(1000, sale)
+    )
+  )
+
+  expect model.forecast("kale", [2.50, 2.00, 1.50, 1.00], 1, 5000) == :ok([200, 400, 800, 1600])
+  expect model.forecast("kale", [2.00, 1.00], 0, 5000) == :ok([200, 800])
+}
+
+test "an item that has only had one price is assumed to sell more when it's cheaper" {
+  // Half the price multiplies demand by e^0.75.
+  expect load([kale(2.00, 3, 10)]).forecast("kale", [2.00, 1.00], 0, 99) == :ok([10, 21])
+}
+
+test "a forecast stops at the units remaining" {
+  model = load([kale(2.00, 3, 10)])
+  expect model.forecast("kale", [2.00, 1.00], 0, 15) == :ok([10, 15])
+  expect model.forecast("kale", [2.00, 1.00], 0, 0) == :ok([0, 0])
+}
+
+test "an item that never sold is forecast not to" {
+  expect load([kale(2.00, 3, 0)]).forecast("kale", [2.00, 0.01], 0, 99) == :ok([0, 0])
+}
+
+test "an item with no history has no forecast" {
+  expect load([kale(2.00, 3, 10)]).forecast("bread", [2.00], 0, 99) == :ok(none)
+}
+
+// The port's guarded claim fails this test if a forecast is out of range.
+test "any history gives forecasts in range" (
+  first: (Price, Size, Size),
+  more: List<(Price, Size, Size)>,
+  candidates: List<Price>,
+  days_left: Size,
+  remaining: Size,
+) {
+  var history = more.map(((price, age, sold)) => kale(price, age, sold))
+  history.push(kale(first.0, first.1, first.2))
+  expect load(history)
+      .forecast("kale", candidates.map(price => Money.units(price.units)), days_left, remaining)
+    is :ok(some(_))
+}
+
+test "the history is read from CSV" {
+  header = "item,price,days_left,sold\n"
+  expect parse_history(header + "kale, 2.49,3,12\n") == [kale(2.49, 3, 12)]
+  expect parse_history(header + "kale,0.00,3,12\n") fails csv.RecordError { column: "price", .. }
+  expect parse_history(header + "kale,2.49,3,-1\n") fails csv.RecordError { column: "sold", .. }
+}

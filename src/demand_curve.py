@@ -1,0 +1,105 @@
+"""Fits an item's daily demand to its past sales, by Poisson regression:
+
+    log(units a day) = level + price_effect * (price / usual price - 1) + age_effect / (1 + days left)
+
+Demand is exponential in the price, and not a power of it, so that it stays finite at markdowns far
+deeper than any in the history.
+"""
+import math
+from dataclasses import dataclass
+
+# What the two effects are taken to be where the history doesn't show them, as when an item has only
+# had one price. They weigh about as much as a few sales, so real evidence soon outweighs them.
+PRIOR_EFFECTS = (-1.5, 0.0)
+
+TOLERANCE = 1e-7
+MAX_STEPS = 200
+
+
+@dataclass(frozen=True)
+class DemandCurve:
+    usual_price: float
+    level: float
+    effects: tuple[float, float]
+
+    @staticmethod
+    def fit(sales):
+        """`sales` has (price, days left, units sold) for each day, and isn't empty."""
+        usual_price = math.fsum(price for price, _, _ in sales) / len(sales)
+        points = [_features(price, usual_price, days_left) for price, days_left, _ in sales]
+        sold = [units for _, _, units in sales]
+        if not any(sold):
+            return DemandCurve(usual_price, -math.inf, PRIOR_EFFECTS)
+
+        effects = _fit_effects(points, sold)
+        _, log_total = _shares(points, effects)
+        return DemandCurve(usual_price, math.log(sum(sold)) - log_total, effects)
+
+    def units_sold(self, price, days_left, remaining):
+        """One day's sales, to the nearest whole unit, from a stock of `remaining`."""
+        log_demand = self.level + _dot(self.effects, _features(price, self.usual_price, days_left))
+
+        # Demand beyond the stock makes no difference, and might not fit in a float.
+        demand = math.exp(min(log_demand, math.log(remaining + 1)))
+        return min(round(demand), remaining)
+
+
+def _features(price, usual_price, days_left):
+    return price / usual_price - 1, 1 / (1 + days_left)
+
+
+def _dot(a, b):
+    return a[0] * b[0] + a[1] * b[1]
+
+
+def _mean(points, shares):
+    return tuple(math.fsum(share * point[i] for point, share in zip(points, shares)) for i in (0, 1))
+
+
+def _shares(points, effects):
+    """Returns each day's predicted share of all sales, and the log of the total at a level of 0."""
+    logs = [_dot(effects, point) for point in points]
+    top = max(logs)
+    weights = [math.exp(log - top) for log in logs]
+    total = math.fsum(weights)
+    return [weight / total for weight in weights], top + math.log(total)
+
+
+def _fit_effects(points, sold):
+    """Finds the likeliest effects by Newton's method.
+
+    The best level always makes the predicted total equal the real one, so only the effects are
+    searched for. The prior makes the loss strictly convex, so it has exactly one minimum.
+    """
+    total = sum(sold)
+    observed = _mean(points, [units / total for units in sold])
+
+    def loss(effects):
+        _, log_total = _shares(points, effects)
+        return total * (log_total - _dot(effects, observed)) + math.dist(effects, PRIOR_EFFECTS) ** 2 / 2
+
+    def newton_step(effects):
+        shares, _ = _shares(points, effects)
+        mean = _mean(points, shares)
+        gx, gy = (total * (mean[i] - observed[i]) + effects[i] - PRIOR_EFFECTS[i] for i in (0, 1))
+        xx, xy, yy = (
+            total * math.fsum(s * (p[i] - mean[i]) * (p[j] - mean[j]) for p, s in zip(points, shares))
+            for i, j in ((0, 0), (0, 1), (1, 1))
+        )
+
+        # A covariance's determinant is never negative, though rounding can make it seem so.
+        determinant = 1 + xx + yy + max(xx * yy - xy * xy, 0)
+        return (xy * gy - (yy + 1) * gx) / determinant, (xy * gx - (xx + 1) * gy) / determinant
+
+    effects = PRIOR_EFFECTS
+    for _ in range(MAX_STEPS):
+        step, before = newton_step(effects), loss(effects)
+        while math.hypot(*step) >= TOLERANCE:
+            moved = effects[0] + step[0], effects[1] + step[1]
+            if loss(moved) < before:
+                break
+            step = step[0] / 2, step[1] / 2
+        else:
+            return effects
+        effects = moved
+    raise ArithmeticError("the demand curve didn't converge")
