@@ -29,10 +29,14 @@ spec fn accounts_for(quantity: Int, steps: [Step]) -> Bool {
   }
 }
 
-pub table Unplannable | message: Str {
+pub table Unplannable | message: LogLine {
   no_units            | "it has no units"
   expired             | "its sell-by date has passed"
   no_price            | "no permitted price lies between its salvage value and its current price"
+}
+
+Unplannable is Shown {
+  fn text(self) -> LogLine { @message }
 }
 
 // `forecast(candidates, days_left, remaining)` gives the units that would sell in a day at each

@@ -3,7 +3,24 @@
 pub type Money = Decimal(2)
 
 // The cents that a price may end in.
-pub type Ending = Int where 0 <= it <= 99, "an ending is from 0 to 99 cents"
+pub type Ending = Int where 0 <= it <= 99
+
+// A store's endings, which are written as in 99,49,29.
+pub data Endings { cents: List<Ending> }
+
+pub Endings is Shown {
+  fn text(self) -> Text { @cents.map(ending => ending.zero_pad(2)).join(",") }
+}
+
+pub Endings is FromText {
+  misfit = "must be cents from 0 to 99, with commas between them"
+
+  fn read(text: Str) -> Endings? {
+    var cents = List<Ending>()
+    for part in text.split(',') { cents.push(try Ending.of(try part.trim().parse_digits(10))) }
+    Endings { cents }
+  }
+}
 
 // Zero is no price, even in a store that permits the ending 00.
 pub spec fn is_permitted(price: Money, endings: [Ending]) -> Bool {

@@ -29,3 +29,8 @@ test "there may be no candidate" {
   expect candidates(0.99, 1.49, usual).is_empty()
   expect candidates(0.99, 0.00, []).is_empty()
 }
+
+test "endings are read from a list" {
+  expect Endings.read("99, 05,0")?.cents == [99, 5, 0]
+  expect Endings.read(each("", "99,", "100", "-1", ".99")) is none
+}

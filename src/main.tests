@@ -1,0 +1,91 @@
+// These tests run the real main and the real Python, on a simulated machine.
+import server/scenarios { CommandResult, run_command, start_command }
+
+const lots_header = "lot,item,quantity,cost,salvage,price,sell_by\n"
+
+// The model fits this as 10 a day at 1.99, 15 at 1.49, 17 at 1.29 and 21 at 0.99.
+const history = "item,price,days_left,sold\nkale,1.99,2,10\n"
+const kale = "K1,kale,35,1.00,0.50,2.10,2027-01-09\n"
+
+const kale_rows = "K1,kale,2027-01-07,1.99,10,25,\nK1,kale,2027-01-08,1.99,10,15,\nK1,kale,2027-01-09,1.49,15,0,27.15\n"
+
+const arguments = "lots --history history --endings 99,49,29 --today 2027-01-07"
+
+fn with_lots(rows: Str, scene: fn()) {
+  scenarios.run(
+    main,
+    autostart: false,
+    files: [("lots", lots_header + rows), ("history", history)],
+    scene,
+  )
+}
+
+test "each lot gets a ladder, and a spreadsheet won't run its name" with scenarios {
+  with_lots(kale + "\"=2,b\",kale,12,1.00,1.60,1.99,2027-01-07\n", () => {
+    expect run_command(arguments) == CommandResult {
+      stdout: report.header
+        + kale_rows
+        + `"'=2,b","kale","2027-01-07","1.99","10","2","11.10"`
+        + "\n",
+    }
+  })
+}
+
+test "a lot that can't be planned is reported, and the rest still are" with scenarios {
+  rows = """
+    A,kale,0,1.00,0.50,1.99,2027-01-09
+    B,kale,5,1.00,0.50,1.99,2027-01-06
+    C,kale,5,1.00,1.10,1.20,2027-01-09
+    D,figs,5,1.00,0.50,1.99,2027-01-09
+
+    """
+
+  stderr = """
+    markdown: lot A has no ladder: it has no units
+    markdown: lot B has no ladder: its sell-by date has passed
+    markdown: lot C has no ladder: no permitted price lies between its salvage value and its current price
+    markdown: lot D has no ladder: its item has no sales history
+
+    """
+
+  with_lots(rows + kale, () => {
+    expect run_command(arguments)
+      == CommandResult { exit_code: 1, stdout: report.header + kale_rows, stderr }
+  })
+}
+
+test "bad input stops the run before anything is printed" with scenarios {
+  with_lots(kale + kale, () => {
+    expect run_command(arguments)
+      == CommandResult { exit_code: 2, stderr: "markdown: lots: lot K1 is listed twice\n" }
+    expect run_command("missing --history history --endings 99")
+      == CommandResult { exit_code: 2, stderr: "markdown: \"missing\": no such file or folder\n" }
+    expect run_command("lots --history history --endings 100") == CommandResult {
+      exit_code: 2,
+      stderr: "markdown: --endings must be cents from 0 to 99, with commas between them (see --help)\n",
+    }
+  })
+}
+
+test "a ladder starts on the store's date, and not UTC's" with scenarios {
+  files: List<(Str, [u8])> = [
+    ("lots", lots_header + "K1,kale,1,1.00,0.50,1.99,2999-01-01\n"),
+    ("history", history),
+  ]
+
+  // At any moment, one of these zones has a different date from UTC.
+  (setting, offset) = each(("TZ=EAST-13", 13h), ("TZ=WEST12", -12h))
+  scenarios.run(main, autostart: false, settings: [setting], files: files, () => {
+    today = time.date(Clock.now() + offset)
+    expect run_command("lots --history history --endings 99")
+      == CommandResult { stdout: report.header + "K1,kale,{today},1.99,1,0,0.99\n" }
+  })
+}
+
+test "output that can't be written is an error" with scenarios {
+  with_lots(kale, () => {
+    process = start_command(arguments)
+    process.close_output()
+    expect process.wait_for_exit(1m) == 3
+  })
+}
