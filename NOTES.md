@@ -20,3 +20,21 @@
 5. A ladder clears its lot if any ladder can, and no other that does brings in more. If none can,
    no other ladder brings in more.
 6. A crash of the model doesn't lose or change a ladder. A lot that gets no ladder is always reported.
+
+## Other rules
+- The first day may already be a markdown, and the sell-by date is a selling day.
+- Of ladders that are equally good, the one that keeps a higher price for longer wins.
+- Cost is already spent, so it changes the return that's shown but never a price.
+- Forecasts are rounded to whole units, so an item that sells under half a unit a day sells none.
+- The model is asked once for each day of a lot, and is told the most units that could remain by
+  then. A ladder that has fewer left sells at most those.
+- Where an item's history doesn't show how price affects it, 10% off is taken to sell about 16% more.
+- A lot gets no ladder if it has no units, its date has passed or its item has no history. Items are
+  matched by their exact names.
+- A forecast that crashes the model is tried three times in all, and then its lot gets no ladder. An
+  exception or an impossible forecast isn't tried again. The model has no time limit.
+- If the model crashes while it's first given the history, the run ends with 101 and prints no ladders.
+- A bad cell, a lot that's listed twice or one whose value overflows 64 bits of cents stops the run
+  before anything is printed. Other columns are ignored.
+- A name that a spreadsheet would run as a formula is printed with a ' before it. Such a row, and one
+  with a negative return, has its cells in quotes.
