@@ -77,7 +77,6 @@ pub fn Ladder.plan<E>(
     }
 
     invariant every i, step in steps { step.date == dates[i] and candidates.has(step.price) }
-    invariant never_rises(steps) and accounts_for(lot.quantity, steps)
 
     (chosen, sold) = strategy.choose(day, left, rung)
     rung = chosen

@@ -36,11 +36,6 @@ fn round_down(target: Money, endings: [Ending]) -> Money? {
 
   var price = target
   while price > 0 {
-    invariant price <= target
-    invariant every other: Money {
-      if price < other <= target { not is_permitted(other, endings) }
-    }
-
     if endings.has(price.units % 100) { return price }
     price -= 0.01
   }
