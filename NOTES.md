@@ -33,7 +33,8 @@
   matched by their exact names.
 - A forecast that crashes the model is tried three times in all, and then its lot gets no ladder. An
   exception or an impossible forecast isn't tried again. The model has no time limit.
-- If the model crashes while it's first given the history, the run ends with 101 and prints no ladders.
+- The model is loaded before anything is printed, and that's tried three times too. If it can't be
+  loaded, or Python itself can't be started, the run stops with 2 and says so.
 - A bad cell, a lot that's listed twice or one whose value overflows 64 bits of cents stops the run
   before anything is printed. Other columns are ignored.
 - A name that a spreadsheet would run as a formula is printed with a ' before it. Such a row, and one

@@ -1,12 +1,11 @@
 // Loads the demand model and asks it for forecasts, and carries on if its process crashes.
-import reopen
 import runtime
 import system
 import tasks
 import ./demand { Model, Sale }
 import ./prices { Money }
 
-// Crashes are occasional, so a forecast that crashes this many times in a row would never succeed.
+// Crashes are occasional, so a call that crashes this many times in a row would never succeed.
 const max_attempts = 3
 
 pub type ModelFailure =
@@ -30,41 +29,59 @@ ModelFailure is Shown {
   }
 }
 
-// Only main's own task may call this.
-pub fn load(history: [Sale]) -> Model {
-  reopen.after_crash(() => match Model.load(history) {
+// Holds the model between calls, and the history that it's loaded from.
+//
+// `reopen.after_crash` would do less: it has to make the first load in main's own task, where a
+// crash ends the run. Here every load is isolated, and this port is how its handle gets out.
+pub shared port Loaded = Cache { history, take_model, put_model }
+
+pub type Cache { sales: Frozen<List<Sale>>, model: Model? = none }
+
+pub fn Cache.new(take history: List<Sale>) -> Cache { Cache { sales: Frozen.of(history) } }
+
+fn Cache.history(self) -> Frozen<List<Sale>> { @sales }
+fn Cache.take_model(edit self) -> Model? { @model.take() }
+fn Cache.put_model(edit self, take model: Model) { @model = model }
+
+fn load_model() -> Model {
+  match Model.load(Loaded.history()) {
     :ok(model) => model
     :failed(e) => fail ModelFailure.raised(e.message)
     :timed_out | :canceled | :malformed => fail ModelFailure.no_answer
-  })
+  }
 }
 
-// Returns the units that would sell in a day at each of the `candidates`.
-pub fn ask(
-  model: Model,
-  item: Str,
-  candidates: [Money],
-  days_left: Size,
-  remaining: Size,
-) -> List<Size> {
+// A call that panics never puts the model back, so the next one loads it again.
+fn with_model<R: Copy + Owned>(call: concurrent fn(Model) -> R) -> R {
   for _ in 0..max_attempts {
-    // A crash and a broken guarded claim are both panics. Only the crash is worth another attempt,
-    // which loads the model again from the same history.
-    answer = tasks.isolated(
-      () => model.forecast(item, candidates, days_left, remaining)
-    ) catch stop {
+    return tasks.isolated(() => {
+      model = Loaded.take_model() else load_model()
+      answer = call(model)
+      Loaded.put_model(model)
+      answer
+    }) catch tasks.StopReport(stop) {
+      // A crash and a broken guarded claim are both panics. Only the crash is worth another
+      // attempt.
       if stop.reason != :panic { fail ModelFailure.stopped(stop.reason) }
       if runtime.last_stop()?.kind == "Ensures" { fail ModelFailure.impossible_forecast }
       continue
     }
-
-    return match answer {
-      :ok(some(forecasts)) => forecasts.map(units => Size(units))
-      :ok(none) => fail ModelFailure.no_history
-      :failed(e) => fail ModelFailure.raised(e.message)
-      :timed_out | :canceled | :malformed => fail ModelFailure.no_answer
-    }
   }
 
   fail ModelFailure.keeps_crashing
+}
+
+// Loads the model now, so that one which can't be loaded isn't tried again for every lot.
+pub fn load() {
+  with_model(_ => {})
+}
+
+// Returns the units that would sell in a day at each of the `candidates`.
+pub fn ask(item: Str, candidates: [Money], days_left: Size, remaining: Size) -> List<Size> {
+  match with_model(model => model.forecast(item, candidates, days_left, remaining)) {
+    :ok(some(forecasts)) => forecasts.map(units => Size(units))
+    :ok(none) => fail ModelFailure.no_history
+    :failed(e) => fail ModelFailure.raised(e.message)
+    :timed_out | :canceled | :malformed => fail ModelFailure.no_answer
+  }
 }

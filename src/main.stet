@@ -9,8 +9,8 @@ import zone
 import ./demand
 import ./forecasts
 import ./ladder { Ladder }
-import ./lots
-import ./prices { Endings }
+import ./lots { Lot }
+import ./prices { Ending, Endings }
 import ./report
 
 // Steps down produce prices as their sell-by dates approach.
@@ -56,19 +56,12 @@ fn print(text: Str) {
   }
 }
 
-fn run(options: Options) -> u8 {
-  today = options.today else local_date()
-  department = read_input(options.lots, text => lots.parse(text))
-  history = read_input(options.history, text => demand.parse_history(text))
-  model = forecasts.load(history) catch e {
-    fail Fatal { exit_code: could_not_start, message: "{e}" }
-  }
-
+fn print_ladders(department: [Lot], endings: [Ending], today: time.Date) -> u8 {
   print(report.header)
   var exit_code: u8 = 0
   for lot in department {
-    planned = Ladder.plan(lot, options.endings.cents, today, (candidates, days_left, remaining) => {
-      forecasts.ask(model, lot.item, candidates, days_left, remaining)
+    planned = Ladder.plan(lot, endings, today, (candidates, days_left, remaining) => {
+      forecasts.ask(lot.item, candidates, days_left, remaining)
     }) catch e {
       exit_code = io.report(some_lots_skipped, "markdown: lot {lot.id} has no ladder: {e}")
       continue
@@ -78,6 +71,16 @@ fn run(options: Options) -> u8 {
   }
 
   exit_code
+}
+
+fn run(options: Options) -> u8 {
+  today = options.today else local_date()
+  department = read_input(options.lots, text => lots.parse(text))
+  history = read_input(options.history, text => demand.parse_history(text))
+  with forecasts.Loaded = forecasts.Cache(history) {
+    forecasts.load() catch e { fail Fatal { exit_code: could_not_start, message: "{e}" } }
+    print_ladders(department, options.endings.cents, today)
+  }
 }
 
 fn main() -> u8 {

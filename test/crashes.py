@@ -1,9 +1,11 @@
 #!/usr/bin/env python3
 """Kills the model's process during a run, and expects the same ladders as from a run that's left alone."""
+import contextlib
 import os
 import signal
 import subprocess
 import time
+from concurrent.futures import ThreadPoolExecutor
 from pathlib import Path
 
 import department
@@ -22,6 +24,47 @@ def model_process(pid):
 def cpu_seconds(pid):
     user_ticks = Path(f"/proc/{pid}/stat").read_text().rpartition(")")[2].split()[11]
     return int(user_ticks) / os.sysconf("SC_CLK_TCK")
+
+
+def megabytes(pid):
+    resident_pages = Path(f"/proc/{pid}/statm").read_text().split()[1]
+    return int(resident_pages) * os.sysconf("SC_PAGE_SIZE") >> 20
+
+
+def kill_while_loading(program, killed=None):
+    """A new Python takes about 15 MB, and grows to over 100 as it's given the history."""
+    while True:
+        assert program.poll() is None, "the run ended before the model was loaded"
+        # A process that's ending can vanish while it's looked at.
+        with contextlib.suppress(FileNotFoundError, ProcessLookupError, ValueError):
+            model = model_process(program.pid)
+            if model not in (program.pid, killed) and is_python(model) and megabytes(model) > 40:
+                os.kill(model, signal.SIGKILL)
+                return model
+        time.sleep(0.002)
+
+
+def is_python(pid):
+    """A child that has only just been forked is still a copy of the program."""
+    return "python" in Path(f"/proc/{pid}/maps").read_text()
+
+
+def kill_during_the_first_load(program, _expected):
+    """Twice in a row, which leaves one attempt."""
+    kill_while_loading(program, kill_while_loading(program))
+    return b""
+
+
+def kill_during_a_reload(program, expected):
+    output = program.stdout.read(len(expected) // 8)
+    model = model_process(program.pid)
+    os.kill(model, signal.SIGKILL)
+
+    # The program only reaches its next forecast if its output is being read.
+    with ThreadPoolExecutor() as pool:
+        rest = pool.submit(program.stdout.read)
+        kill_while_loading(program, model)
+        return output + rest.result()
 
 
 def kill_between_forecasts(program, expected):
@@ -63,3 +106,11 @@ assert log.count("killed by signal 9") == 4, log
 command, _ = department.write(items=1, history_days=200_000, lots=5, max_quantity=100, max_days=7)
 log = check(command, kill_during_a_forecast)
 assert "Model.forecast failed" in log, log
+
+command, _ = department.write(items=400, history_days=1000, lots=5, max_quantity=100, max_days=7)
+log = check(command, kill_during_the_first_load)
+assert log.count("Model.load failed") == 2, log
+
+command, _ = department.write(items=400, history_days=1000, lots=2000, max_quantity=100, max_days=7)
+log = check(command, kill_during_a_reload)
+assert log.count("killed by signal 9") == 2 and "Model.load failed" in log, log
