@@ -50,8 +50,8 @@ Each answer from Python must have one forecast for each price, between zero and 
 told remain. Otherwise the lot gets no ladder.
 
 ## What's only tested
-- That the ladder is the best one, which is compared with trying every ladder on small lots, and that
-  a lot only goes without one for the reason that's given.
+- That the ladder is the best one, which is compared with trying every ladder on small lots, for
+  generated endings and shelf prices and up to 100 candidates, and that a lot only goes without one for the reason that's given.
 - That a crash changes no ladder, by killing the real Python process during the first load, during
   a reload, and between and during forecasts.
 - The model's fit, reading the input, working out the return and printing. The model hasn't been

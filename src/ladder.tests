@@ -1,3 +1,5 @@
+import random
+
 const usual: List<Ending> = [99, 49, 29]
 
 fn january(day: Int) -> time.Date { time.Date.of(2027, 1, day) else panic("that's a date") }
@@ -80,7 +82,7 @@ test "some lots can't have a ladder" {
 // A slow model, from the spec's words: try every falling run of prices, and keep the best.
 type Trial { cents: List<Int> = [], left: Int, takings: Int = 0 }
 
-fn every_ladder(quantity: Int, highest_first: [Int], demand: [[Units; 6]]) -> List<Trial> {
+fn every_ladder(quantity: Int, highest_first: [Int], demand: [List<Units>]) -> List<Trial> {
   var trials: List<Trial> = [Trial { left: quantity }]
   for day in demand {
     var longer = List<Trial>()
@@ -112,6 +114,26 @@ type Quantity = Int where 1 <= it <= 40
 type SalvageCents = Int where 0 <= it <= 199
 type Week = List<[Units; 6]> where 1 <= it.size <= 7
 
+// `demand` has the units that each of the `permitted` prices would sell, for each day.
+fn expect_best(lot: Lot, endings: [Ending], permitted: [Int], demand: [List<Units>]) {
+  ladder = Ladder.plan(lot, endings, january(1), (candidates, days_left, remaining) => {
+    expect candidates.map(price => price.units) == permitted
+    List.filled_by(
+      candidates.size,
+      index => min(demand[demand.size - 1 - days_left][index], remaining),
+    )
+  })
+
+  salvage = lot.salvage.units
+  best = every_ladder(lot.quantity, permitted, demand)
+      .max_by(trial => (trial.left == 0, trial.takings + salvage * trial.left, trial.cents))
+    else panic("holding the price is a ladder")
+
+  expect ladder.steps.map(step => step.price.units) == best.cents
+  expect ladder.steps.last()?.left == best.left
+  expect ladder.expected_return().units == best.takings + salvage * best.left - 100 * lot.quantity
+}
+
 // The demand is arbitrary, so it may rise with the price or jump from day to day.
 test "the ladder is the best of all ladders" (
   quantity: Quantity,
@@ -119,20 +141,58 @@ test "the ladder is the best of all ladders" (
   demand: Week,
 ) {
   lot = Lot { ..kale(quantity, days: demand.size), salvage: Money.units(salvage) }
-  ladder = Ladder.plan(lot, usual, january(1), (candidates, days_left, remaining) => {
-    List.filled_by(
-      candidates.size,
-      index => min(demand[demand.size - 1 - days_left][index], remaining),
-    )
+  permitted = [199, 149, 129, 99, 49, 29].filter(cents => cents >= salvage)
+  expect_best(lot, usual, permitted, demand.map(day => copy day[..]))
+}
+
+type FewEndings = List<Ending> where 1 <= it.size <= 5
+type Cents = Int where 0 <= it <= 500
+type FewDays = Int where 1 <= it <= 3
+
+// Returns how many prices the lot could have.
+fn check_store(
+  endings: [Ending],
+  salvage: Int,
+  price: Int,
+  quantity: Size,
+  days: Int,
+  seed: u64,
+) -> Int {
+  lot = Lot { ..kale(quantity, days), salvage: Money.units(salvage), price: Money.units(price) }
+  var permitted = List<Int>(), rng = random.new(seed)
+  for cents in reverse max(salvage, 1)..=price {
+    if endings.any(ending => ending == cents % 100) { permitted.push(cents) }
+  }
+
+  if permitted.is_empty() {
+    expect Ladder.plan(lot, endings, january(1), (_, _, _) => []) fails Unplannable.no_price
+    return 0
+  }
+
+  // Lower prices tend to sell more, or the highest would nearly always be best.
+  demand = List.filled_by(days, _ => {
+    List.filled_by(permitted.size, rung => Units(rng.below(5) + 8 * rung / permitted.size))
   })
 
-  permitted = [199, 149, 129, 99, 49, 29].filter(cents => cents >= salvage)
-  trials = every_ladder(quantity, permitted, demand)
-  best = trials.max_by(
-    trial => (trial.left == 0, trial.takings + salvage * trial.left, trial.cents)
-  ) else panic("holding the price is a ladder")
+  expect_best(lot, endings, permitted, demand)
+  permitted.size
+}
 
-  expect ladder.steps.map(step => step.price.units) == best.cents
-  expect ladder.steps.last()?.left == best.left
-  expect ladder.expected_return().units == best.takings + salvage * best.left - 100 * quantity
+test "the ladder is the best for any endings and shelf price" (
+  endings: FewEndings,
+  salvage: Cents,
+  margin: Cents,
+  quantity: Quantity,
+  days: FewDays,
+  seed: u64,
+) {
+  _ = check_store(endings, salvage, salvage + margin, quantity, days, seed)
+}
+
+test "the ladder is the best among many prices" {
+  seed = u64(each(0..4))
+  every_ending = List.filled_by(100, cents => Ending(cents))
+  expect check_store(every_ending, salvage: 0, price: 100, quantity: 17, days: 2, seed) == 100
+  expect check_store([0, 95, 50], salvage: 150, price: 1234, quantity: 25, days: 3, seed) == 33
+  expect check_store([9, 99], salvage: 9, price: 600, quantity: 38, days: 5, seed) == 12
 }
