@@ -19,6 +19,10 @@ pub type Ladder { pub readonly lot: Lot, endings: List<Ending>, pub readonly ste
   // A day never sells more than remains, and every unit is either sold or left.
   claim accounts_for(@lot.quantity, @steps)
 
+  // It has a first day, and no day with nothing to sell.
+  claim @steps.size > 0
+  claim every step in @steps { step.sold + step.left > 0 }
+
 spec fn never_rises(steps: [Step]) -> Bool {
   every i in 1..steps.size { steps[i].price <= steps[i - 1].price }
 }
@@ -26,6 +30,12 @@ spec fn never_rises(steps: [Step]) -> Bool {
 spec fn accounts_for(quantity: Int, steps: [Step]) -> Bool {
   every i, step in steps {
     step.sold + step.left == if i == 0 { quantity } else { steps[i - 1].left }
+  }
+}
+
+spec fn has_price(lot: Lot, endings: [Ending]) -> Bool {
+  any price: Money {
+    lot.salvage <= price <= lot.price and is_permitted(price, endings)
   }
 }
 
@@ -49,6 +59,11 @@ pub fn Ladder.plan<E>(
 ) -> Ladder {
   claim if succeeds { result.lot == lot and result.endings == endings }
 
+  // It starts today, and has each day once, in order.
+  claim if succeeds {
+    every day, step in result.steps { time.days_between(today, step.date) == day }
+  }
+
   // It never stops while there are units to sell and days to sell them in, and never runs late.
   claim if succeeds {
     result.steps.last() is some(last) and (last.left == 0 or last.date == lot.sell_by)
@@ -57,6 +72,12 @@ pub fn Ladder.plan<E>(
   claim if succeeds {
     every step in result.steps { today <= step.date <= lot.sell_by }
   }
+
+  // A lot is refused just when the reason that's given is true.
+  claim (fails Unplannable.no_units) == (lot.quantity == 0)
+  claim (fails Unplannable.expired) == (lot.quantity > 0 and lot.sell_by < today)
+  claim (fails Unplannable.no_price)
+    == (lot.quantity > 0 and today <= lot.sell_by and not has_price(lot, endings))
 
   if lot.quantity == 0 { fail Unplannable.no_units }
   if lot.sell_by < today { fail Unplannable.expired }
@@ -77,6 +98,7 @@ pub fn Ladder.plan<E>(
     }
 
     invariant every i, step in steps { step.date == dates[i] and candidates.has(step.price) }
+    invariant left > 0 and every step in steps { step.sold + step.left > 0 }
 
     (chosen, sold) = strategy.choose(day, left, rung)
     rung = chosen
@@ -90,6 +112,21 @@ pub fn Ladder.plan<E>(
 
 // The takings, plus salvage for what's left, less what the whole lot cost.
 pub fn Ladder.expected_return(self) -> Money {
+  // Each unit that's sold gains its price less its cost, and each other one its salvage less that.
+  spec units_sold = @steps.sum(step => step.sold)
+  claim result.units
+    == @steps.sum(step => step.price.units * step.sold)
+      - @lot.cost.units * units_sold
+      + (@lot.salvage.units - @lot.cost.units) * (@lot.quantity - units_sold)
+
+  proof adds_up(@lot.quantity, @steps, @steps.size)
   left = @steps.last()?.left else @lot.quantity
   @steps.sum(step => step.price * step.sold) + @lot.salvage * left - @lot.cost * @lot.quantity
+}
+
+proof fn adds_up(quantity: Int, steps: [Step], count: Int) {
+  require accounts_for(quantity, steps), 0 < count <= steps.size
+  claim steps[..count].sum(step => step.sold) + steps[count - 1].left == quantity
+
+  if count > 1 { adds_up(quantity, steps, count - 1) }
 }
