@@ -78,6 +78,8 @@ pub fn load() {
 
 // Returns the units that would sell in a day at each of the `candidates`.
 pub fn ask(item: Str, candidates: [Money], days_left: Size, remaining: Size) -> List<Size> {
+  claim if succeeds { result.size == candidates.size }
+
   match with_model(model => model.forecast(item, candidates, days_left, remaining)) {
     :ok(some(forecasts)) => forecasts.map(units => Size(units))
     :ok(none) => fail ModelFailure.no_history

@@ -1,6 +1,9 @@
 // A lot's price for each day, from today until it sells out or reaches its sell-by date.
+must only panic explicitly
+
 import time
 import ./lots { Lot }
+import ./outlook { Outlook }
 import ./prices { Ending, Money, is_permitted }
 import ./search { Strategy }
 
@@ -22,6 +25,9 @@ pub type Ladder { pub readonly lot: Lot, endings: List<Ending>, pub readonly ste
   // It has a first day, and no day with nothing to sell.
   claim @steps.size > 0
   claim every step in @steps { step.sold + step.left > 0 }
+
+  // Its totals can't overflow.
+  claim @lot.is_countable()
 
 spec fn never_rises(steps: [Step]) -> Bool {
   every i in 1..steps.size { steps[i].price <= steps[i - 1].price }
@@ -57,6 +63,7 @@ pub fn Ladder.plan<E>(
   today: time.Date,
   forecast: fn([Money], Size, Size) -> List<Size> fails E,
 ) -> Ladder {
+  proved require lot.is_countable()
   claim if succeeds { result.lot == lot and result.endings == endings }
 
   // It starts today, and has each day once, in order.
@@ -85,10 +92,8 @@ pub fn Ladder.plan<E>(
   if candidates.is_empty() { fail Unplannable.no_price }
 
   dates = today.through(lot.sell_by)
-  strategy = Strategy.find(lot.quantity, candidates, lot.salvage, dates.size, (day, remaining) => {
-    forecast(candidates, dates.size - 1 - day, remaining)
-  })
-
+  outlook = Outlook.gather(lot.quantity, candidates, dates.size, forecast)
+  strategy = Strategy.find(outlook, lot.salvage)
   var steps = List<Step>(), rung: Size = 0, left = lot.quantity
   for day, date in dates {
     invariant steps.size == day
@@ -99,6 +104,7 @@ pub fn Ladder.plan<E>(
 
     invariant every i, step in steps { step.date == dates[i] and candidates.has(step.price) }
     invariant left > 0 and every step in steps { step.sold + step.left > 0 }
+    invariant day < strategy.outlook.stocks.size and strategy.outlook.stocks[day].has(left)
 
     (chosen, sold) = strategy.choose(day, left, rung)
     rung = chosen
@@ -112,6 +118,8 @@ pub fn Ladder.plan<E>(
 
 // The takings, plus salvage for what's left, less what the whole lot cost.
 pub fn Ladder.expected_return(self) -> Money {
+  claim never panics
+
   // Each unit that's sold gains its price less its cost, and each other one its salvage less that.
   spec units_sold = @steps.sum(step => step.sold)
   claim result.units
@@ -120,6 +128,12 @@ pub fn Ladder.expected_return(self) -> Money {
       + (@lot.salvage.units - @lot.cost.units) * (@lot.quantity - units_sold)
 
   proof adds_up(@lot.quantity, @steps, @steps.size)
+  proof takings_fit(@steps, @lot.price)
+  prove @lot.price.units * @lot.quantity <= Int.max_value()
+  prove @steps.sum(step => step.sold) <= @lot.quantity
+  prove @lot.price.units * @steps.sum(step => step.sold) <= @lot.price.units * @lot.quantity
+  prove @steps.sum(step => step.price.units * step.sold) <= Int.max_value()
+  prove every step in @steps { 0 <= step.price.units * step.sold }
   left = @steps.last()?.left else @lot.quantity
   @steps.sum(step => step.price * step.sold) + @lot.salvage * left - @lot.cost * @lot.quantity
 }
@@ -129,4 +143,11 @@ proof fn adds_up(quantity: Int, steps: [Step], count: Int) {
   claim steps[..count].sum(step => step.sold) + steps[count - 1].left == quantity
 
   if count > 1 { adds_up(quantity, steps, count - 1) }
+}
+
+proof fn takings_fit(steps: [Step], top: Money) {
+  require every step in steps { 0 <= step.price <= top }
+  claim 0
+    <= steps.sum(step => step.price.units * step.sold)
+    <= top.units * steps.sum(step => step.sold)
 }

@@ -61,6 +61,13 @@ test "a sell-by date far in the future isn't searched once the lot has to be gon
   expect plan_steady(Lot { ..kale(7, days: 1), sell_by }, [4, 8, 9, 20]).prices() == [1.99, 1.99]
 }
 
+test "the most valuable lot that's accepted is planned without overflow" {
+  quantity = Int.max_value() / 200
+  lot = Lot { ..kale(quantity, days: 2), cost: 0.00, salvage: 1.99 }
+  expect lot.is_countable() and not Lot { ..lot, quantity: quantity + 1 }.is_countable()
+  expect plan_steady(lot, [quantity / 3]).expected_return().units == 199 * quantity
+}
+
 test "the model is told the days left, and the most units that could remain" {
   var asked = List<(Size, Size)>()
   _ = Ladder.plan(kale(30, days: 3), usual, january(1), (_, days_left, remaining) => {

@@ -31,11 +31,18 @@ InvalidLot is Shown {
 }
 
 // No total that's worked out for a lot is larger than this product, so none of them can overflow.
-fn Lot.is_countable(self) -> Bool {
+pub fn Lot.is_countable(self) -> Bool {
+  claim result
+    == [@cost, @salvage, @price].all(amount => amount.units * @quantity <= Int.max_value())
+
   max(@cost, max(@salvage, @price)).units.checked_mul(@quantity) is not none
 }
 
 pub fn parse(text: Str) -> List<Lot> {
+  claim if succeeds {
+    every lot in result { lot.is_countable() }
+  }
+
   lots = csv.decode<Lot>(text, ',', csv.RecordOptions { trim_cells: true })
   var ids = Set<Text>()
   for lot in lots {

@@ -57,6 +57,8 @@ fn print(text: Str) {
 }
 
 fn print_ladders(department: [Lot], endings: [Ending], today: time.Date) -> u8 {
+  proved require every lot in department { lot.is_countable() }
+
   print(report.header)
   var exit_code: u8 = 0
   for lot in department {

@@ -1,4 +1,5 @@
 // Which prices a lot may be marked down to.
+must not panic
 
 pub type Money = Decimal(2)
 

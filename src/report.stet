@@ -1,4 +1,6 @@
 // Writes ladders as CSV, with a row for each day.
+must only panic explicitly
+
 import csv
 import ./ladder { Ladder }
 

@@ -1,0 +1,98 @@
+// What the model forecasts for a lot, and the stocks that each day could then begin with.
+//
+// A *rung* is a position in the list of candidate prices, which has the highest first. Days are
+// counted from 0, which is today.
+must only panic explicitly
+
+import ./prices { Money }
+
+pub type Outlook {
+  pub readonly quantity: Size,
+  pub readonly candidates: List<Money>,
+  // For each day, the units that would sell at each rung, if the stock lasted.
+  pub readonly demand: List<List<Size>>,
+  // Every stock that each day could begin with, apart from none, and then those that could be left.
+  pub readonly stocks: List<Set<Size>>,
+}
+  claim @stocks.size == @demand.size + 1 and @stocks[0].has(@quantity)
+  claim every forecast in @demand { forecast.size == @candidates.size }
+  claim every listed in @stocks {
+    every stock in listed { 0 < stock <= @quantity }
+  }
+
+  claim every day, forecast in @demand { leads_to(@stocks[day], forecast, @stocks[day + 1]) }
+
+// Whatever sells from one of the morning's stocks, what's left is one of the evening's, or nothing.
+pub spec fn leads_to(morning: Set<Size>, demand: [Size], evening: Set<Size>) -> Bool {
+  every stock in morning {
+    every units in demand {
+      if units < stock { evening.has(stock - units) }
+    }
+  }
+}
+
+// `forecast(candidates, days_left, remaining)` gives the units that would sell in a day at each
+// rung, where `remaining` is the most units that any ladder could have left by then.
+pub fn Outlook.gather<E>(
+  quantity: Size,
+  candidates: [Money],
+  day_count: Size,
+  forecast: fn([Money], Size, Size) -> List<Size> fails E,
+) -> Outlook {
+  require quantity > 0
+  claim if succeeds {
+    result.quantity == quantity and result.candidates == candidates
+  }
+
+  // It covers every day, unless every ladder has sold out sooner.
+  claim if succeeds {
+    result.demand.size <= day_count
+      and (result.demand.size == day_count or result.stocks[result.demand.size].is_empty())
+  }
+
+  var demand = List<List<Size>>(), stocks: List<Set<Size>> = [Set.of([quantity])]
+  for day in 0..day_count {
+    invariant demand.size == day and stocks.size == day + 1 and stocks[0].has(quantity)
+    invariant every units in demand { units.size == candidates.size }
+    invariant every listed in stocks {
+      every stock in listed { 0 < stock <= quantity }
+    }
+
+    invariant every i, units in demand { leads_to(stocks[i], units, stocks[i + 1]) }
+
+    most = stocks[day].keys().max() else break
+    units = forecast(candidates, day_count - 1 - day, most)
+    stocks.push(stocks_left(stocks[day], units))
+    demand.push(units)
+  }
+
+  Outlook { quantity, candidates, demand, stocks }
+}
+
+fn stocks_left(stocks: Set<Size>, demand: [Size]) -> Set<Size> {
+  claim never panics
+  claim leads_to(stocks, demand, result)
+  claim every rest in result {
+    rest > 0 and any stock in stocks { rest <= stock }
+  }
+
+  distinct = Set.of(demand)
+  var left = Set<Size>()
+  for units in distinct {
+    invariant every done in distinct {
+      _rest.has(done) or every stock in stocks {
+        if done < stock { left.has(stock - done) }
+      }
+    }
+
+    spec earlier = left
+    for stock in stocks {
+      invariant every rest in earlier { left.has(rest) }
+      invariant every done in stocks { _rest.has(done) or done <= units or left.has(done - units) }
+
+      if units < stock { left.add(stock - units) }
+    }
+  }
+
+  left
+}
