@@ -2,7 +2,7 @@
 import runtime
 import system
 import tasks
-import ./demand { Model, Sale }
+import ./demand { Demand, Model, Sale }
 import ./prices { Money }
 
 // Crashes are occasional, so a call that crashes this many times in a row would never succeed.
@@ -79,11 +79,30 @@ pub fn load() {
 // Returns the units that would sell in a day at each of the `candidates`.
 pub fn ask(item: Str, candidates: [Money], days_left: Size, remaining: Size) -> List<Size> {
   claim if succeeds { result.size == candidates.size }
+  claim if succeeds { model_said(item, candidates, days_left, remaining, result) }
 
   match with_model(model => model.forecast(item, candidates, days_left, remaining)) {
     :ok(some(forecasts)) => forecasts.map(units => Size(units))
     :ok(none) => fail ModelFailure.no_history
     :failed(e) => fail ModelFailure.raised(e.message)
     :timed_out | :canceled | :malformed => fail ModelFailure.no_answer
+  }
+}
+
+// Python was asked just this question, and gave just this answer.
+pub spec fn model_said(
+  item: Str,
+  candidates: [Money],
+  days_left: Size,
+  remaining: Size,
+  units: [Size],
+) -> Bool {
+  any Demand.forecast(_, name, asked, day, most) returned :ok(some(answer)) {
+    name == item
+      and asked == candidates
+      and day == days_left
+      and most == remaining
+      and answer.size == units.size
+      and every i in 0..units.size { answer[i] == units[i] }
   }
 }

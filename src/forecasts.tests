@@ -1,6 +1,5 @@
 import glue
 import sim
-import ./demand { Demand }
 
 with Loaded = Cache([Sale { item: "kale", price: 2.00, days_left: 3, sold: 10 }])
 

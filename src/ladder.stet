@@ -3,14 +3,19 @@ must only panic explicitly
 
 import time
 import ./lots { Lot }
-import ./outlook { Outlook }
+import ./outlook { Outlook, was_forecast }
 import ./prices { Ending, Money, is_permitted }
 import ./search { Strategy }
 
 // `sold` is the day's forecast, and `left` is what then remains.
 pub data Step { date: time.Date, price: Money, sold: Size, left: Size }
 
-pub type Ladder { pub readonly lot: Lot, endings: List<Ending>, pub readonly steps: List<Step> }
+pub type Ladder {
+  pub readonly lot: Lot,
+  endings: List<Ending>,
+  pub readonly steps: List<Step>,
+  pub readonly outlook: ProofOnly<Outlook>,
+}
   // A price never goes up.
   claim every step in @steps { step.price <= @lot.price }
   claim never_rises(@steps)
@@ -26,6 +31,9 @@ pub type Ladder { pub readonly lot: Lot, endings: List<Ending>, pub readonly ste
   claim @steps.size > 0
   claim every step in @steps { step.sold + step.left > 0 }
 
+  // A day sells what's forecast for that day and that price, or all that remains if that's less.
+  claim every day, step in @steps { sells_forecast(@outlook, day, step) }
+
   // Its totals can't overflow.
   claim @lot.is_countable()
 
@@ -36,6 +44,12 @@ spec fn never_rises(steps: [Step]) -> Bool {
 spec fn accounts_for(quantity: Int, steps: [Step]) -> Bool {
   every i, step in steps {
     step.sold + step.left == if i == 0 { quantity } else { steps[i - 1].left }
+  }
+}
+
+spec fn sells_forecast(outlook: Outlook, day: Int, step: Step) -> Bool {
+  0 <= day < outlook.demand.size and any rung, price in outlook.candidates {
+    price == step.price and step.sold == min(outlook.demand[day][rung], step.sold + step.left)
   }
 }
 
@@ -80,6 +94,18 @@ pub fn Ladder.plan<E>(
     every step in result.steps { today <= step.date <= lot.sell_by }
   }
 
+  // Its forecasts are the model's own answers, each for the days that are then left.
+  claim if succeeds {
+    every day, demand in result.outlook.demand {
+      was_forecast(
+        result.outlook.candidates,
+        time.days_between(today, lot.sell_by) - day,
+        result.outlook.stocks[day],
+        demand,
+      )
+    }
+  }
+
   // A lot is refused just when the reason that's given is true.
   claim (fails Unplannable.no_units) == (lot.quantity == 0)
   claim (fails Unplannable.expired) == (lot.quantity > 0 and lot.sell_by < today)
@@ -105,6 +131,7 @@ pub fn Ladder.plan<E>(
     invariant every i, step in steps { step.date == dates[i] and candidates.has(step.price) }
     invariant left > 0 and every step in steps { step.sold + step.left > 0 }
     invariant day < strategy.outlook.stocks.size and strategy.outlook.stocks[day].has(left)
+    invariant every i, step in steps { sells_forecast(strategy.outlook, i, step) }
 
     (chosen, sold) = strategy.choose(day, left, rung)
     rung = chosen
@@ -113,7 +140,7 @@ pub fn Ladder.plan<E>(
     if left == 0 { break }
   }
 
-  Ladder { lot, endings, steps }
+  Ladder { lot, endings, steps, outlook: proof_only(strategy.outlook) }
 }
 
 // The takings, plus salvage for what's left, less what the whole lot cost.

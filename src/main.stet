@@ -63,6 +63,10 @@ fn print_ladders(department: [Lot], endings: [Ending], today: time.Date) -> u8 {
   var exit_code: u8 = 0
   for lot in department {
     planned = Ladder.plan(lot, endings, today, (candidates, days_left, remaining) => {
+      claim if succeeds {
+        forecasts.model_said(lot.item, candidates, days_left, remaining, result)
+      }
+
       forecasts.ask(lot.item, candidates, days_left, remaining)
     }) catch e {
       exit_code = io.report(some_lots_skipped, "markdown: lot {lot.id} has no ladder: {e}")

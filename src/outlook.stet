@@ -50,6 +50,13 @@ pub fn Outlook.gather<E>(
       and (result.demand.size == day_count or result.stocks[result.demand.size].is_empty())
   }
 
+  // Each day's demand is the model's answer for that day.
+  claim if succeeds {
+    every day, units in result.demand {
+      was_forecast(candidates, day_count - 1 - day, result.stocks[day], units)
+    }
+  }
+
   var demand = List<List<Size>>(), stocks: List<Set<Size>> = [Set.of([quantity])]
   for day in 0..day_count {
     invariant demand.size == day and stocks.size == day + 1 and stocks[0].has(quantity)
@@ -59,14 +66,43 @@ pub fn Outlook.gather<E>(
     }
 
     invariant every i, units in demand { leads_to(stocks[i], units, stocks[i + 1]) }
+    invariant every i, units in demand {
+      was_forecast(candidates, day_count - 1 - i, stocks[i], units)
+    }
 
     most = stocks[day].keys().max() else break
-    units = forecast(candidates, day_count - 1 - day, most)
+    units = call_forecast(candidates, day_count - 1 - day, most, forecast)
     stocks.push(stocks_left(stocks[day], units))
     demand.push(units)
   }
 
   Outlook { quantity, candidates, demand, stocks }
+}
+
+// A claim can't ask about the calls of a parameter, so they all go through here.
+fn call_forecast<E>(
+  candidates: [Money],
+  days_left: Size,
+  remaining: Size,
+  forecast: fn([Money], Size, Size) -> List<Size> fails E,
+) -> List<Size> {
+  forecast(candidates, days_left, remaining)
+}
+
+// The model gave `demand` for these prices and this day, when told the largest of the `stocks`.
+pub spec fn was_forecast(
+  candidates: [Money],
+  days_left: Int,
+  stocks: Set<Size>,
+  demand: [Size],
+) -> Bool {
+  any call_forecast(asked, day, remaining, _) returned answer {
+    asked == candidates
+      and day == days_left
+      and answer == demand
+      and stocks.has(remaining)
+      and every stock in stocks { stock <= remaining }
+  }
 }
 
 fn stocks_left(stocks: Set<Size>, demand: [Size]) -> Set<Size> {
