@@ -118,8 +118,8 @@ pub fn Ladder.plan<E>(
   if candidates.is_empty() { fail Unplannable.no_price }
 
   dates = today.through(lot.sell_by)
-  outlook = Outlook.gather(lot.quantity, candidates, dates.size, forecast)
-  strategy = Strategy.find(outlook, lot.salvage)
+  outlook = Outlook.gather(lot.quantity, lot.salvage, candidates, dates.size, forecast)
+  strategy = Strategy.find(outlook)
   var steps = List<Step>(), rung: Size = 0, left = lot.quantity
   for day, date in dates {
     invariant steps.size == day

@@ -8,12 +8,14 @@ import ./prices { Money }
 
 pub type Outlook {
   pub readonly quantity: Size,
+  pub readonly salvage: Money,
   pub readonly candidates: List<Money>,
   // For each day, the units that would sell at each rung, if the stock lasted.
   pub readonly demand: List<List<Size>>,
   // Every stock that each day could begin with, apart from none, and then those that could be left.
   pub readonly stocks: List<Set<Size>>,
 }
+  claim fits(@quantity, @salvage, @candidates)
   claim @stocks.size == @demand.size + 1 and @stocks[0].has(@quantity)
   claim every forecast in @demand { forecast.size == @candidates.size }
   claim every listed in @stocks {
@@ -21,6 +23,13 @@ pub type Outlook {
   }
 
   claim every day, forecast in @demand { leads_to(@stocks[day], forecast, @stocks[day + 1]) }
+
+// No amount is above the first price, and the whole lot at that price can be counted.
+pub spec fn fits(quantity: Size, salvage: Money, candidates: [Money]) -> Bool {
+  candidates.size > 0
+    and candidates[0].units * quantity <= Int.max_value()
+    and every price in candidates { 0 <= salvage <= price <= candidates[0] }
+}
 
 // Whatever sells from one of the morning's stocks, what's left is one of the evening's, or nothing.
 pub spec fn leads_to(morning: Set<Size>, demand: [Size], evening: Set<Size>) -> Bool {
@@ -35,13 +44,14 @@ pub spec fn leads_to(morning: Set<Size>, demand: [Size], evening: Set<Size>) -> 
 // rung, where `remaining` is the most units that any ladder could have left by then.
 pub fn Outlook.gather<E>(
   quantity: Size,
+  salvage: Money,
   candidates: [Money],
   day_count: Size,
   forecast: fn([Money], Size, Size) -> List<Size> fails E,
 ) -> Outlook {
-  require quantity > 0
+  proved require quantity > 0 and fits(quantity, salvage, candidates)
   claim if succeeds {
-    result.quantity == quantity and result.candidates == candidates
+    result.quantity == quantity and result.salvage == salvage and result.candidates == candidates
   }
 
   // It covers every day, unless every ladder has sold out sooner.
@@ -76,7 +86,7 @@ pub fn Outlook.gather<E>(
     demand.push(units)
   }
 
-  Outlook { quantity, candidates, demand, stocks }
+  Outlook { quantity, salvage, candidates, demand, stocks }
 }
 
 // A claim can't ask about the calls of a parameter, so they all go through here.
