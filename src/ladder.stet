@@ -5,6 +5,7 @@ import time
 import ./lots { Lot }
 import ./outlook { Outlook, was_forecast }
 import ./prices { Ending, Money, is_permitted }
+import ./scores { Score, best_from, score_of }
 import ./search { Strategy }
 
 // `sold` is the day's forecast, and `left` is what then remains.
@@ -34,6 +35,19 @@ pub type Ladder {
   // A day sells what's forecast for that day and that price, or all that remains if that's less.
   claim every day, step in @steps { sells_forecast(@outlook, day, step) }
 
+  // No other prices that keep the rules would clear the lot when these don't, or would do as well
+  // at clearing it and bring in more. Every price that they could use has a forecast.
+  claim @outlook.salvage == @lot.salvage
+  claim every price: Money {
+    @outlook.candidates.has(price) == is_allowed(price, @lot, @endings)
+  }
+  claim every others: List<Money> {
+    if keeps_rules(others, @lot, @endings) and others.size >= @outlook.demand.size {
+      not score_of(@outlook, others, 0, @lot.quantity)
+        .beats(score(@lot.quantity, @lot.salvage, @steps))
+    }
+  }
+
   // Its totals can't overflow.
   claim @lot.is_countable()
 
@@ -53,10 +67,24 @@ spec fn sells_forecast(outlook: Outlook, day: Int, step: Step) -> Bool {
   }
 }
 
+spec fn is_allowed(price: Money, lot: Lot, endings: [Ending]) -> Bool {
+  lot.salvage <= price <= lot.price and is_permitted(price, endings)
+}
+
 spec fn has_price(lot: Lot, endings: [Ending]) -> Bool {
-  any price: Money {
-    lot.salvage <= price <= lot.price and is_permitted(price, endings)
-  }
+  any price: Money { is_allowed(price, lot, endings) }
+}
+
+spec fn keeps_rules(daily: [Money], lot: Lot, endings: [Ending]) -> Bool {
+  every price in daily { is_allowed(price, lot, endings) }
+    and every day in 1..daily.size { daily[day] <= daily[day - 1] }
+}
+
+spec fn takings(steps: [Step]) -> Int { steps.sum(step => step.price.units * step.sold) }
+
+spec fn score(quantity: Size, salvage: Money, steps: [Step]) -> Score {
+  left = steps.last()?.left else quantity
+  Score { clears: left == 0, income: takings(steps) + salvage.units * left }
 }
 
 pub table Unplannable | message: LogLine {
@@ -106,6 +134,19 @@ pub fn Ladder.plan<E>(
     }
   }
 
+  // They run to the sell-by date, unless any prices at all would have sold out sooner.
+  claim if succeeds {
+    result.outlook.demand.size <= time.days_between(today, lot.sell_by) + 1
+  }
+
+  claim if succeeds and result.outlook.demand.size <= time.days_between(today, lot.sell_by) {
+    every others: List<Money> {
+      if keeps_rules(others, lot, endings) and others.size >= result.outlook.demand.size {
+        score_of(result.outlook, others, 0, lot.quantity).clears
+      }
+    }
+  }
+
   // A lot is refused just when the reason that's given is true.
   claim (fails Unplannable.no_units) == (lot.quantity == 0)
   claim (fails Unplannable.expired) == (lot.quantity > 0 and lot.sell_by < today)
@@ -119,28 +160,49 @@ pub fn Ladder.plan<E>(
 
   dates = today.through(lot.sell_by)
   outlook = Outlook.gather(lot.quantity, lot.salvage, candidates, dates.size, forecast)
+  proof is_unbeaten(outlook, lot, endings)
   strategy = Strategy.find(outlook)
-  var steps = List<Step>(), rung: Size = 0, left = lot.quantity
+  Ladder { lot, endings, steps: follow(strategy, dates), outlook: proof_only(strategy.outlook) }
+}
+
+// Takes the strategy's choice on each of the `dates`, until nothing is left.
+fn follow(strategy: Strategy, dates: [time.Date]) -> List<Step> {
+  spec outlook = strategy.outlook
+  proved require outlook.demand.size <= dates.size and dates.size > 0
+  proved require outlook.demand.size == dates.size or outlook.stocks[outlook.demand.size].is_empty()
+  claim never panics
+  claim never_rises(result) and accounts_for(outlook.quantity, result)
+  claim 0 < result.size <= dates.size
+    and (result.size == dates.size or result[result.size - 1].left == 0)
+  claim every day, step in result {
+    step.date == dates[day] and step.sold + step.left > 0 and sells_forecast(outlook, day, step)
+  }
+
+  claim score(outlook.quantity, outlook.salvage, result)
+    == best_from(outlook, 0, outlook.quantity, 0)
+
+  var steps = List<Step>(), rung: Size = 0, left = strategy.outlook.quantity
   for day, date in dates {
-    invariant steps.size == day
-    invariant left == if day == 0 { lot.quantity } else { steps[day - 1].left }
-    invariant if day > 0 {
-      rung < candidates.size and steps[day - 1].price == candidates[rung]
+    invariant steps.size == day and rung < outlook.candidates.size
+    invariant left == if day == 0 { outlook.quantity } else { steps[day - 1].left }
+    invariant if day > 0 { steps[day - 1].price == outlook.candidates[rung] }
+    invariant never_rises(steps) and accounts_for(outlook.quantity, steps)
+    invariant day < outlook.stocks.size and outlook.stocks[day].has(left)
+    invariant every i, step in steps {
+      step.date == dates[i] and step.sold + step.left > 0 and sells_forecast(outlook, i, step)
     }
 
-    invariant every i, step in steps { step.date == dates[i] and candidates.has(step.price) }
-    invariant left > 0 and every step in steps { step.sold + step.left > 0 }
-    invariant day < strategy.outlook.stocks.size and strategy.outlook.stocks[day].has(left)
-    invariant every i, step in steps { sells_forecast(strategy.outlook, i, step) }
+    invariant best_from(outlook, day, left, rung).plus(takings(steps))
+      == best_from(outlook, 0, outlook.quantity, 0)
 
     (chosen, sold) = strategy.choose(day, left, rung)
     rung = chosen
     left -= sold
-    steps.push(Step { date, price: candidates[rung], sold, left })
+    steps.push(Step { date, price: strategy.outlook.candidates[rung], sold, left })
     if left == 0 { break }
   }
 
-  Ladder { lot, endings, steps, outlook: proof_only(strategy.outlook) }
+  steps
 }
 
 // The takings, plus salvage for what's left, less what the whole lot cost.
@@ -153,6 +215,10 @@ pub fn Ladder.expected_return(self) -> Money {
     == @steps.sum(step => step.price.units * step.sold)
       - @lot.cost.units * units_sold
       + (@lot.salvage.units - @lot.cost.units) * (@lot.quantity - units_sold)
+
+  // That's the income which no other ladder beats, less a cost that's the same for all of them.
+  claim result.units
+    == score(@lot.quantity, @lot.salvage, @steps).income - @lot.cost.units * @lot.quantity
 
   proof adds_up(@lot.quantity, @steps, @steps.size)
   proof takings_fit(@steps, @lot.price)
@@ -177,4 +243,29 @@ proof fn takings_fit(steps: [Step], top: Money) {
   claim 0
     <= steps.sum(step => step.price.units * step.sold)
     <= top.units * steps.sum(step => step.sold)
+}
+
+proof fn is_unbeaten(outlook: Outlook, lot: Lot, endings: [Ending]) {
+  require every price: Money {
+    outlook.candidates.has(price) == is_allowed(price, lot, endings)
+  }
+
+  claim every others: List<Money> {
+    if keeps_rules(others, lot, endings) and others.size >= outlook.demand.size {
+      not score_of(outlook, others, 0, outlook.quantity)
+        .beats(best_from(outlook, 0, outlook.quantity, 0))
+    }
+  } by {
+    scores.none_beats_best(outlook, others, 0, outlook.quantity, 0)
+  }
+
+  claim every others: List<Money> {
+    if keeps_rules(others, lot, endings)
+        and others.size >= outlook.demand.size
+        and outlook.stocks[outlook.demand.size].is_empty() {
+      score_of(outlook, others, 0, outlook.quantity).clears
+    }
+  } by {
+    scores.all_sell_out(outlook, others, 0, outlook.quantity)
+  }
 }

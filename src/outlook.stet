@@ -16,6 +16,7 @@ pub type Outlook {
   pub readonly stocks: List<Set<Size>>,
 }
   claim fits(@quantity, @salvage, @candidates)
+  claim is_falling(@candidates)
   claim @stocks.size == @demand.size + 1 and @stocks[0].has(@quantity)
   claim every forecast in @demand { forecast.size == @candidates.size }
   claim every listed in @stocks {
@@ -23,6 +24,19 @@ pub type Outlook {
   }
 
   claim every day, forecast in @demand { leads_to(@stocks[day], forecast, @stocks[day + 1]) }
+
+// The units that would sell on `day` at one of the candidate prices, if the stock lasted.
+pub spec fn Outlook.demand_at(self, day: Int, price: Money) -> Int {
+  require 0 <= day < @demand.size
+
+  if @candidates.find(price) is some(rung) { @demand[day][rung] } else { 0 }
+}
+
+pub spec fn is_falling(candidates: [Money]) -> Bool {
+  every i in 0..candidates.size {
+    every j in i + 1..candidates.size { candidates[j] < candidates[i] }
+  }
+}
 
 // No amount is above the first price, and the whole lot at that price can be counted.
 pub spec fn fits(quantity: Size, salvage: Money, candidates: [Money]) -> Bool {
@@ -49,7 +63,7 @@ pub fn Outlook.gather<E>(
   day_count: Size,
   forecast: fn([Money], Size, Size) -> List<Size> fails E,
 ) -> Outlook {
-  proved require quantity > 0 and fits(quantity, salvage, candidates)
+  proved require quantity > 0 and fits(quantity, salvage, candidates) and is_falling(candidates)
   claim if succeeds {
     result.quantity == quantity and result.salvage == salvage and result.candidates == candidates
   }
