@@ -10,6 +10,8 @@
 - **May a price equal salvage?** The spec says both "stay above" and "no price falls below". It may.
 - **Do two lots of one item share its shoppers?** Each is planned as if it were alone on the shelf,
   so their forecasts together may be too high.
+- **How large may a lot be?** The spec sets no limit, but without one a mistyped price, quantity or
+  date could use up memory and end the run. A lot that takes over 1 GB to plan is reported instead.
 
 ## Rules that must always hold
 1. A price never goes up, from today's shelf price or from the day before.

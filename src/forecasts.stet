@@ -8,6 +8,9 @@ import ./prices { Money }
 // Crashes are occasional, so a call that crashes this many times in a row would never succeed.
 const max_attempts = 3
 
+// Having a limit of its own, however generous, keeps a load from counting toward a lot's memory.
+const own_memory = tasks.Limits { memory: 64 << 30 }
+
 pub type ModelFailure =
   | no_history
   | raised(Text)
@@ -54,7 +57,7 @@ fn load_model() -> Model {
 // A call that panics never puts the model back, so the next one loads it again.
 fn with_model<R: Copy + Owned>(call: concurrent fn(Model) -> R) -> R {
   for _ in 0..max_attempts {
-    return tasks.isolated(() => {
+    return tasks.isolated(limits: own_memory, () => {
       model = Loaded.take_model() else load_model()
       answer = call(model)
       Loaded.put_model(model)

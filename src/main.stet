@@ -4,6 +4,7 @@
 import cli
 import io
 import system
+import tasks
 import time
 import zone
 import ./demand
@@ -28,6 +29,21 @@ Options is cli.Cli {
 const some_lots_skipped: u8 = 1
 const could_not_start: u8 = 2
 const output_lost: u8 = 3
+
+// That's three times what 100,000 units take over 30 days, at 30 prices.
+const max_bytes_per_lot = 1 << 30
+
+type Stopped { reason: tasks.StopReason }
+
+Stopped is Shown {
+  fn text(self) -> LogLine {
+    if @reason == :memory {
+      "it's too large to plan, so check its price, quantity and date"
+    } else {
+      "its planning was stopped: {@reason}"
+    }
+  }
+}
 
 // A failure that ends the whole run.
 type Fatal { exit_code: u8, message: LogLine }
@@ -56,19 +72,30 @@ fn print(text: Str) {
   }
 }
 
+// A mistyped price, quantity or date can make a search of any size, which mustn't end the run.
+fn plan_lot(lot: Lot, endings: [Ending], today: time.Date, max_bytes: Int) -> Ladder {
+  proved require lot.is_countable()
+
+  tasks.isolated(limits: tasks.Limits { memory: max_bytes }, count_nested: false, () => {
+    Ladder.plan(lot, endings, today, (candidates, days_left, remaining) => {
+      claim if succeeds {
+        forecasts.model_said(lot.item, candidates, days_left, remaining, result)
+      }
+
+      forecasts.ask(lot.item, candidates, days_left, remaining)
+    })
+  }) catch tasks.StopReport(stop) {
+    fail Stopped { reason: stop.reason }
+  }
+}
+
 fn print_ladders(department: [Lot], endings: [Ending], today: time.Date) -> u8 {
   proved require every lot in department { lot.is_countable() }
 
   print(report.header)
   var exit_code: u8 = 0
   for lot in department {
-    planned = Ladder.plan(lot, endings, today, (candidates, days_left, remaining) => {
-      claim if succeeds {
-        forecasts.model_said(lot.item, candidates, days_left, remaining, result)
-      }
-
-      forecasts.ask(lot.item, candidates, days_left, remaining)
-    }) catch e {
+    planned = plan_lot(lot, endings, today, max_bytes_per_lot) catch e {
       exit_code = io.report(some_lots_skipped, "markdown: lot {lot.id} has no ladder: {e}")
       continue
     }

@@ -1,4 +1,5 @@
 // These tests run the real main and the real Python, on a simulated machine.
+import sim
 import server/scenarios { CommandResult, run_command, start_command }
 
 const lots_header = "lot,item,quantity,cost,salvage,price,sell_by\n"
@@ -88,4 +89,33 @@ test "output that can't be written is an error" with scenarios {
     process.close_output()
     expect process.wait_for_exit(1m) == 3
   })
+}
+
+fn kale_lot(quantity: Size, days_left: Int) -> Lot {
+  sell_by = january_7().plus_days(days_left) else panic("that's a date")
+  Lot { id: "K1", item: "kale", quantity, cost: 1.00, salvage: 0.50, price: 9.99, sell_by }
+}
+
+fn january_7() -> time.Date { time.Date.of(2027, 1, 7) else panic("that's a date") }
+
+fn kale_history(days: Size) -> List<demand.Sale> {
+  List.filled(days, demand.Sale { item: "kale", price: 9.99, days_left: 2, sold: 10 })
+}
+
+test "a lot that outgrows its memory is given up, and the next one is planned" {
+  sim.allow_panics(1)
+  with forecasts.Loaded = forecasts.Cache(kale_history(1)) {
+    expect plan_lot(kale_lot(5000, 300), [99, 49], january_7(), max_bytes: 1 << 20) fails Stopped {
+      reason: :memory,
+    }
+
+    expect plan_lot(kale_lot(15, 2), [99, 49], january_7(), max_bytes: 1 << 20).steps.size == 2
+  }
+}
+
+// Otherwise a crash, which makes the next forecast load the model, could cost a lot its ladder.
+test "loading the model doesn't count toward a lot's memory" {
+  with forecasts.Loaded = forecasts.Cache(kale_history(50_000)) {
+    expect plan_lot(kale_lot(15, 2), [99, 49], january_7(), max_bytes: 1 << 20).steps.size == 2
+  }
 }

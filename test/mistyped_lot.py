@@ -1,0 +1,20 @@
+#!/usr/bin/env python3
+"""A lot that would use up the machine's memory is reported, and the others get the same ladders."""
+import subprocess
+from pathlib import Path
+
+import department
+
+command, _ = department.write(items=1, history_days=30, lots=5, max_quantity=100, max_days=7)
+expected = subprocess.run(command, stdout=subprocess.PIPE, text=True, check=True).stdout
+
+lots = Path("lots.csv")
+header, *rows = lots.read_text().splitlines(keepends=True)
+rows.insert(2, "TYPO,item0,4000000,1.00,0.50,9.99,2037-01-09\n")
+lots.write_text(header + "".join(rows))
+
+run = subprocess.run(command, capture_output=True, text=True)
+assert (run.returncode, run.stdout) == (1, expected), run.stderr
+assert [line for line in run.stderr.splitlines() if line.startswith("markdown:")] == [
+    "markdown: lot TYPO has no ladder: it's too large to plan, so check its price, quantity and date"
+], run.stderr
