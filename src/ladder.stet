@@ -13,7 +13,7 @@ pub data Step { date: time.Date, price: Money, sold: Size, left: Size }
 
 pub type Ladder {
   pub readonly lot: Lot,
-  endings: List<Ending>,
+  pub readonly endings: List<Ending>,
   pub readonly steps: List<Step>,
   pub readonly outlook: ProofOnly<Outlook>,
 }

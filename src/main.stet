@@ -75,6 +75,8 @@ fn print(text: Str) {
 // A mistyped price, quantity or date can make a search of any size, which mustn't end the run.
 fn plan_lot(lot: Lot, endings: [Ending], today: time.Date, max_bytes: Int) -> Ladder {
   proved require lot.is_countable()
+  claim if succeeds { result.lot == lot and result.endings == endings }
+  claim if succeeds { time.days_between(today, result.steps[0].date) == 0 }
 
   tasks.isolated(limits: tasks.Limits { memory: max_bytes }, count_nested: false, () => {
     Ladder.plan(lot, endings, today, (candidates, days_left, remaining) => {
@@ -89,18 +91,57 @@ fn plan_lot(lot: Lot, endings: [Ending], today: time.Date, max_bytes: Int) -> La
   }
 }
 
+fn print_ladder(ladder: Ladder) {
+  claim if succeeds {
+    any io.write_stdout(text) returned _ { text == report.rows(ladder).bytes }
+  }
+
+  print(report.rows(ladder))
+}
+
+fn report_skipped(lot: Lot, reason: LogLine) -> u8 {
+  claim io.report called
+
+  io.report(some_lots_skipped, "markdown: lot {lot.id} has no ladder: {reason}")
+}
+
+// The lot's ladder was printed, or it was reported as having none.
+spec fn was_answered(lot: Lot) -> Bool {
+  (any print_ladder(ladder) returned _ { ladder.lot == lot })
+    or (any report_skipped(skipped, _) returned _ { skipped == lot })
+}
+
 fn print_ladders(department: [Lot], endings: [Ending], today: time.Date) -> u8 {
   proved require every lot in department { lot.is_countable() }
 
+  // No lot is passed over in silence or answered twice, and the exit code says if any was skipped.
+  claim if succeeds {
+    every lot in department { was_answered(lot) }
+  }
+
+  claim if succeeds {
+    print_ladder.calls.size + report_skipped.calls.size == department.size
+  }
+
+  claim if succeeds {
+    result == if report_skipped called { some_lots_skipped } else { 0 }
+  }
+
+  // A lot is only skipped if its planning failed, and only lost output ends the run early.
+  claim before report_skipped(skipped, _) { plan_lot(skipped) failed _ }
+  claim if fails { print failed _ }
+
   print(report.header)
   var exit_code: u8 = 0
-  for lot in department {
+  for at, lot in department {
+    invariant every done in department[..at] { was_answered(done) }
+
     planned = plan_lot(lot, endings, today, max_bytes_per_lot) catch e {
-      exit_code = io.report(some_lots_skipped, "markdown: lot {lot.id} has no ladder: {e}")
+      exit_code = report_skipped(lot, "{e}")
       continue
     }
 
-    print(report.rows(planned))
+    print_ladder(planned)
   }
 
   exit_code

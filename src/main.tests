@@ -1,4 +1,5 @@
 // These tests run the real main and the real Python, on a simulated machine.
+import glue
 import sim
 import server/scenarios { CommandResult, run_command, start_command }
 
@@ -52,6 +53,25 @@ test "a lot that can't be planned is reported, and the rest still are" with scen
   with_lots(rows + kale, () => {
     expect run_command(arguments)
       == CommandResult { exit_code: 1, stdout: report.header + kale_rows, stderr }
+  })
+}
+
+test "a lot whose forecast fails is reported, and the rest still are planned" with scenarios {
+  demand.Demand.forecast.answer_next(:failed(glue.LibraryError { message: "ValueError" }))
+  with_lots("A,kale,5,1.00,0.50,1.99,2027-01-09\n" + kale, () => {
+    expect run_command(arguments) == CommandResult {
+      exit_code: 1,
+      stdout: report.header + kale_rows,
+      stderr: "markdown: lot A has no ladder: the demand model failed: ValueError\n",
+    }
+  })
+}
+
+test "a model that can't be loaded stops the run before anything is printed" with scenarios {
+  demand.Demand.load.answer_next(:failed(glue.LibraryError { message: "MemoryError" }))
+  with_lots(kale, () => {
+    expect run_command(arguments)
+      == CommandResult { exit_code: 2, stderr: "markdown: the demand model failed: MemoryError\n" }
   })
 }
 
