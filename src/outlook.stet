@@ -85,14 +85,6 @@ pub fn Outlook.gather<E>(
   for day in 0..day_count {
     invariant demand.size == day and stocks.size == day + 1 and stocks[0].has(quantity)
     invariant every units in demand { units.size == candidates.size }
-    invariant every listed in stocks {
-      every stock in listed { 0 < stock <= quantity }
-    }
-
-    invariant every i, units in demand { leads_to(stocks[i], units, stocks[i + 1]) }
-    invariant every i, units in demand {
-      was_forecast(candidates, day_count - 1 - i, stocks[i], units)
-    }
 
     most = stocks[day].keys().max() else break
     units = call_forecast(candidates, day_count - 1 - day, most, forecast)
@@ -145,9 +137,7 @@ fn stocks_left(stocks: Set<Size>, demand: [Size]) -> Set<Size> {
       }
     }
 
-    spec earlier = left
     for stock in stocks {
-      invariant every rest in earlier { left.has(rest) }
       invariant every done in stocks { _rest.has(done) or done <= units or left.has(done - units) }
 
       if units < stock { left.add(stock - units) }

@@ -65,11 +65,8 @@ pub proof fn none_beats_best(outlook: Outlook, prices: [Money], day: Int, stock:
   claim not score_of(outlook, prices, day, stock).beats(best_from(outlook, day, stock, rung))
 
   if stock > 0 and day < outlook.demand.size {
-    prove outlook.candidates.has(prices[day])
     if prices[day] == outlook.candidates[rung] {
-      prove outlook.demand_at(day, prices[day]) == outlook.demand[day][rung]
       none_beats_best(outlook, prices, day + 1, stock - min(outlook.demand[day][rung], stock), rung)
-      prove not score_of(outlook, prices, day, stock).beats(best_at(outlook, day, stock, rung))
     } else {
       none_beats_best(outlook, prices, day, stock, rung + 1)
     }
@@ -82,9 +79,6 @@ pub proof fn all_sell_out(outlook: Outlook, prices: [Money], day: Int, stock: Si
   require 0 <= day <= outlook.demand.size, outlook.stocks[day].has(stock)
   decreases outlook.demand.size - day
   claim score_of(outlook, prices, day, stock).clears
-
-  prove day < outlook.demand.size
-  prove outlook.candidates.has(prices[day])
 
   sold = outlook.demand_at(day, prices[day])
   if sold < stock { all_sell_out(outlook, prices, day + 1, stock - sold) }

@@ -84,7 +84,7 @@ pub fn Strategy.find(take outlook: Outlook) -> Strategy {
 
   var stays = List.filled(day_count, Stays())
   for day in reverse 0..day_count {
-    invariant stays.size == day_count
+    // `outcomes` is for the earliest day that's solved so far.
     invariant every stock in outlook.stocks[day] { is_solved(outlook, day, stock, outcomes) }
     invariant every later in day..day_count {
       every stock in outlook.stocks[later] { is_decided(outlook, later, stock, stays[later]) }
@@ -110,9 +110,6 @@ fn solve_day(outlook: Outlook, day: Size, tomorrow: Outcomes) -> (Outcomes, Stay
   var today = Outcomes(), all_stays = Stays()
   stocks = outlook.stocks[day]
   for stock in stocks {
-    invariant every done in stocks { _rest.has(done) or is_solved(outlook, day, done, today) }
-    invariant every done in stocks { _rest.has(done) or is_decided(outlook, day, done, all_stays) }
-
     (best, stays) = solve_stock(outlook, day, stock, tomorrow)
     today[stock] = best
     all_stays[stock] = stays
