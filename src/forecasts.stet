@@ -84,6 +84,9 @@ pub fn ask(item: Str, candidates: [Money], days_left: Size, remaining: Size) -> 
   claim if succeeds { result.size == candidates.size }
   claim if succeeds { model_said(item, candidates, days_left, remaining, result) }
 
+  // An item is only said to have no history if Python said so.
+  claim if fails ModelFailure.no_history { Demand.forecast(item: item) returned :ok(none) }
+
   match with_model(model => model.forecast(item, candidates, days_left, remaining)) {
     :ok(some(forecasts)) => forecasts.map(units => Size(units))
     :ok(none) => fail ModelFailure.no_history

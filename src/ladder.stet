@@ -5,7 +5,7 @@ part ladder_lemmas
 
 import time
 import ./lots { Lot }
-import ./outlook { Outlook, was_forecast }
+import ./outlook { Outlook, forecast_failed, was_forecast }
 import ./prices { Ending, Money, is_permitted }
 import ./scores { Score, best_from, score_of }
 import ./search { Strategy }
@@ -154,6 +154,11 @@ pub fn Ladder.plan<E>(
   claim (fails Unplannable.expired) == (lot.quantity > 0 and lot.sell_by < today)
   claim (fails Unplannable.no_price)
     == (lot.quantity > 0 and today <= lot.sell_by and not has_price(lot, endings))
+
+  // Any other lot gets a ladder, unless one of its forecasts failed.
+  claim if lot.quantity > 0 and today <= lot.sell_by and has_price(lot, endings) {
+    fails == forecast_failed()
+  }
 
   if lot.quantity == 0 { fail Unplannable.no_units }
   if lot.sell_by < today { fail Unplannable.expired }

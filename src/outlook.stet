@@ -68,6 +68,8 @@ pub fn Outlook.gather<E>(
     result.quantity == quantity and result.salvage == salvage and result.candidates == candidates
   }
 
+  claim fails == forecast_failed()
+
   // It covers every day, unless every ladder has sold out sooner.
   claim if succeeds {
     result.demand.size <= day_count
@@ -104,6 +106,8 @@ fn call_forecast<E>(
 ) -> List<Size> {
   forecast(candidates, days_left, remaining)
 }
+
+pub spec fn forecast_failed() -> Bool { call_forecast failed _ }
 
 // The model gave `demand` for these prices and this day, when told the largest of the `stocks`.
 pub spec fn was_forecast(
