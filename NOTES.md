@@ -10,8 +10,12 @@
 - **May a price equal salvage?** The spec says both "stay above" and "no price falls below". It may.
 - **Do two lots of one item share its shoppers?** Each is planned as if it were alone on the shelf,
   so their forecasts together may be too high.
+- **What if the model keeps crashing?** Rule 6 is read as being about occasional crashes. A load or a
+  forecast is given up after three in a row. Nor can the program recover if Python is killed as it
+  first starts, since the runtime does that before main. Each case is reported (see Other rules).
 - **How large may a lot be?** The spec sets no limit, but without one a mistyped price, quantity or
-  date could use up memory and end the run. A lot that takes over 1 GB to plan is reported instead.
+  date could use up memory and end the run. A lot that takes over 1 GB to plan is reported instead,
+  though it can take most of a minute to get that far.
 
 ## Rules that must always hold
 1. A price never goes up, from today's shelf price or from the day before.

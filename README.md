@@ -34,25 +34,45 @@ exits with 2 for bad options or input, and with 3 if output was lost.
 
 5,000 lots with a year's history of 500 items take about 3 seconds. A lot's time and memory grow with
 its units, days and permitted prices multiplied together: 100,000 units over 30 days at 30 prices
-take 4 seconds and 320 MB.
+take 4 seconds and 320 MB. A lot that would take over 1 GB gets no ladder, and the run carries on.
 
 ## What's proved
 For every ladder that's planned, whatever the model forecasts:
 - No price is above the lot's current price, or the day before's.
 - No price is below salvage or is zero, and every price has a permitted ending.
-- A day never sells a negative number of units or more than remain, and every unit is sold or left.
-- It has no day before today or after the sell-by date, and ends only on that date or when sold out.
 - Rounding goes down to the nearest permitted price, or holds the previous one rather than cross
   salvage. The candidates are exactly the permitted prices from the current price down to salvage.
+- It starts today, has each day once and in order, and ends only on the sell-by date or when sold out.
+- A day sells what Python forecast for that item, day and price, or all that remains if that's less.
+  That's never negative, and every unit is sold or left.
+- Its return is its takings, plus salvage for what's left, less the lot's cost.
+- It's the best ladder on those forecasts. If any prices that keep these rules would clear the lot,
+  it does, and none of those bring in more. If none would, no prices that keep them bring in more.
+
+For every lot that's been read:
+- It's said to have no units, to be past its date or to have no permitted price just when that's
+  true, and to have no history only if Python said so. Any other lot gets a ladder, unless one of its
+  forecasts fails or it runs out of memory.
+- The search and the return can't panic or overflow.
+- Once the model is loaded, each lot is either printed or reported, once, and the exit code is 1 just
+  when one was reported. That holds for a run that reaches its end, and lost output is the only
+  failure that cuts one short.
+
+The proofs start from the lots, endings and date as they were read, and stop at the ladder that's
+handed over to be written as CSV. They say nothing about Python's code, or about how long a run takes.
 
 ## What's checked at run time
-Each answer from Python must have one forecast for each price, between zero and the units that it was
-told remain. Otherwise the lot gets no ladder.
+- Each answer from Python must have one forecast for each price, between zero and the units that it
+  was told remain. Otherwise the lot gets no ladder.
+- A lot's planning is stopped at 1 GB, or at any panic, and the lot is reported. That limit doesn't
+  cover Python's own memory.
 
 ## What's only tested
-- That the ladder is the best one, which is compared with trying every ladder on small lots, for
-  generated endings and shelf prices and up to 100 candidates, and that a lot only goes without one for the reason that's given.
 - That a crash changes no ladder, by killing the real Python process during the first load, during
-  a reload, and between and during forecasts.
-- The model's fit, reading the input, working out the return and printing. The model hasn't been
-  tried on a real store's sales.
+  a reload, and between and during forecasts. A kill as Python first starts, before it's given
+  anything, still ends the run with 2.
+- That the reason is right when the model fails or a lot is too large, and the wording of each report.
+- That of equally good ladders, the one that keeps a higher price for longer wins. The whole ladder is
+  compared with trying every one, for generated endings and shelf prices, and up to 100 candidates.
+- The model's fit, reading the input and writing the rows. The model hasn't been tried on a real
+  store's sales.
