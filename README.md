@@ -34,7 +34,8 @@ exits with 2 for bad options or input, and with 3 if output was lost.
 
 5,000 lots with a year's history of 500 items take about 3 seconds. A lot's time and memory grow with
 its units, days and permitted prices multiplied together: 100,000 units over 30 days at 30 prices
-take 4 seconds and 320 MB. A lot that would take over 1 GB gets no ladder, and the run carries on.
+take about 2 seconds and 220 MB, depending on demand. A lot that would take over 1 GB gets no ladder,
+and the run carries on.
 
 ## What's proved
 For every ladder that's planned, whatever the model forecasts:

@@ -30,7 +30,7 @@ const some_lots_skipped: u8 = 1
 const could_not_start: u8 = 2
 const output_lost: u8 = 3
 
-// That's three times what 100,000 units take over 30 days, at 30 prices.
+// That's several times what 100,000 units take over 30 days, at 30 prices.
 const max_bytes_per_lot = 1 << 30
 
 type Stopped { reason: tasks.StopReason }
