@@ -26,6 +26,41 @@ test "an item that has only had one price is assumed to sell more when it's chea
   expect load([kale(2.00, 3, 10)]).forecast("kale", [2.00, 1.00], 0, 99) == :ok([10, 21])
 }
 
+// A day's sales of kale at `price`, with more in stock than could ever sell.
+fn daily_demand(model: Model, price: Money, days_left: Size) -> Int {
+  :ok(some([units])) =
+    model.forecast("kale", [price], days_left, 1 << 40) else panic("kale has a history")
+  units
+}
+
+test "the ups and downs of a few fresh days don't make a rush on the sell-by date" {
+  model = load(
+    [
+      (9, 310),
+      (8, 240),
+      (7, 290),
+      (6, 220),
+      (5, 390),
+      (9, 250),
+      (8, 330),
+      (7, 270),
+      (6, 380),
+      (5, 340),
+    ].map(((days_left, sold)) => kale(2.49, Size(days_left), Size(sold)))
+  )
+
+  expect 150 < daily_demand(model, 2.49, days_left: 0) < 600
+}
+
+test "one slow day at a small discount doesn't show that markdowns fail" {
+  var history = [(2, 310), (1, 240), (0, 290), (2, 220), (1, 390), (0, 350)].map(
+    ((days_left, sold)) => kale(2.49, Size(days_left), Size(sold))
+  )
+  history.push(kale(2.29, 1, 240))
+  model = load(history)
+  expect daily_demand(model, 1.49, days_left: 0) > daily_demand(model, 2.49, days_left: 0) * 5 / 4
+}
+
 test "a forecast stops at the units remaining" {
   model = load([kale(2.00, 3, 10)])
   expect model.forecast("kale", [2.00, 1.00], 0, 15) == :ok([10, 15])
