@@ -1,4 +1,5 @@
 // These tests run the real Python.
+import random
 
 fn load(history: [Sale]) -> Model {
   :ok(model) = Model.load(history) else panic("the model didn't load")
@@ -59,6 +60,49 @@ test "one slow day at a small discount doesn't show that markdowns fail" {
   history.push(kale(2.29, 1, 240))
   model = load(history)
   expect daily_demand(model, 1.49, days_left: 0) > daily_demand(model, 2.49, days_left: 0) * 5 / 4
+}
+
+// The true demand that a made-up history is drawn from. `usual` is for a fresh lot at 2.49.
+type Shoppers { usual: F64, price_effect: F64, age_effect: F64 }
+
+fn Shoppers.demand(self, price: Money, days_left: Size) -> F64 {
+  discount = 1.0 - F64(price.units) / 249.0
+  @usual * (@age_effect / F64(1 + days_left) - @price_effect * discount).exp()
+}
+
+// Draws 100 histories, in which any day may sell up to half more or less than its true demand.
+// Returns how many of them forecast the sell-by date to within `factor`, at 2.49 and at 1.49.
+fn Shoppers.close_forecasts(self, days: Int, prices: [Price], ages: [Size], factor: F64) -> Int {
+  var rng = random.new(1), close = 0
+  for _ in 0..100 {
+    var history = List<Sale>()
+    for _ in 0..days {
+      price = prices[rng.below(prices.size)]
+      days_left = ages[rng.below(ages.size)]
+      sold = @demand(price, days_left) * (0.5 + rng.float())
+      history.push(kale(price, days_left, Size(sold.round().to_int() else panic("it's finite"))))
+    }
+
+    model = load(history)
+    tried: List<Money> = [2.49, 1.49]
+    ratios = tried.map(price => F64(daily_demand(model, price, 0)) / @demand(price, 0))
+    if ratios.all(ratio => 1.0 / factor < ratio < factor) { close += 1 }
+  }
+
+  close
+}
+
+test "a noisy history that shows little gives sane forecasts, however busy the item is" {
+  shoppers = Shoppers { usual: each(30.0, 300.0, 3000.0), price_effect: -1.5, age_effect: 0.0 }
+  days = each(4, 14, 60)
+  expect shoppers.close_forecasts(days, [2.49, 2.49, 2.49, 2.29], [5, 6, 7, 8, 9], factor: 2.0)
+    >= 75
+}
+
+test "a noisy history that shows a lot is learned from, however busy the item is" {
+  (price_effect, age_effect) = each((-0.5, 0.5), (-3.0, -1.0))
+  shoppers = Shoppers { usual: each(30.0, 3000.0), price_effect, age_effect }
+  expect shoppers.close_forecasts(200, [2.49, 1.99, 1.49], [0, 1, 2, 3, 4], factor: 1.2) >= 95
 }
 
 test "a forecast stops at the units remaining" {
