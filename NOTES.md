@@ -35,6 +35,8 @@
 - The model is asked once for each day of a lot, and is told the most units that could remain by
   then. A ladder that has fewer left sells at most those.
 - Where an item's history doesn't show how price affects it, 10% off is taken to sell about 16% more.
+  Where it doesn't show how age does, age is taken not to matter. The shorter the history, and the
+  more its days vary, the closer the forecasts stay to those defaults.
 - A lot gets no ladder if it has no units, its date has passed or its item has no history. Items are
   matched by their exact names.
 - A forecast that crashes the model is tried three times in all, and then its lot gets no ladder. An

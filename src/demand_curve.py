@@ -9,8 +9,11 @@ import math
 from dataclasses import dataclass
 
 # What the two effects are taken to be where the history doesn't show them, as when an item has only
-# had one price. They weigh about as much as a few sales, so real evidence soon outweighs them.
+# had one price. They weigh about as much as a few days' sales, so real evidence soon outweighs them.
 PRIOR_EFFECTS = (-1.5, 0.0)
+
+# How far a day's sales are taken to stray from the curve, until there are enough days to tell.
+PRIOR_SWING = 0.3
 
 TOLERANCE = 1e-7
 MAX_STEPS = 200
@@ -31,9 +34,8 @@ class DemandCurve:
         if not any(sold):
             return DemandCurve(usual_price, -math.inf, PRIOR_EFFECTS)
 
-        effects = _fit_effects(points, sold)
-        _, log_total = _shares(points, effects)
-        return DemandCurve(usual_price, math.log(sum(sold)) - log_total, effects)
+        effects = _fit_effects(points, sold, _dispersion(points, sold))
+        return DemandCurve(usual_price, _level(points, sold, effects), effects)
 
     def units_sold(self, price, days_left, remaining):
         """One day's sales, to the nearest whole unit, from a stock of `remaining`."""
@@ -65,25 +67,49 @@ def _shares(points, effects):
     return [weight / total for weight in weights], top + math.log(total)
 
 
-def _fit_effects(points, sold):
+def _level(points, sold, effects):
+    """The best level, which makes the predicted total equal the real one."""
+    _, log_total = _shares(points, effects)
+    return math.log(sum(sold)) - log_total
+
+
+def _dispersion(points, sold):
+    """How many units sold count as one piece of evidence.
+
+    Poisson regression takes each sale to be independent, but weather and weekdays move a whole day's
+    sales together. Unless that's allowed for, a busy item's ups and downs look like strong effects.
+    """
+    effects = _fit_effects(points, sold, dispersion=1)
+    level = _level(points, sold, effects)
+    deviance = 2 * math.fsum(
+        units * (math.log(units) - level - _dot(effects, point)) for point, units in zip(points, sold) if units
+    )
+
+    # The curve's three numbers can fit three days exactly, and the prior swing counts as one more day.
+    spare_days = max(len(sold) - 3, 0)
+    return max((deviance + PRIOR_SWING**2 * sum(sold) / len(sold)) / (spare_days + 1), 1)
+
+
+def _fit_effects(points, sold, dispersion):
     """Finds the likeliest effects by Newton's method.
 
-    The best level always makes the predicted total equal the real one, so only the effects are
-    searched for. The prior makes the loss strictly convex, so it has exactly one minimum.
+    The best level follows from the effects, so only those are searched for. The prior makes the loss
+    strictly convex, so it has exactly one minimum.
     """
     total = sum(sold)
     observed = _mean(points, [units / total for units in sold])
+    weight = total / dispersion
 
     def loss(effects):
         _, log_total = _shares(points, effects)
-        return total * (log_total - _dot(effects, observed)) + math.dist(effects, PRIOR_EFFECTS) ** 2 / 2
+        return weight * (log_total - _dot(effects, observed)) + math.dist(effects, PRIOR_EFFECTS) ** 2 / 2
 
     def newton_step(effects):
         shares, _ = _shares(points, effects)
         mean = _mean(points, shares)
-        gx, gy = (total * (mean[i] - observed[i]) + effects[i] - PRIOR_EFFECTS[i] for i in (0, 1))
+        gx, gy = (weight * (mean[i] - observed[i]) + effects[i] - PRIOR_EFFECTS[i] for i in (0, 1))
         xx, xy, yy = (
-            total * math.fsum(s * (p[i] - mean[i]) * (p[j] - mean[j]) for p, s in zip(points, shares))
+            weight * math.fsum(s * (p[i] - mean[i]) * (p[j] - mean[j]) for p, s in zip(points, shares))
             for i, j in ((0, 0), (0, 1), (1, 1))
         )
 
