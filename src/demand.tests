@@ -62,6 +62,11 @@ test "one slow day at a small discount doesn't show that markdowns fail" {
   expect daily_demand(model, 1.49, days_left: 0) > daily_demand(model, 2.49, days_left: 0) * 5 / 4
 }
 
+test "an item that sold best in its dearest weeks isn't forecast to sell more at a higher price" {
+  model = load(List.filled(14, kale(3.99, 2, 40)) + List.filled(14, kale(3.49, 2, 20)))
+  expect model.forecast("kale", [5.99, 3.99, 1.99], 2, 300) == :ok([30, 30, 30])
+}
+
 // The true demand that a made-up history is drawn from. `usual` is for a fresh lot at 2.49.
 type Shoppers { usual: F64, price_effect: F64, age_effect: F64 }
 
