@@ -139,6 +139,17 @@ test "any history gives forecasts in range" (
     is :ok(some(_))
 }
 
+type Cents = Int where 1 <= it <= 999
+type Age = Int where 0 <= it <= 14
+type Sold = Int where 0 <= it <= 500
+type Days = List<(Cents, Age, Sold)> where it.size > 0
+
+test "whatever the history, a higher price never sells more" (days: Days, days_left: Age) {
+  model = load(days.map(((cents, age, sold)) => kale(Price(Money.units(cents)), age, sold)))
+  rising: List<Money> = [0.29, 0.99, 2.49, 4.99, 9.99, 19.99]
+  expect rising.map(price => daily_demand(model, price, days_left)).reversed().is_sorted()
+}
+
 test "the history is read from CSV" {
   header = "item,price,days_left,sold\n"
   expect parse_history(header + "kale, 2.49,3,12\n") == [kale(2.49, 3, 12)]
