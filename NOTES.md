@@ -8,6 +8,9 @@
   rounding crosses salvage, and holding 1.20 would break the rule on endings. Such a lot gets no
   ladder and is reported, and so is one that's already priced below salvage.
 - **May a price equal salvage?** The spec says both "stay above" and "no price falls below". It may.
+- **What if an item clearly sold more at higher prices,** as when it was dearest in a busy season? Its
+  price is taken to have no effect, so it's never marked down, even if most of a lot will be left.
+  The alternative is to mark it down as if its history showed nothing about price (see Other rules).
 - **Do two lots of one item share its shoppers?** Each is planned as if it were alone on the shelf,
   so their forecasts together may be too high.
 - **What if the model keeps crashing?** Rule 6 is read as being about occasional crashes. A load or a
@@ -31,6 +34,7 @@
 - The first day may already be a markdown, and the sell-by date is a selling day.
 - Of ladders that are equally good, the one that keeps a higher price for longer wins.
 - Cost is already spent, so it changes the return that's shown but never a price.
+- A higher price is never forecast to sell more.
 - Forecasts are rounded to whole units, so an item that sells under half a unit a day sells none.
 - The model is asked once for each day of a lot, and is told the most units that could remain by
   then. A ladder that has fewer left sells at most those.

@@ -34,7 +34,15 @@ class DemandCurve:
         if not any(sold):
             return DemandCurve(usual_price, -math.inf, PRIOR_EFFECTS)
 
-        effects = _fit_effects(points, sold, _dispersion(points, sold))
+        dispersion = _dispersion(points, sold)
+        effects = _fit_effects(points, sold, dispersion)
+
+        # Dear days that sold more were busy for some other reason, such as a holiday. Of the curves
+        # that don't rise with the price, the likeliest is then one that ignores it.
+        if effects[0] > 0:
+            _, age_effect = _fit_effects([(0, age) for _, age in points], sold, dispersion)
+            effects = 0.0, age_effect
+
         return DemandCurve(usual_price, _level(points, sold, effects), effects)
 
     def units_sold(self, price, days_left, remaining):
