@@ -67,6 +67,19 @@ test "a lot whose forecast fails is reported, and the rest still are planned" wi
   })
 }
 
+test "a date that's typed as a price is reported without troubling the model" with scenarios {
+  with_lots("A,kale,5,1.00,0.50,20270109,2027-01-09\n" + kale, () => {
+    expect run_command(arguments) == CommandResult {
+      exit_code: 1,
+      stdout: report.header + kale_rows,
+      stderr: "markdown: lot A has no ladder: its price is too far above its salvage value to plan\n",
+    }
+  })
+
+  // Those are for the other lot's three days.
+  expect demand.Demand.forecast.calls.size == 3
+}
+
 test "a model that can't be loaded stops the run before anything is printed" with scenarios {
   demand.Demand.load.answer_next(:failed(glue.LibraryError { message: "MemoryError" }))
   with_lots(kale, () => {
