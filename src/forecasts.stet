@@ -81,6 +81,7 @@ pub fn load() {
 
 // Returns the units that would sell in a day at each of the `candidates`.
 pub fn ask(item: Str, candidates: [Money], days_left: Size, remaining: Size) -> List<Size> {
+  require candidates.size <= prices.max_candidates
   claim if succeeds { result.size == candidates.size }
   claim if succeeds { model_said(item, candidates, days_left, remaining, result) }
 

@@ -64,6 +64,7 @@ pub fn Outlook.gather<E>(
   forecast: fn([Money], Size, Size) -> List<Size> fails E,
 ) -> Outlook {
   proved require quantity > 0 and fits(quantity, salvage, candidates) and is_falling(candidates)
+  proved require candidates.size <= prices.max_candidates
   claim if succeeds {
     result.quantity == quantity and result.salvage == salvage and result.candidates == candidates
   }
@@ -104,6 +105,8 @@ fn call_forecast<E>(
   remaining: Size,
   forecast: fn([Money], Size, Size) -> List<Size> fails E,
 ) -> List<Size> {
+  proved require candidates.size <= prices.max_candidates
+
   forecast(candidates, days_left, remaining)
 }
 

@@ -6,6 +6,10 @@ pub type Money = Decimal(2)
 // The cents that a price may end in.
 pub type Ending = Int where 0 <= it <= 99
 
+// The most prices that the model may be asked about at once. Python's memory has no limit, and each
+// price takes some 150 bytes of it.
+pub const max_candidates = 1_000_000
+
 // A store's endings, which are written as in 99,49,29.
 pub data Endings { cents: List<Ending> }
 
