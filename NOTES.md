@@ -18,7 +18,8 @@
   first starts, since the runtime does that before main. Each case is reported (see Other rules).
 - **How large may a lot be?** The spec sets no limit, but without one a mistyped price, quantity or
   date could use up memory and end the run. A lot that takes over 1 GB to plan is reported instead,
-  though it can take most of a minute to get that far.
+  though it can take most of a minute to get that far. So is one whose price is 10,000.00 or more
+  above its salvage value, since the model would run out of memory on so many prices.
 
 ## Rules that must always hold
 1. A price never goes up, from today's shelf price or from the day before.

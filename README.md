@@ -35,7 +35,7 @@ exits with 2 for bad options or input, and with 3 if output was lost.
 5,000 lots with a year's history of 500 items take about 3 seconds. A lot's time and memory grow with
 its units, days and permitted prices multiplied together: 100,000 units over 30 days at 30 prices
 take about 2 seconds and 220 MB, depending on demand. A lot that would take over 1 GB gets no ladder,
-and the run carries on.
+and nor does one whose price is 10,000.00 or more above salvage. The run carries on.
 
 ## What's proved
 For every ladder that's planned, whatever the model forecasts:
@@ -51,9 +51,10 @@ For every ladder that's planned, whatever the model forecasts:
   it does, and none of those bring in more. If none would, no prices that keep them bring in more.
 
 For every lot that's been read:
-- It's said to have no units, to be past its date or to have no permitted price just when that's
-  true, and to have no history only if Python said so. Any other lot gets a ladder, unless one of its
-  forecasts fails or it runs out of memory.
+- It's said to have no units, to be past its date, to be priced too far above salvage or to have no
+  permitted price just when that's true, and to have no history only if Python said so. Any other lot
+  gets a ladder, unless one of its forecasts fails or it runs out of memory.
+- Python is never asked about more than a million prices at once.
 - The search and the return can't panic or overflow.
 - Once the model is loaded, each lot is either printed or reported, once, and the exit code is 1 just
   when one was reported. That holds for a run that reaches its end, and lost output is the only

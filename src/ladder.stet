@@ -77,6 +77,9 @@ spec fn has_price(lot: Lot, endings: [Ending]) -> Bool {
   any price: Money { is_allowed(price, lot, endings) }
 }
 
+// Whatever the endings, the model can be asked about every permitted price of such a lot.
+spec fn is_in_reach(lot: Lot) -> Bool { lot.price - lot.salvage < 10_000.00 }
+
 spec fn keeps_rules(daily: [Money], lot: Lot, endings: [Ending]) -> Bool {
   every price in daily { is_allowed(price, lot, endings) }
     and every day in 1..daily.size { daily[day] <= daily[day - 1] }
@@ -93,6 +96,7 @@ pub table Unplannable | message: LogLine {
   no_units            | "it has no units"
   expired             | "its sell-by date has passed"
   no_price            | "no permitted price lies between its salvage value and its current price"
+  price_too_high      | "its price is too far above its salvage value to plan"
 }
 
 Unplannable is Shown {
@@ -152,16 +156,27 @@ pub fn Ladder.plan<E>(
   // A lot is refused just when the reason that's given is true.
   claim (fails Unplannable.no_units) == (lot.quantity == 0)
   claim (fails Unplannable.expired) == (lot.quantity > 0 and lot.sell_by < today)
+  claim (fails Unplannable.price_too_high)
+    == (lot.quantity > 0 and today <= lot.sell_by and not is_in_reach(lot))
   claim (fails Unplannable.no_price)
-    == (lot.quantity > 0 and today <= lot.sell_by and not has_price(lot, endings))
+    == (lot.quantity > 0
+      and today <= lot.sell_by
+      and is_in_reach(lot)
+      and not has_price(lot, endings))
 
   // Any other lot gets a ladder, unless one of its forecasts failed.
-  claim if lot.quantity > 0 and today <= lot.sell_by and has_price(lot, endings) {
+  claim if lot.quantity > 0
+      and today <= lot.sell_by
+      and is_in_reach(lot)
+      and has_price(lot, endings) {
     fails == forecast_failed()
   }
 
   if lot.quantity == 0 { fail Unplannable.no_units }
   if lot.sell_by < today { fail Unplannable.expired }
+
+  // There's at most one candidate for each cent. It would take minutes just to list too many.
+  if (lot.price - lot.salvage).units >= prices.max_candidates { fail Unplannable.price_too_high }
   candidates = prices.candidates(lot.price, lot.salvage, endings)
   if candidates.is_empty() { fail Unplannable.no_price }
 

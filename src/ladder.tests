@@ -86,6 +86,12 @@ test "some lots can't have a ladder" {
   expect plan_steady(Lot { ..lot, price: 0.49 }, []) fails Unplannable.no_price
 }
 
+test "a price may be up to 9,999.99 above salvage" {
+  lot = Lot { ..kale(5, days: 1), salvage: 0.99, price: 10_000.98 }
+  expect plan_steady(lot, List.filled(30_000, Size(5))).prices() == [10_000.49]
+  expect plan_steady(Lot { ..lot, price: 10_000.99 }, []) fails Unplannable.price_too_high
+}
+
 // A slow model, from the spec's words: try every falling run of prices, and keep the best.
 type Trial { cents: List<Int> = [], left: Int, takings: Int = 0 }
 

@@ -65,6 +65,7 @@ fn round_or_hold(target: Money, previous: Money, salvage: Money, endings: [Endin
 // Returns every permitted price from `current` down to `salvage`, highest first.
 pub fn candidates(current: Money, salvage: Money, endings: [Ending]) -> List<Money> {
   claim every price in result { salvage <= price <= current and is_permitted(price, endings) }
+  claim result.size <= max(current.units - salvage.units + 1, 0)
   claim every i in 0..result.size {
     every j in i + 1..result.size { result[j] < result[i] }
   }
