@@ -11,6 +11,7 @@ import ./demand
 import ./forecasts
 import ./ladder { Ladder }
 import ./lots { Lot }
+import ./outlook
 import ./prices { Ending, Endings }
 import ./report
 
@@ -72,20 +73,34 @@ fn print(text: Str) {
   }
 }
 
+fn plan_with_model(lot: Lot, endings: [Ending], today: time.Date) -> Ladder {
+  proved require lot.is_countable()
+
+  // The planner is never given a forecast that isn't Python's answer for this lot's item.
+  claim not any outlook.call_forecast(candidates, days_left, remaining, _) returned units {
+    not forecasts.model_said(lot.item, candidates, days_left, remaining, units)
+  }
+
+  Ladder.plan(lot, endings, today, (candidates, days_left, remaining) => {
+    claim if succeeds {
+      forecasts.model_said(lot.item, candidates, days_left, remaining, result)
+    }
+
+    forecasts.ask(lot.item, candidates, days_left, remaining)
+  })
+}
+
 // A mistyped price, quantity or date can make a search of any size, which mustn't end the run.
 fn plan_lot(lot: Lot, endings: [Ending], today: time.Date, max_bytes: Int) -> Ladder {
   proved require lot.is_countable()
   claim if succeeds { result.lot == lot and result.endings == endings }
   claim if succeeds { time.days_between(today, result.steps[0].date) == 0 }
 
-  tasks.isolated(limits: tasks.Limits { memory: max_bytes }, count_nested: false, () => {
-    Ladder.plan(lot, endings, today, (candidates, days_left, remaining) => {
-      claim if succeeds {
-        forecasts.model_said(lot.item, candidates, days_left, remaining, result)
-      }
+  // Unless its planning was stopped, a lot is only refused by the planner.
+  claim if fails and not (fails Stopped) { Ladder.plan(lot, endings, today) failed _ }
 
-      forecasts.ask(lot.item, candidates, days_left, remaining)
-    })
+  tasks.isolated(limits: tasks.Limits { memory: max_bytes }, count_nested: false, () => {
+    plan_with_model(lot, endings, today)
   }) catch tasks.StopReport(stop) {
     fail Stopped { reason: stop.reason }
   }
@@ -127,8 +142,13 @@ fn print_ladders(department: [Lot], endings: [Ending], today: time.Date) -> u8 {
     result == if report_skipped called { some_lots_skipped } else { 0 }
   }
 
+  // What's printed keeps this store's endings, and starts today.
+  claim before print_ladder(ladder) {
+    ladder.endings == endings and time.days_between(today, ladder.steps[0].date) == 0
+  }
+
   // A lot is only skipped if its planning failed, and only lost output ends the run early.
-  claim before report_skipped(skipped, _) { plan_lot(skipped) failed _ }
+  claim before report_skipped(skipped, _) { plan_lot(skipped, endings, today) failed _ }
   claim if fails { print failed _ }
 
   print(report.header)
@@ -148,6 +168,15 @@ fn print_ladders(department: [Lot], endings: [Ending], today: time.Date) -> u8 {
 }
 
 fn run(options: Options) -> u8 {
+  // All the lots that were read are planned, with the options that were given.
+  claim before print_ladders(department, endings, today) {
+    (any lots.parse(_) returned parsed { parsed == department })
+      and endings == options.endings.cents
+      and if options.today is some(given) { today == given } else { local_date returned today }
+  }
+
+  claim if succeeds { print_ladders returned result }
+
   today = options.today else local_date()
   department = read_input(options.lots, text => lots.parse(text))
   history = read_input(options.history, text => demand.parse_history(text))
