@@ -32,7 +32,7 @@ tmp/main.foreign beside the program.
 It exits with 1 if some lots got no ladder, and names each on standard error with the reason. It
 exits with 2 for bad options or input, and with 3 if output was lost.
 
-5,000 lots with a year's history of 500 items take about 3 seconds. A lot's time and memory grow with
+5,000 lots with a year's history of 500 items take 3 to 4 seconds. A lot's time and memory grow with
 its units, days and permitted prices multiplied together: 100,000 units over 30 days at 30 prices
 take about 2 seconds and 220 MB, depending on demand. A lot that would take over 1 GB gets no ladder,
 and nor does one whose price is 10,000.00 or more above salvage. The run carries on.
@@ -73,8 +73,11 @@ handed over to be written as CSV. They say nothing about Python's code, or about
 - That a crash changes no ladder, by killing the real Python process during the first load, during
   a reload, and between and during forecasts. A kill as Python first starts, before it's given
   anything, still ends the run with 2.
-- That the reason is right when the model fails or a lot is too large, and the wording of each report.
+- That a report gives the reason that was found, in the right words, and that the reason is right
+  when the model fails or a lot is too large.
 - That of equally good ladders, the one that keeps a higher price for longer wins. The whole ladder is
   compared with trying every one, for generated endings and shelf prices, and up to 100 candidates.
-- The model's fit, reading the input and writing the rows. The model hasn't been tried on a real
-  store's sales.
+- The model's fit, on noisy histories that are drawn from a known demand, and that a higher price is
+  never forecast to sell more. The model hasn't been tried on a real store's sales, and its forecasts
+  are rough at prices and ages far from those in the history.
+- Reading the input, giving Python the history, and writing the rows.
