@@ -58,7 +58,7 @@ For every lot that's been read:
 - The search and the return can't panic or overflow.
 - Once the model is loaded, each lot is either printed or reported, once, and the exit code is 1 just
   when one was reported. That holds for a run that reaches its end, and lost output is the only
-  failure that cuts one short.
+  error that the program stops for.
 
 The proofs start from the lots, endings and date as they were read, and stop at the ladder that's
 handed over to be written as CSV. They say nothing about Python's code, or about how long a run takes.

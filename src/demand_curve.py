@@ -90,7 +90,9 @@ def _dispersion(points, sold):
     effects = _fit_effects(points, sold, dispersion=1)
     level = _level(points, sold, effects)
     deviance = 2 * math.fsum(
-        units * (math.log(units) - level - _dot(effects, point)) for point, units in zip(points, sold) if units
+        units * (math.log(units) - level - _dot(effects, point))
+        for point, units in zip(points, sold)
+        if units
     )
 
     # The curve's three numbers can fit three days exactly, and the prior swing counts as one more day.
@@ -110,7 +112,8 @@ def _fit_effects(points, sold, dispersion):
 
     def loss(effects):
         _, log_total = _shares(points, effects)
-        return weight * (log_total - _dot(effects, observed)) + math.dist(effects, PRIOR_EFFECTS) ** 2 / 2
+        misfit = log_total - _dot(effects, observed)
+        return weight * misfit + math.dist(effects, PRIOR_EFFECTS) ** 2 / 2
 
     def newton_step(effects):
         shares, _ = _shares(points, effects)
