@@ -32,6 +32,11 @@ tmp/main.foreign beside the program.
 It exits with 1 if some lots got no ladder, and names each on standard error with the reason. It
 exits with 2 for bad options or input, and with 3 if output was lost.
 
+The forecasts have limits:
+- Each day's is in whole units, which is rough for items that sell about one a day or fewer.
+- Each lot is planned as if it were alone on the shelf. Lots of one item don't share its shoppers, so
+  together they're forecast to sell too much.
+
 5,000 lots with a year's history of 500 items take 3 to 4 seconds. A lot's time and memory grow with
 its units, days and permitted prices multiplied together: 100,000 units over 30 days at 30 prices
 take about 2 seconds and 220 MB, depending on demand. A lot that would take over 1 GB gets no ladder,
