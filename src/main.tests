@@ -4,23 +4,26 @@ import sim
 import server/scenarios { CommandResult, run_command, start_command }
 
 const lots_header = "lot,item,quantity,cost,salvage,price,sell_by\n"
+const history_header = "item,price,days_left,sold\n"
 
 // The model fits this as 10 a day at 1.99, 15 at 1.49, 17 at 1.29 and 21 at 0.99.
-const history = "item,price,days_left,sold\nkale,1.99,2,10\n"
+const history = history_header + "kale,1.99,2,10\n"
 const kale = "K1,kale,35,1.00,0.50,2.10,2027-01-09\n"
 
 const kale_rows = "K1,kale,2027-01-07,1.99,10,25,\nK1,kale,2027-01-08,1.99,10,15,\nK1,kale,2027-01-09,1.49,15,0,27.15\n"
 
 const arguments = "lots --history history --endings 99,49,29 --today 2027-01-07"
 
-fn with_lots(rows: Str, scene: fn()) {
+fn with_lots_and_history(rows: Str, sales: Str, scene: fn()) {
   scenarios.run(
     main,
     autostart: false,
-    files: [("lots", lots_header + rows), ("history", history)],
+    files: [("lots", lots_header + rows), ("history", sales)],
     scene,
   )
 }
+
+fn with_lots(rows: Str, scene: fn()) { with_lots_and_history(rows, history, scene) }
 
 test "each lot gets a ladder, and a spreadsheet won't run its name" with scenarios {
   with_lots(kale + "\"=2,b\",kale,12,1.00,1.60,1.99,2027-01-07\n", () => {
@@ -30,6 +33,55 @@ test "each lot gets a ladder, and a spreadsheet won't run its name" with scenari
         + `"'=2,b","kale","2027-01-07","1.99","10","2","11.10"`
         + "\n",
     }
+  })
+}
+
+const lettuce_history = history_header + """
+  lettuce,2.49,5,14
+  lettuce,2.49,3,12
+  lettuce,2.49,1,9
+  lettuce,1.99,2,17
+  lettuce,1.49,1,23
+  lettuce,0.99,0,26
+
+  """
+
+test "a lot isn't dumped at a loss just to sell out" with scenarios {
+  with_lots_and_history("L-1,lettuce,34,0.90,0.25,2.49,2027-01-07\n", lettuce_history, () => {
+    expect run_command(arguments)
+      == CommandResult { stdout: report.header + "L-1,lettuce,2027-01-07,1.49,18,16,0.22\n" }
+  })
+}
+
+test "a lot sells out only where that returns the most" with scenarios {
+  rows = """
+    K-1,kale,60,0.80,0.20,1.99,2027-01-08
+    K-2,kale,28,0.80,0.20,1.99,2027-01-08
+    K-7,kale,30,0.80,0.20,1.99,2027-01-08
+
+    """
+
+  ladders = """
+    K-1,kale,2027-01-07,1.49,15,45,
+    K-1,kale,2027-01-08,1.49,15,30,2.70
+    K-2,kale,2027-01-07,1.99,10,18,
+    K-2,kale,2027-01-08,1.49,15,3,20.45
+    K-7,kale,2027-01-07,1.49,15,15,
+    K-7,kale,2027-01-08,1.49,15,0,20.70
+
+    """
+
+  with_lots(rows, () => {
+    expect run_command(arguments) == CommandResult { stdout: report.header + ladders }
+  })
+}
+
+// At 1.99, 9 would sell and 10 go for salvage, which also returns 11.21.
+test "of equal returns, the ladder that sells out wins" with scenarios {
+  sales = history_header + "kale,1.99,3,9\n"
+  with_lots_and_history("K-3,kale,19,0.40,0.09,1.99,2027-01-07\n", sales, () => {
+    expect run_command("lots --history history --endings 99 --today 2027-01-07")
+      == CommandResult { stdout: report.header + "K-3,kale,2027-01-07,0.99,19,0,11.21\n" }
   })
 }
 
