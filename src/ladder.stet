@@ -37,16 +37,18 @@ pub type Ladder {
   // A day sells what's forecast for that day and that price, or all that remains if that's less.
   claim every day, step in @steps { sells_forecast(@outlook, day, step) }
 
-  // No other prices that keep the rules would clear the lot when these don't, or would do as well
-  // at clearing it and bring in more. Every price that they could use has a forecast.
+  // No other prices that keep the rules would bring in more, and none that bring in as much would
+  // sell out when these don't. Every price that they could use has a forecast.
   claim @outlook.salvage == @lot.salvage
   claim every price: Money {
     @outlook.candidates.has(price) == is_allowed(price, @lot, @endings)
   }
   claim every others: List<Money> {
     if keeps_rules(others, @lot, @endings) and others.size >= @outlook.demand.size {
-      not score_of(@outlook, others, 0, @lot.quantity)
-        .beats(score(@lot.quantity, @lot.salvage, @steps))
+      ours = score(@lot.quantity, @lot.salvage, @steps)
+      theirs = score_of(@outlook, others, 0, @lot.quantity)
+      theirs.income <= ours.income
+        and if theirs.income == ours.income and theirs.clears { ours.clears }
     }
   }
 

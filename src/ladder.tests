@@ -139,7 +139,7 @@ fn expect_best(lot: Lot, endings: [Ending], permitted: [Int], demand: [List<Unit
 
   salvage = lot.salvage.units
   best = every_ladder(lot.quantity, permitted, demand)
-      .max_by(trial => (trial.left == 0, trial.takings + salvage * trial.left, trial.cents))
+      .max_by(trial => (trial.takings + salvage * trial.left, trial.left == 0, trial.cents))
     else panic("holding the price is a ladder")
 
   expect ladder.steps.map(step => step.price.units) == best.cents
