@@ -1,11 +1,6 @@
 # Notes
 
 ## Open questions about the spec
-- **Does clearing a lot come before its return?** "Clears the lot at the best return" is read as yes.
-  Of the ladders that sell every unit, the one with the best return wins, even if a ladder that left
-  some for salvage would bring in more. Only when none sells out does return alone decide.
-  That can be costly: 34 of the example's lettuces on their last day all go at 0.49 and lose 13.94,
-  where 1.49 would leave 16 for salvage and make 0.22.
 - **What if an item clearly sold more at higher prices,** as when it was dearest in a busy season? Its
   price is taken to have no effect, so it's never marked down, even if most of a lot will be left.
   The alternative is to mark it down as if its history showed nothing about price (see Other rules).
@@ -16,14 +11,14 @@
 3. Every price ends in one of the store's endings. Rounding goes down to the nearest one, and if
    that would cross salvage, the previous price is held.
 4. A day's forecast is never negative, and never more than the units that remain.
-5. A ladder clears its lot if any ladder can, and no other that does brings in more. If none can,
-   no other ladder brings in more.
+5. No ladder that keeps rules 1 to 3 would return more than the one that's printed, counting salvage
+   for what's left. None that returns as much would sell out where it doesn't.
 6. An occasional crash of the model doesn't lose or change a ladder. A lot that gets no ladder is
    always reported.
 
 ## Other rules
 - The first day may already be a markdown, and the sell-by date is a selling day.
-- Of ladders that are equally good, the one that keeps a higher price for longer wins.
+- Of ladders that tie under rule 5, the one that keeps a higher price for longer wins.
 - Cost is already spent, so it changes the return that's shown but never a price.
 - A higher price is never forecast to sell more.
 - Each day's forecast is rounded to whole units, and no fraction is carried to the next day.

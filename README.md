@@ -1,21 +1,22 @@
 # Expiring produce markdown ladder
 
-Plans a daily ladder of prices for each lot of produce, so that it clears by its sell-by date at the
-best return. A demand model in Python, fitted to the store's past sales, forecasts what each price
-would sell. If the model crashes during a run, it's loaded again and the run carries on.
+Plans the daily ladder of prices that gets the best return from each lot of produce by its sell-by
+date, even if that leaves some for salvage. A demand model in Python, fitted to the store's past
+sales, forecasts what each price would sell. If the model crashes during a run, it's loaded again and
+the run carries on.
 
 Build it with `stet build`, which needs Python 3.11 or later and a C compiler. Keep the folder
 tmp/main.foreign beside the program.
 
     $ tmp/main example/lots.csv --history example/history.csv --endings 99,49,29 --today 2027-01-07
     lot,item,date,price,sold,left,return
-    L-101,lettuce,2027-01-07,1.99,18,42,
-    L-101,lettuce,2027-01-08,1.99,17,25,
-    L-101,lettuce,2027-01-09,1.99,16,9,
-    L-101,lettuce,2027-01-10,1.99,9,0,65.40
+    L-101,lettuce,2027-01-07,2.29,14,46,
+    L-101,lettuce,2027-01-08,1.99,17,29,
+    L-101,lettuce,2027-01-09,1.99,16,13,
+    L-101,lettuce,2027-01-10,1.99,12,1,67.86
     B-207,berries,2027-01-07,4.29,14,31,
-    B-207,berries,2027-01-08,3.99,15,16,
-    B-207,berries,2027-01-09,3.49,16,0,76.75
+    B-207,berries,2027-01-08,4.29,13,18,
+    B-207,berries,2027-01-09,4.29,12,6,77.31
     R-330,bread,2027-01-07,3.29,15,65,
     R-330,bread,2027-01-08,3.29,12,53,67.08
 
@@ -26,8 +27,8 @@ tmp/main.foreign beside the program.
   understate demand.
 - **`--today`** is the ladders' first day. Without it, that's the local date.
 - **In the output,** `sold` is the day's forecast and `left` is what then remains. `return`, on a
-  lot's last row, is its takings plus salvage for what's left, less its cost. No price would clear
-  the bread above, so 53 loaves go for salvage.
+  lot's last row, is its takings plus salvage for what's left, less its cost. Above, 3.49 on the
+  last day would sell more berries, but it returns more to leave 6 for salvage.
 
 It exits with 1 if some lots got no ladder, and names each on standard error with the reason. It
 exits with 2 for bad options or input, and with 3 if output was lost.
@@ -52,8 +53,8 @@ For every ladder that's planned, whatever the model forecasts:
 - A day sells what Python forecast for that item, day and price, or all that remains if that's less.
   That's never negative, and every unit is sold or left.
 - Its return is its takings, plus salvage for what's left, less the lot's cost.
-- It's the best ladder on those forecasts. If any prices that keep these rules would clear the lot,
-  it does, and none of those bring in more. If none would, no prices that keep them bring in more.
+- It's the best ladder on those forecasts. No prices that keep these rules would return more, and
+  none that return as much would sell out where it doesn't.
 
 For every lot that's been read:
 - It's said to have no units, to be past its date, to be priced too far above salvage or to have no
@@ -80,7 +81,7 @@ handed over to be written as CSV. They say nothing about Python's code, or about
   anything, still ends the run with 2.
 - That a report gives the reason that was found, in the right words, and that the reason is right
   when the model fails or a lot is too large.
-- That of equally good ladders, the one that keeps a higher price for longer wins. The whole ladder is
+- That any tie that's left goes to the ladder that keeps a higher price for longer. The whole ladder is
   compared with trying every one, for generated endings and shelf prices, and up to 100 candidates.
 - The model's fit, on noisy histories that are drawn from a known demand, and that a higher price is
   never forecast to sell more. The model hasn't been tried on a real store's sales, and its forecasts

@@ -36,14 +36,20 @@ test "a lot that will sell anyway isn't marked down, and its ladder ends when it
   ]
 }
 
-test "the price falls only as far and as soon as clearing the lot takes" {
+test "the price falls only as far and as soon as the best return takes" {
   ladder = plan_steady(kale(16, days: 3), [4, 8, 9, 20])
   expect ladder.prices() == [1.99, 1.99, 1.49]
   expect ladder.expected_return() == 11.84
 }
 
-test "clearing the lot comes before the return" {
-  expect plan_steady(kale(10, days: 1), [9, 9, 9, 10]).prices() == [0.99]
+test "the return comes before selling out" {
+  expect plan_steady(kale(10, days: 1), [9, 9, 9, 10]).prices() == [1.99]
+}
+
+test "selling out settles a tie, even at the salvage value" {
+  lot = Lot { ..kale(5, days: 2), salvage: 0.99 }
+  expect plan_steady(lot, [0, 0, 0, 5]).prices() == [1.99, 0.99]
+  expect plan_steady(lot, [0, 0, 0, 2]).prices() == [1.99, 1.99]
 }
 
 test "a lot that can't be cleared gets the best return, counting salvage" {

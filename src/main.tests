@@ -10,7 +10,7 @@ const history_header = "item,price,days_left,sold\n"
 const history = history_header + "kale,1.99,2,10\n"
 const kale = "K1,kale,35,1.00,0.50,2.10,2027-01-09\n"
 
-const kale_rows = "K1,kale,2027-01-07,1.99,10,25,\nK1,kale,2027-01-08,1.99,10,15,\nK1,kale,2027-01-09,1.49,15,0,27.15\n"
+const kale_rows = "K1,kale,2027-01-07,1.99,10,25,\nK1,kale,2027-01-08,1.99,10,15,\nK1,kale,2027-01-09,1.99,10,5,27.20\n"
 
 const arguments = "lots --history history --endings 99,49,29 --today 2027-01-07"
 

@@ -5,9 +5,9 @@ import ./prices { Money }
 // What the rest of a ladder achieves. The income is in cents, and includes any salvage.
 pub spec data Score { clears: Bool, income: Int }
 
-// Clearing the lot comes first, and then the money.
+// The money comes first, and selling out only settles a tie.
 pub spec fn Score.beats(self, other: Score) -> Bool {
-  if @clears == other.clears { @income > other.income } else { @clears }
+  if @income == other.income { @clears and not other.clears } else { @income > other.income }
 }
 
 pub spec fn Score.plus(self, takings: Int) -> Score { Score { ..self, income: @income + takings } }

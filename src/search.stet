@@ -6,9 +6,9 @@ import ./outlook { Outlook }
 import ./prices { Money }
 import ./scores { Score, best_at, best_from }
 
-// What the rest of a ladder achieves. Outcomes compare by their fields in order, so clearing the
-// lot comes before the money, which includes salvage for any units that are left.
-type Outcome { clears: Bool, income: Money }
+// What the rest of a ladder achieves. Outcomes compare by their fields in order, so the money,
+// which includes salvage for any units that are left, comes before selling out.
+type Outcome { income: Money, clears: Bool }
 
 Outcome is Ordered
 
