@@ -85,6 +85,38 @@ test "of equal returns, the ladder that sells out wins" with scenarios {
   })
 }
 
+// Two weeks of 40 a day at 3.99, and two of `sold` a day at 3.49.
+fn berries_history(sold: Int) -> Text {
+  history_header + "berries,3.99,2,40\n".repeat(14) + "berries,3.49,2,{sold}\n".repeat(14)
+}
+
+test "stock that sold best in its dearest weeks is still marked down" with scenarios {
+  ladder = """
+    B-1,berries,2027-01-07,3.29,36,264,
+    B-1,berries,2027-01-08,3.29,36,228,
+    B-1,berries,2027-01-09,3.29,36,192,151.32
+
+    """
+
+  with_lots_and_history("B-1,berries,300,1.00,0.50,3.99,2027-01-09\n", berries_history(20), () => {
+    expect run_command(arguments) == CommandResult { stdout: report.header + ladder }
+  })
+}
+
+test "stock whose history shows that a markdown helps only a little keeps its price"
+    with scenarios {
+  ladder = """
+    B-2,berries,2027-01-07,3.99,39,261,
+    B-2,berries,2027-01-08,3.99,39,222,
+    B-2,berries,2027-01-09,3.99,39,183,258.33
+
+    """
+
+  with_lots_and_history("B-2,berries,300,1.00,0.50,3.99,2027-01-09\n", berries_history(41), () => {
+    expect run_command(arguments) == CommandResult { stdout: report.header + ladder }
+  })
+}
+
 test "a lot that can't be planned is reported, and the rest still are" with scenarios {
   rows = """
     A,kale,0,1.00,0.50,1.99,2027-01-09
