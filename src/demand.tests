@@ -67,6 +67,44 @@ test "an item that sold best in its dearest weeks isn't forecast to sell more at
   expect model.forecast("kale", [5.99, 3.99, 1.99], 2, 300) == :ok([30, 30, 30])
 }
 
+type ShelfCents = Int where 100 <= it <= 2000
+type PercentOff = Int where 5 <= it <= 50
+type PercentBusier = Int where 20 <= it <= 300
+type Busy = Int where 2000 <= it <= 9000  // Rounding such forecasts makes little difference.
+type Weeks = Int where 2 <= it <= 8
+
+fn is_near(actual: F64, wanted: F64) -> Bool { (actual / wanted - 1.0).abs() < 0.01 }
+
+// Only the cheap, quiet weeks had old stock, so the effect of age depends on that of price.
+test "any history of a dear, busy season gets the default effect of price, and fits the rest" (
+  cents: ShelfCents,
+  off: PercentOff,
+  busier: PercentBusier,
+  fresh_sold: Busy,
+  old_sold: Busy,
+  weeks: (Weeks, Weeks, Weeks),
+) {
+  dear = Price(Money.units(cents))
+  cheap = Price(Money.units(cents * (100 - off) / 100))
+  fresh = List.filled(7 * weeks.0, kale(dear, 4, fresh_sold * (100 + busier) / 100))
+    + List.filled(7 * weeks.1, kale(cheap, 4, fresh_sold))
+  aged = List.filled(7 * weeks.2, kale(cheap, 0, old_sold))
+  history = fresh + aged
+  model = load(history)
+
+  // Each tenth of the usual price that's taken off sells 16.2% more.
+  usual = F64(history.sum(sale => sale.price.units)) / F64(history.size)
+  tenths_off = 10.0 * F64(dear.units - cheap.units) / usual
+  gain = F64(daily_demand(model, cheap, 4)) / F64(daily_demand(model, dear, 4))
+  expect is_near(gain, F64(1.162).pow(tenths_off))
+
+  // The forecasts add up to what was sold, at each age and so in all.
+  for days in [fresh, aged] {
+    forecast = days.sum(sale => daily_demand(model, sale.price, sale.days_left))
+    expect is_near(F64(forecast), F64(days.sum(sale => sale.sold)))
+  }
+}
+
 // The true demand that a made-up history is drawn from. `usual` is for a fresh lot at 2.49.
 type Shoppers { usual: F64, price_effect: F64, age_effect: F64 }
 
