@@ -1,9 +1,7 @@
 # Notes
 
 ## Open questions about the spec
-- **What if an item clearly sold more at higher prices,** as when it was dearest in a busy season? Its
-  price is taken to have no effect, so it's never marked down, even if most of a lot will be left.
-  The alternative is to mark it down as if its history showed nothing about price (see Other rules).
+None.
 
 ## Rules that must always hold
 1. A price never goes up, from today's shelf price or from the day before.
@@ -15,12 +13,12 @@
    for what's left. None that returns as much would sell out where it doesn't.
 6. An occasional crash of the model doesn't lose or change a ladder. A lot that gets no ladder is
    always reported.
+7. A higher price is never forecast to sell more.
 
 ## Other rules
 - The first day may already be a markdown, and the sell-by date is a selling day.
 - Of ladders that tie under rule 5, the one that keeps a higher price for longer wins.
 - Cost is already spent, so it changes the return that's shown but never a price.
-- A higher price is never forecast to sell more.
 - Each day's forecast is rounded to whole units, and no fraction is carried to the next day.
 - For now, each lot is planned as if it were alone on the shelf.
 - The model is asked once for each day of a lot, and is told the most units that could remain by
@@ -28,6 +26,8 @@
 - Where an item's history doesn't show how price affects it, 10% off is taken to sell about 16% more.
   Where it doesn't show how age does, age is taken not to matter. The shorter the history, and the
   more its days vary, the closer the forecasts stay to those defaults.
+- Where the default effect of price replaces a fit that rose with the price, age's effect is fitted
+  again with that default held in place, and the curve matches the history's total sales.
 - A lot gets no ladder if it has no units, its date has passed or its item has no history. Items are
   matched by their exact names.
 - A lot with no permitted price gets no ladder. That's one priced below salvage, or one at 1.20 with

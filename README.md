@@ -34,7 +34,10 @@ It exits with 1 if some lots got no ladder, and names each on standard error wit
 exits with 2 for bad options or input, and with 3 if output was lost.
 
 The forecasts have limits:
-- Each day's is in whole units, which is rough for items that sell about one a day or fewer.
+- The model knows nothing of seasons. Wherever its fit would rise with the price, as for an item that
+  was dearest in its busy weeks, it uses the default effect of price: 10% off sells about 16% more.
+  An item whose history shows that a markdown helps only a little keeps its own fit.
+- Each day's forecast is in whole units, which is rough for items that sell about one a day or fewer.
 - Each lot is planned as if it were alone on the shelf. Lots of one item don't share its shoppers, so
   together they're forecast to sell too much.
 
@@ -83,7 +86,7 @@ handed over to be written as CSV. They say nothing about Python's code, or about
   when the model fails or a lot is too large.
 - That any tie that's left goes to the ladder that keeps a higher price for longer. The whole ladder is
   compared with trying every one, for generated endings and shelf prices, and up to 100 candidates.
-- The model's fit, on noisy histories that are drawn from a known demand, and that a higher price is
-  never forecast to sell more. The model hasn't been tried on a real store's sales, and its forecasts
-  are rough at prices and ages far from those in the history.
+- The model's fit, on noisy histories that are drawn from a known demand and on seasonal ones, and
+  that a higher price is never forecast to sell more. The model hasn't been tried on a real store's
+  sales, and its forecasts are rough at prices and ages far from those in the history.
 - Reading the input, giving Python the history, and writing the rows.

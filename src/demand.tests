@@ -64,7 +64,7 @@ test "one slow day at a small discount doesn't show that markdowns fail" {
 
 test "an item that sold best in its dearest weeks isn't forecast to sell more at a higher price" {
   model = load(List.filled(14, kale(3.99, 2, 40)) + List.filled(14, kale(3.49, 2, 20)))
-  expect model.forecast("kale", [5.99, 3.99, 1.99], 2, 300) == :ok([30, 30, 30])
+  expect model.forecast("kale", [5.99, 3.99, 1.99], 2, 300) == :ok([12, 27, 60])
 }
 
 type ShelfCents = Int where 100 <= it <= 2000

@@ -37,11 +37,10 @@ class DemandCurve:
         dispersion = _dispersion(points, sold)
         effects = _fit_effects(points, sold, dispersion)
 
-        # Dear days that sold more were busy for some other reason, such as a holiday. Of the curves
-        # that don't rise with the price, the likeliest is then one that ignores it.
+        # Dear days that sold more were busy for some other reason, such as a season, so they say
+        # nothing useful about price.
         if effects[0] > 0:
-            _, age_effect = _fit_effects([(0, age) for _, age in points], sold, dispersion)
-            effects = 0.0, age_effect
+            effects = _fit_effects(points, sold, dispersion, fit_price=False)
 
         return DemandCurve(usual_price, _level(points, sold, effects), effects)
 
@@ -100,8 +99,8 @@ def _dispersion(points, sold):
     return max((deviance + PRIOR_SWING**2 * sum(sold) / len(sold)) / (spare_days + 1), 1)
 
 
-def _fit_effects(points, sold, dispersion):
-    """Finds the likeliest effects by Newton's method.
+def _fit_effects(points, sold, dispersion, fit_price=True):
+    """Finds the likeliest effects by Newton's method. Without `fit_price`, price's stays at its prior.
 
     The best level follows from the effects, so only those are searched for. The prior makes the loss
     strictly convex, so it has exactly one minimum.
@@ -123,6 +122,8 @@ def _fit_effects(points, sold, dispersion):
             weight * math.fsum(s * (p[i] - mean[i]) * (p[j] - mean[j]) for p, s in zip(points, shares))
             for i, j in ((0, 0), (0, 1), (1, 1))
         )
+        if not fit_price:
+            return 0.0, -gy / (yy + 1)
 
         # A covariance's determinant is never negative, though rounding can make it seem so.
         determinant = 1 + xx + yy + max(xx * yy - xy * xy, 0)
