@@ -164,6 +164,63 @@ test "a date that's typed as a price is reported without troubling the model" wi
   expect demand.Demand.forecast.calls.size == 3
 }
 
+fn too_far_off(id: Str) -> Text {
+  "markdown: lot {id} has no ladder: its sell-by date is more than 365 days away\n"
+}
+
+test "a lot with a mistyped year is reported without troubling the model" with scenarios {
+  rows = """
+    S-1,saffron,4,1.00,0.50,4.99,9999-12-31
+    L-2,lettuce,34,0.90,0.25,9.99,2207-01-07
+    K-4,kale,15,0.80,0.20,1.99,2027-01-08
+
+    """
+
+  with_lots_and_history(rows, lettuce_history + "saffron,4.99,3,0\nkale,1.99,3,10\n", () => {
+    expect run_command(arguments) == CommandResult {
+      exit_code: 1,
+      stdout: report.header
+        + "K-4,kale,2027-01-07,1.99,10,5,\nK-4,kale,2027-01-08,1.99,5,0,17.85\n",
+      stderr: too_far_off("S-1") + too_far_off("L-2"),
+    }
+  })
+
+  // Those are for the kale's two days.
+  expect demand.Demand.forecast.calls.size == 2
+}
+
+test "a lot may be 365 days away but not 366, however soon it would sell out" with scenarios {
+  rows = "K-5,kale,15,0.80,0.20,1.99,2028-01-08\nK-6,kale,15,0.80,0.20,1.99,2028-01-07\n"
+  with_lots(rows, () => {
+    expect run_command(arguments) == CommandResult {
+      exit_code: 1,
+      stdout: report.header
+        + "K-6,kale,2027-01-07,1.99,10,5,\nK-6,kale,2027-01-08,1.99,5,0,17.85\n",
+      stderr: too_far_off("K-5"),
+    }
+  })
+}
+
+test "a far-off date is reported after having no units, and before price or history"
+    with scenarios {
+  rows = """
+    A,kale,0,1.00,0.50,1.99,2028-01-08
+    B,kale,5,1.00,0.50,20270109,2028-01-08
+    C,kale,5,1.00,1.10,1.20,2028-01-08
+    D,figs,5,1.00,0.50,1.99,2028-01-08
+
+    """
+
+  stderr = "markdown: lot A has no ladder: it has no units\n"
+    + too_far_off("B")
+    + too_far_off("C")
+    + too_far_off("D")
+  with_lots(rows + kale, () => {
+    expect run_command(arguments)
+      == CommandResult { exit_code: 1, stdout: report.header + kale_rows, stderr }
+  })
+}
+
 test "a model that can't be loaded stops the run before anything is printed" with scenarios {
   demand.Demand.load.answer_next(:failed(glue.LibraryError { message: "MemoryError" }))
   with_lots(kale, () => {
