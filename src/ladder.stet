@@ -79,6 +79,10 @@ spec fn has_price(lot: Lot, endings: [Ending]) -> Bool {
   any price: Money { is_allowed(price, lot, endings) }
 }
 
+spec fn is_far_off(lot: Lot, today: time.Date) -> Bool {
+  time.days_between(today, lot.sell_by) > 365
+}
+
 // Whatever the endings, the model can be asked about every permitted price of such a lot.
 spec fn is_in_reach(lot: Lot) -> Bool { lot.price - lot.salvage < 10_000.00 }
 
@@ -154,6 +158,9 @@ pub fn Ladder.plan<E>(
       }
     }
   }
+
+  // A lot that's dated over a year ahead gets no ladder, and the model isn't asked about it.
+  claim if is_far_off(lot, today) { fails and Outlook.gather never called }
 
   // A lot is refused just when the reason that's given is true.
   claim (fails Unplannable.no_units) == (lot.quantity == 0)
