@@ -14,6 +14,8 @@ None.
 6. An occasional crash of the model doesn't lose or change a ladder. A lot that gets no ladder is
    always reported.
 7. A higher price is never forecast to sell more.
+8. A lot that's dated over 365 days ahead is reported without being planned, however soon it would
+   sell out, and changes no other lot's ladder. Exactly 365 is planned.
 
 ## Other rules
 - The first day may already be a markdown, and the sell-by date is a selling day.
@@ -34,6 +36,8 @@ None.
   salvage of 1.10 and endings of 99 and 49, where rounding crosses salvage and 1.20 can't be held.
 - A lot that's priced 10,000.00 or more above salvage gets no ladder, nor does one that takes over
   1 GB to plan.
+- A lot is reported for one reason. Having no units comes first, then its date, its price and its
+  history.
 - A forecast that crashes the model is tried three times in all, and then its lot gets no ladder. An
   exception or an impossible forecast isn't tried again.
 - The model is loaded before anything is printed, and that's tried three times too. If it can't be

@@ -43,8 +43,9 @@ The forecasts have limits:
 
 5,000 lots with a year's history of 500 items take 3 to 4 seconds. A lot's time and memory grow with
 its units, days and permitted prices multiplied together: 100,000 units over 30 days at 30 prices
-take about 2 seconds and 220 MB, depending on demand. A lot that would take over 1 GB gets no ladder,
-and nor does one whose price is 10,000.00 or more above salvage. The run carries on.
+take about 2 seconds and 220 MB, depending on demand. A lot that would take over 1 GB gets no ladder.
+Nor does one whose sell-by date is more than 365 days away, or whose price is 10,000.00 or more above
+salvage. The run carries on.
 
 ## What's proved
 For every ladder that's planned, whatever the model forecasts:
@@ -60,9 +61,11 @@ For every ladder that's planned, whatever the model forecasts:
   none that return as much would sell out where it doesn't.
 
 For every lot that's been read:
-- It's said to have no units, to be past its date, to be priced too far above salvage or to have no
-  permitted price just when that's true, and to have no history only if Python said so. Any other lot
-  gets a ladder, unless one of its forecasts fails or it runs out of memory.
+- It's said to have no units, to be past its date, to be dated over 365 days ahead, to be priced too
+  far above salvage or to have no permitted price just when that's the first of those that's true. It's
+  said to have no history only if Python said so. Any other lot gets a ladder, unless one of its
+  forecasts fails or it runs out of memory.
+- If it's dated over 365 days ahead, it gets no ladder and no forecasts are asked for.
 - Python is never asked about more than a million prices at once.
 - The search and the return can't panic or overflow.
 - Once the model is loaded, each lot is either printed or reported, once, and the exit code is 1 just
@@ -82,6 +85,7 @@ handed over to be written as CSV. They say nothing about Python's code, or about
 - That a crash changes no ladder, by killing the real Python process during the first load, during
   a reload, and between and during forecasts. A kill as Python first starts, before it's given
   anything, still ends the run with 2.
+- That a lot which is reported changes no other lot's ladder.
 - That a report gives the reason that was found, in the right words, and that the reason is right
   when the model fails or a lot is too large.
 - That any tie that's left goes to the ladder that keeps a higher price for longer. The whole ladder is

@@ -10,6 +10,8 @@ import ./prices { Ending, Money, is_permitted }
 import ./scores { Score, best_from, score_of }
 import ./search { Strategy }
 
+const max_days_away = 365
+
 // `sold` is the day's forecast, and `left` is what then remains.
 pub data Step { date: time.Date, price: Money, sold: Size, left: Size }
 
@@ -83,6 +85,10 @@ spec fn is_far_off(lot: Lot, today: time.Date) -> Bool {
   time.days_between(today, lot.sell_by) > 365
 }
 
+spec fn has_units_in_date(lot: Lot, today: time.Date) -> Bool {
+  lot.quantity > 0 and today <= lot.sell_by and not is_far_off(lot, today)
+}
+
 // Whatever the endings, the model can be asked about every permitted price of such a lot.
 spec fn is_in_reach(lot: Lot) -> Bool { lot.price - lot.salvage < 10_000.00 }
 
@@ -101,6 +107,7 @@ spec fn score(quantity: Size, salvage: Money, steps: [Step]) -> Score {
 pub table Unplannable | message: LogLine {
   no_units            | "it has no units"
   expired             | "its sell-by date has passed"
+  too_far_off         | "its sell-by date is more than {max_days_away} days away"
   no_price            | "no permitted price lies between its salvage value and its current price"
   price_too_high      | "its price is too far above its salvage value to plan"
 }
@@ -165,24 +172,20 @@ pub fn Ladder.plan<E>(
   // A lot is refused just when the reason that's given is true.
   claim (fails Unplannable.no_units) == (lot.quantity == 0)
   claim (fails Unplannable.expired) == (lot.quantity > 0 and lot.sell_by < today)
+  claim (fails Unplannable.too_far_off) == (lot.quantity > 0 and is_far_off(lot, today))
   claim (fails Unplannable.price_too_high)
-    == (lot.quantity > 0 and today <= lot.sell_by and not is_in_reach(lot))
+    == (has_units_in_date(lot, today) and not is_in_reach(lot))
   claim (fails Unplannable.no_price)
-    == (lot.quantity > 0
-      and today <= lot.sell_by
-      and is_in_reach(lot)
-      and not has_price(lot, endings))
+    == (has_units_in_date(lot, today) and is_in_reach(lot) and not has_price(lot, endings))
 
   // Any other lot gets a ladder, unless one of its forecasts failed.
-  claim if lot.quantity > 0
-      and today <= lot.sell_by
-      and is_in_reach(lot)
-      and has_price(lot, endings) {
+  claim if has_units_in_date(lot, today) and is_in_reach(lot) and has_price(lot, endings) {
     fails == forecast_failed()
   }
 
   if lot.quantity == 0 { fail Unplannable.no_units }
   if lot.sell_by < today { fail Unplannable.expired }
+  if time.days_between(today, lot.sell_by) > max_days_away { fail Unplannable.too_far_off }
 
   // There's at most one candidate for each cent. It would take minutes just to list too many.
   if (lot.price - lot.salvage).units >= prices.max_candidates { fail Unplannable.price_too_high }

@@ -62,9 +62,21 @@ test "a lot that nobody wants keeps its price" {
   expect plan_steady(kale(5, days: 3), [0, 0, 0, 0]).prices() == [1.99, 1.99, 1.99]
 }
 
-test "a sell-by date far in the future isn't searched once the lot has to be gone" {
-  sell_by = time.Date.of(9999, 12, 31) else panic("that's a date")
-  expect plan_steady(Lot { ..kale(7, days: 1), sell_by }, [4, 8, 9, 20]).prices() == [1.99, 1.99]
+test "a sell-by date a year away isn't searched once the lot has to be gone" {
+  sell_by = time.Date.of(2028, 1, 1) else panic("that's a date")
+  var asked = List<Size>()
+  ladder = Ladder.plan(
+    Lot { ..kale(7, days: 1), sell_by },
+    usual,
+    january(1),
+    (_, days_left, remaining) => {
+      asked.push(days_left)
+      [4, 8, 9, 20].map(units => Size(min(units, remaining)))
+    },
+  )
+
+  expect ladder.prices() == [1.99, 1.99]
+  expect asked == [365, 364]
 }
 
 test "the most valuable lot that's accepted is planned without overflow" {

@@ -1,7 +1,7 @@
 // These tests run the real main and the real Python, on a simulated machine.
 import glue
 import sim
-import server/scenarios { CommandResult, run_command, start_command }
+import server/scenarios { CommandResult, run_command, start_command, write_file }
 
 const lots_header = "lot,item,quantity,cost,salvage,price,sell_by\n"
 const history_header = "item,price,days_left,sold\n"
@@ -243,15 +243,12 @@ test "bad input stops the run before anything is printed" with scenarios {
 }
 
 test "a ladder starts on the store's date, and not UTC's" with scenarios {
-  files: List<(Str, [u8])> = [
-    ("lots", lots_header + "K1,kale,1,1.00,0.50,1.99,2999-01-01\n"),
-    ("history", history),
-  ]
-
   // At any moment, one of these zones has a different date from UTC.
   (setting, offset) = each(("TZ=EAST-13", 13h), ("TZ=WEST12", -12h))
-  scenarios.run(main, autostart: false, settings: [setting], files: files, () => {
+  scenarios.run(main, autostart: false, settings: [setting], files: [("history", history)], () => {
     today = time.date(Clock.now() + offset)
+    sell_by = today.plus_days(7) else panic("that's a date")
+    write_file("lots", lots_header + "K1,kale,1,1.00,0.50,1.99,{sell_by}\n")
     expect run_command("lots --history history --endings 99")
       == CommandResult { stdout: report.header + "K1,kale,{today},1.99,1,0,0.99\n" }
   })

@@ -10,7 +10,7 @@ expected = subprocess.run(command, stdout=subprocess.PIPE, text=True, check=True
 
 lots = Path("lots.csv")
 header, *rows = lots.read_text().splitlines(keepends=True)
-rows.insert(2, "TYPO,item0,4000000,1.00,0.50,9.99,2037-01-09\n")
+rows.insert(2, "TYPO,item0,4000000,1.00,0.50,999.99,2028-01-07\n")
 lots.write_text(header + "".join(rows))
 
 run = subprocess.run(command, capture_output=True, text=True)
