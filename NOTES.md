@@ -32,8 +32,8 @@ None.
   again with that default held in place, and the curve matches the history's total sales.
 - A lot gets no ladder if it has no units, its date has passed or its item has no history. Items are
   matched by their exact names.
-- A lot with no permitted price gets no ladder. That's one priced below salvage, or one at 1.20 with
-  salvage of 1.10 and endings of 99 and 49, where rounding crosses salvage and 1.20 can't be held.
+- A lot with no permitted price gets no ladder, as when it's already priced below salvage, or is at
+  1.20 with salvage of 1.10 and endings of 99 and 49.
 - A lot that's priced 10,000.00 or more above salvage gets no ladder, nor does one that takes over
   1 GB to plan.
 - A lot is reported for one reason. Having no units comes first, then its date, its price and its

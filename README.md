@@ -65,7 +65,7 @@ For every lot that's been read:
   far above salvage or to have no permitted price just when that's the first of those that's true. It's
   said to have no history only if Python said so. Any other lot gets a ladder, unless one of its
   forecasts fails or it runs out of memory.
-- If it's dated over 365 days ahead, it gets no ladder and no forecasts are asked for.
+- If it's dated over 365 days ahead, the planner refuses it without asking for a forecast.
 - Python is never asked about more than a million prices at once.
 - The search and the return can't panic or overflow.
 - Once the model is loaded, each lot is either printed or reported, once, and the exit code is 1 just
