@@ -10,21 +10,33 @@ None.
    that would cross salvage, the previous price is held.
 4. A day's forecast is never negative, and never more than the units that remain.
 5. No ladder that keeps rules 1 to 3 would return more than the one that's printed, counting salvage
-   for what's left. None that returns as much would sell out where it doesn't.
+   for what's left. None that returns as much would sell out where it doesn't. With `--shared-shelf`,
+   rule 11 takes this one's place.
 6. An occasional crash of the model doesn't lose or change a ladder. A lot that gets no ladder is
    always reported.
 7. A higher price is never forecast to sell more.
 8. A lot that's dated over 365 days ahead is reported without being planned, however soon it would
    sell out, and changes no other lot's ladder. Exactly 365 is planned.
 
+With `--shared-shelf`:
+
+9. No lot is dearer than one behind it in its item's queue, on any day when both have a row.
+10. No shopper is counted twice. A lot sells nothing while one ahead has units left that evening.
+    After that, it sells its own forecast less what the lots ahead sold that day, if it has that many.
+11. No ladders that keep these rules would return more for an item than those that are printed. None
+    that return as much would sell out more lots.
+12. An item with just one lot in its queue gets the same ladder as without the option.
+13. A lot that's refused for its units, date or price isn't in the queue, and affects no other lot.
+
 ## Other rules
 - The first day may already be a markdown, and the sell-by date is a selling day.
-- Of ladders that tie under rule 5, the one that keeps a higher price for longer wins.
+- Of ladders that tie under rule 5, the one that keeps a higher price for longer wins. Under rule
+  11, that goes for the front lot first, then the second, and so on.
 - Cost is already spent, so it changes the return that's shown but never a price.
 - Each day's forecast is rounded to whole units, and no fraction is carried to the next day.
-- For now, each lot is planned as if it were alone on the shelf.
-- The model is asked once for each day of a lot, and is told the most units that could remain by
-  then. A ladder that has fewer left sells at most those.
+- The model is asked once for each day that a lot could be on sale, and is told the most units that
+  could remain that morning. In a queue, those include the units of lots ahead that could sell out
+  that day. A ladder that has fewer left sells at most those.
 - Where an item's history doesn't show how price affects it, 10% off is taken to sell about 16% more.
   Where it doesn't show how age does, age is taken not to matter. The shorter the history, and the
   more its days vary, the closer the forecasts stay to those defaults.
@@ -36,10 +48,14 @@ None.
   1.20 with salvage of 1.10 and endings of 99 and 49.
 - A lot that's priced 10,000.00 or more above salvage gets no ladder, nor does one that takes over
   1 GB to plan.
-- A lot is reported for one reason. Having no units comes first, then its date, its price and its
-  history.
-- A forecast that crashes the model is tried three times in all, and then its lot gets no ladder. An
-  exception or an impossible forecast isn't tried again.
+- An item's lots are too large to total if their value at current prices overflows 64 bits of cents,
+  or they have over 2^56 units. That's found before the model is asked, so it's reported ahead of
+  having no history.
+- A lot is reported for one reason. Having no units comes first, then its date, its price, being
+  unable to go as low as a fresher lot, and its history.
+- Lots are reported in input order, even when their whole queue fails.
+- A forecast that crashes the model is tried three times in all, and then its lot gets no ladder,
+  nor does any other in its queue. An exception or an impossible forecast isn't tried again.
 - The model is loaded before anything is printed, and that's tried three times too. If it can't be
   loaded, or Python itself can't first be started, the run stops with 2 and says so.
 - If the runtime's helper process, which restarts Python, is killed, the run may end with 101.
