@@ -7,10 +7,9 @@ import time
 import ./lots { Lot }
 import ./outlook { Outlook, forecast_failed, was_forecast }
 import ./prices { Ending, Money, is_permitted }
+import ./queue { Unplannable, is_allowed, is_plannable, refusal }
 import ./scores { Score, best_from, score_of }
 import ./search { Strategy }
-
-const max_days_away = 365
 
 // `sold` is the day's forecast, and `left` is what then remains.
 pub data Step { date: time.Date, price: Money, sold: Size, left: Size }
@@ -73,25 +72,6 @@ spec fn sells_forecast(outlook: Outlook, day: Int, step: Step) -> Bool {
   }
 }
 
-spec fn is_allowed(price: Money, lot: Lot, endings: [Ending]) -> Bool {
-  lot.salvage <= price <= lot.price and is_permitted(price, endings)
-}
-
-spec fn has_price(lot: Lot, endings: [Ending]) -> Bool {
-  any price: Money { is_allowed(price, lot, endings) }
-}
-
-spec fn is_far_off(lot: Lot, today: time.Date) -> Bool {
-  time.days_between(today, lot.sell_by) > 365
-}
-
-spec fn has_units_in_date(lot: Lot, today: time.Date) -> Bool {
-  lot.quantity > 0 and today <= lot.sell_by and not is_far_off(lot, today)
-}
-
-// Whatever the endings, the model can be asked about every permitted price of such a lot.
-spec fn is_in_reach(lot: Lot) -> Bool { lot.price - lot.salvage < 10_000.00 }
-
 spec fn keeps_rules(daily: [Money], lot: Lot, endings: [Ending]) -> Bool {
   every price in daily { is_allowed(price, lot, endings) }
     and every day in 1..daily.size { daily[day] <= daily[day - 1] }
@@ -102,18 +82,6 @@ spec fn takings(steps: [Step]) -> Int { steps.sum(step => step.price.units * ste
 spec fn score(quantity: Size, salvage: Money, steps: [Step]) -> Score {
   left = steps.last()?.left else quantity
   Score { clears: left == 0, income: takings(steps) + salvage.units * left }
-}
-
-pub table Unplannable | message: LogLine {
-  no_units            | "it has no units"
-  expired             | "its sell-by date has passed"
-  too_far_off         | "its sell-by date is more than {max_days_away} days away"
-  no_price            | "no permitted price lies between its salvage value and its current price"
-  price_too_high      | "its price is too far above its salvage value to plan"
-}
-
-Unplannable is Shown {
-  fn text(self) -> LogLine { @message }
 }
 
 // `forecast(candidates, days_left, remaining)` gives the units that would sell in a day at each
@@ -166,32 +134,16 @@ pub fn Ladder.plan<E>(
     }
   }
 
-  // A lot that's dated over a year ahead gets no ladder, and the model isn't asked about it.
-  claim if is_far_off(lot, today) { fails and Outlook.gather never called }
-
-  // A lot is refused just when the reason that's given is true.
-  claim (fails Unplannable.no_units) == (lot.quantity == 0)
-  claim (fails Unplannable.expired) == (lot.quantity > 0 and lot.sell_by < today)
-  claim (fails Unplannable.too_far_off) == (lot.quantity > 0 and is_far_off(lot, today))
-  claim (fails Unplannable.price_too_high)
-    == (has_units_in_date(lot, today) and not is_in_reach(lot))
-  claim (fails Unplannable.no_price)
-    == (has_units_in_date(lot, today) and is_in_reach(lot) and not has_price(lot, endings))
-
-  // Any other lot gets a ladder, unless one of its forecasts failed.
-  claim if has_units_in_date(lot, today) and is_in_reach(lot) and has_price(lot, endings) {
-    fails == forecast_failed()
+  // A lot that's refused gets no ladder, and the model isn't asked about it.
+  claim if refusal(lot, endings, today) is some(reason) {
+    (fails Unplannable(given) and given == reason) and Outlook.gather never called
   }
 
-  if lot.quantity == 0 { fail Unplannable.no_units }
-  if lot.sell_by < today { fail Unplannable.expired }
-  if time.days_between(today, lot.sell_by) > max_days_away { fail Unplannable.too_far_off }
+  // Any other lot gets a ladder, unless one of its forecasts failed.
+  claim if is_plannable(lot, endings, today) { fails == forecast_failed() }
 
-  // There's at most one candidate for each cent. It would take minutes just to list too many.
-  if (lot.price - lot.salvage).units >= prices.max_candidates { fail Unplannable.price_too_high }
+  if refusal(lot, endings, today) is some(reason) { fail reason }
   candidates = prices.candidates(lot.price, lot.salvage, endings)
-  if candidates.is_empty() { fail Unplannable.no_price }
-
   dates = today.through(lot.sell_by)
   outlook = Outlook.gather(lot.quantity, lot.salvage, candidates, dates.size, forecast)
   proof is_unbeaten(outlook, lot, endings)

@@ -62,6 +62,13 @@ fn round_or_hold(target: Money, previous: Money, salvage: Money, endings: [Endin
   if rounded < salvage { previous } else { rounded }
 }
 
+// Says whether there are any `candidates`, without listing them.
+pub fn has_candidate(current: Money, salvage: Money, endings: [Ending]) -> Bool {
+  claim result == any price: Money { salvage <= price <= current and is_permitted(price, endings) }
+
+  round_down(current, endings) is some(price) and price >= salvage
+}
+
 // Returns every permitted price from `current` down to `salvage`, highest first.
 pub fn candidates(current: Money, salvage: Money, endings: [Ending]) -> List<Money> {
   claim every price in result { salvage <= price <= current and is_permitted(price, endings) }

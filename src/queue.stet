@@ -1,0 +1,161 @@
+// Which of the lots on a shelf can be planned, and the order that they sell in.
+must only panic explicitly
+
+import time
+import ./lots { Lot }
+import ./prices { Ending, Money, is_permitted }
+
+const max_days_away = 365
+
+pub table Unplannable | message: LogLine {
+  no_units            | "it has no units"
+  expired             | "its sell-by date has passed"
+  too_far_off         | "its sell-by date is more than {max_days_away} days away"
+  no_price            | "no permitted price lies between its salvage value and its current price"
+  price_too_high      | "its price is too far above its salvage value to plan"
+  undercut            | "it can't be priced as low as a fresher lot of its item"
+}
+
+pub Unplannable is Shown {
+  fn text(self) -> LogLine { @message }
+}
+
+// Lots that are planned together, with the one that sells first at the front.
+pub type Queue {
+  pub readonly lots: List<Lot>,
+  pub readonly endings: List<Ending>,
+  pub readonly today: time.Date,
+}
+  claim every lot in @lots { is_plannable(lot, @endings, @today) }
+  claim is_rotated(@lots)
+
+  // Each lot can be priced as low as any that's behind it.
+  claim every at, lot in @lots {
+    every behind in at..@lots.size { has_price_up_to(@lots[behind].price, lot, @endings) }
+  }
+
+// The earliest date is first, and for equal dates the lowest price.
+pub spec fn is_rotated(lots: [Lot]) -> Bool {
+  every at, lot in lots {
+    every behind in at..lots.size {
+      lot.sell_by <= lots[behind].sell_by
+        and if lot.sell_by == lots[behind].sell_by { lot.price <= lots[behind].price }
+    }
+  }
+}
+
+pub spec fn is_allowed(price: Money, lot: Lot, endings: [Ending]) -> Bool {
+  lot.salvage <= price <= lot.price and is_permitted(price, endings)
+}
+
+pub spec fn has_price_up_to(ceiling: Money, lot: Lot, endings: [Ending]) -> Bool {
+  any price: Money { price <= ceiling and is_allowed(price, lot, endings) }
+}
+
+spec fn is_far_off(lot: Lot, today: time.Date) -> Bool {
+  time.days_between(today, lot.sell_by) > 365
+}
+
+spec fn has_units_in_date(lot: Lot, today: time.Date) -> Bool {
+  lot.quantity > 0 and today <= lot.sell_by and not is_far_off(lot, today)
+}
+
+// Whatever the endings, the model can be asked about every permitted price of such a lot.
+spec fn is_in_reach(lot: Lot) -> Bool { lot.price - lot.salvage < 10_000.00 }
+
+pub spec fn is_plannable(lot: Lot, endings: [Ending], today: time.Date) -> Bool {
+  has_units_in_date(lot, today) and is_in_reach(lot) and has_price_up_to(lot.price, lot, endings)
+}
+
+spec fn is_undercut(lot: Lot, shelf: [Lot], endings: [Ending], today: time.Date) -> Bool {
+  any fresher in shelf {
+    is_plannable(fresher, endings, today)
+      and fresher.sell_by > lot.sell_by
+      and not has_price_up_to(fresher.price, lot, endings)
+  }
+}
+
+// Returns why the lot couldn't be planned even on a shelf of its own.
+pub fn refusal(lot: Lot, endings: [Ending], today: time.Date) -> Unplannable? {
+  // A lot is refused just when the reason that's given is true.
+  claim (result is none) == is_plannable(lot, endings, today)
+  claim (result == :no_units) == (lot.quantity == 0)
+  claim (result == :expired) == (lot.quantity > 0 and lot.sell_by < today)
+  claim (result == :too_far_off) == (lot.quantity > 0 and is_far_off(lot, today))
+  claim (result == :price_too_high) == (has_units_in_date(lot, today) and not is_in_reach(lot))
+  claim (result == :no_price)
+    == (has_units_in_date(lot, today)
+      and is_in_reach(lot)
+      and not has_price_up_to(lot.price, lot, endings))
+
+  if lot.quantity == 0 { return :no_units }
+  if lot.sell_by < today { return :expired }
+  if time.days_between(today, lot.sell_by) > max_days_away { return :too_far_off }
+
+  // There's at most one candidate for each cent. It would take minutes just to list too many.
+  if (lot.price - lot.salvage).units >= prices.max_candidates { return :price_too_high }
+  if not prices.has_candidate(lot.price, lot.salvage, endings) { return :no_price }
+  none
+}
+
+// Returns the most that each lot may cost, so as to be no dearer than those behind it.
+pub fn ceilings(lots: [Lot]) -> List<Money> {
+  claim result.size == lots.size
+  claim every at, ceiling in result {
+    (every behind in at..lots.size { ceiling <= lots[behind].price })
+      and any behind in at..lots.size { ceiling == lots[behind].price }
+  }
+
+  var lowest = lots.map(lot => Money(lot.price))
+  for at in reverse 1..lots.size { lowest[at - 1] = min(lowest[at - 1], lowest[at]) }
+  lowest
+}
+
+// Returns the shelf's queue, and the reason for each lot that's left out of it.
+pub fn Queue.form(
+  shelf: [Lot],
+  endings: [Ending],
+  today: time.Date,
+) -> (Queue, Map<Lot, Unplannable>) {
+  claim result.0.endings == endings and result.0.today == today
+  claim every lot: Lot {
+    result.0.lots.has(lot) == (shelf.has(lot) and not result.1.has(lot))
+  }
+
+  claim every lot, _ in result.1 { shelf.has(lot) }
+  claim every lot in shelf {
+    result.1.get(lot)
+      == if refusal(lot, endings, today) is some(reason) {
+        reason
+      } else if is_undercut(lot, shelf, endings, today) {
+        :undercut
+      } else {
+        none
+      }
+  }
+
+  var refused = Map<Lot, Unplannable>(), plannable = List<Lot>()
+  for lot in shelf {
+    if refusal(lot, endings, today) is some(reason) {
+      refused[lot] = reason
+    } else {
+      plannable.push(lot)
+    }
+  }
+
+  // The sort is stable, which leaves ties in input order.
+  plannable.sort_by(lot => (lot.sell_by, lot.price))
+
+  // A lot that's undercut is dearer than its ceiling, so taking it out changes no other's.
+  var lots = List<Lot>()
+  for at, ceiling in ceilings(plannable) {
+    lot = plannable[at]
+    if prices.has_candidate(ceiling, lot.salvage, endings) {
+      lots.push(lot)
+    } else {
+      refused[lot] = :undercut
+    }
+  }
+
+  (Queue { lots, endings, today }, refused)
+}
