@@ -4,8 +4,9 @@ must only panic explicitly
 part ladder_lemmas
 
 import time
+import ./lineup
 import ./lots { Lot }
-import ./outlook { Outlook, forecast_failed, was_forecast }
+import ./outlook { Outlook, forecast_failed, is_from_model }
 import ./prices { Ending, Money, is_permitted }
 import ./queue { Unplannable, is_allowed, is_plannable, refusal }
 import ./scores { Score, best_from, score_of }
@@ -111,27 +112,8 @@ pub fn Ladder.plan<E>(
 
   // Its forecasts are the model's own answers, each for the days that are then left.
   claim if succeeds {
-    every day, demand in result.outlook.demand {
-      was_forecast(
-        result.outlook.candidates,
-        time.days_between(today, lot.sell_by) - day,
-        result.outlook.stocks[day],
-        demand,
-      )
-    }
-  }
-
-  // They run to the sell-by date, unless any prices at all would have sold out sooner.
-  claim if succeeds {
-    result.outlook.demand.size <= time.days_between(today, lot.sell_by) + 1
-  }
-
-  claim if succeeds and result.outlook.demand.size <= time.days_between(today, lot.sell_by) {
-    every others: List<Money> {
-      if keeps_rules(others, lot, endings) and others.size >= result.outlook.demand.size {
-        score_of(result.outlook, others, 0, lot.quantity).clears
-      }
-    }
+    is_from_model(result.outlook)
+      and result.outlook.demand.size == time.days_between(today, lot.sell_by) + 1
   }
 
   // A lot that's refused gets no ladder, and the model isn't asked about it.
@@ -145,7 +127,8 @@ pub fn Ladder.plan<E>(
   if refusal(lot, endings, today) is some(reason) { fail reason }
   candidates = prices.candidates(lot.price, lot.salvage, endings)
   dates = today.through(lot.sell_by)
-  outlook = Outlook.gather(lot.quantity, lot.salvage, candidates, dates.size, forecast)
+  openings = lineup.openings(none, lot.quantity, dates.size)
+  outlook = Outlook.gather(lot.quantity, lot.salvage, candidates, openings, forecast)
   proof is_unbeaten(outlook, lot, endings)
   strategy = Strategy.find(outlook)
   Ladder { lot, endings, steps: follow(strategy, dates), outlook: proof_only(strategy.outlook) }

@@ -2,6 +2,10 @@
 //
 // A *rung* is a position in the list of candidate prices, which has the highest first. Days are
 // counted from 0, which is today.
+//
+// A day's *stock* is the lot's own units that morning, plus any that lots ahead of it sell that
+// day. Those serve the same shoppers first, so a stock is only above the lot's quantity on the day
+// that it takes over from a lot that sells out.
 must only panic explicitly
 
 import ./prices { Money }
@@ -10,26 +14,30 @@ pub type Outlook {
   pub readonly quantity: Size,
   pub readonly salvage: Money,
   pub readonly candidates: List<Money>,
-  // For each day, the units that would sell at each rung, if the stock lasted.
+  // For each day, the units that would sell at each rung, if the stock lasted. There are none for a
+  // day when the lot can't be on sale.
   pub readonly demand: List<List<Size>>,
   // Every stock that each day could begin with, apart from none, and then those that could be left.
   pub readonly stocks: List<Set<Size>>,
 }
   claim fits(@quantity, @salvage, @candidates)
   claim is_falling(@candidates)
-  claim @stocks.size == @demand.size + 1 and @stocks[0].has(@quantity)
-  claim every forecast in @demand { forecast.size == @candidates.size }
-  claim every listed in @stocks {
-    every stock in listed { 0 < stock <= @quantity }
+  claim @stocks.size == @demand.size + 1 and @demand.size > 0
+  claim every day, forecast in @demand {
+    forecast.size == if @stocks[day].is_empty() { 0 } else { @candidates.size }
   }
 
-  claim every day, forecast in @demand { leads_to(@stocks[day], forecast, @stocks[day + 1]) }
+  claim every listed in @stocks { not listed.has(0) }
+  claim every stock in @stocks[@demand.size] { stock <= @quantity }
+  claim every day, forecast in @demand {
+    leads_to(@quantity, @stocks[day], forecast, @stocks[day + 1])
+  }
 
 // The units that would sell on `day` at one of the candidate prices, if the stock lasted.
 pub spec fn Outlook.demand_at(self, day: Int, price: Money) -> Int {
   require 0 <= day < @demand.size
 
-  if @candidates.find(price) is some(rung) { @demand[day][rung] } else { 0 }
+  if @candidates.find(price) is some(rung) { @demand[day].get(rung) else 0 } else { 0 }
 }
 
 pub spec fn is_falling(candidates: [Money]) -> Bool {
@@ -40,58 +48,85 @@ pub spec fn is_falling(candidates: [Money]) -> Bool {
 
 // No amount is above the first price, and the whole lot at that price can be counted.
 pub spec fn fits(quantity: Size, salvage: Money, candidates: [Money]) -> Bool {
-  candidates.size > 0
+  quantity > 0
+    and candidates.size > 0
     and candidates[0].units * quantity <= Int.max_value()
     and every price in candidates { 0 <= salvage <= price <= candidates[0] }
 }
 
+// Returns how many of a lot's `quantity` are left, once shoppers have had `demand` from the
+// `stock`.
+pub fn left_after(quantity: Size, stock: Size, demand: Size) -> Size {
+  Size(min(max(stock - demand, 0), quantity))
+}
+
 // Whatever sells from one of the morning's stocks, what's left is one of the evening's, or nothing.
-pub spec fn leads_to(morning: Set<Size>, demand: [Size], evening: Set<Size>) -> Bool {
+pub spec fn leads_to(
+  quantity: Size,
+  morning: Set<Size>,
+  demand: [Size],
+  evening: Set<Size>,
+) -> Bool {
   every stock in morning {
     every units in demand {
-      if units < stock { evening.has(stock - units) }
+      if units < stock { evening.has(left_after(quantity, stock, units)) }
     }
   }
 }
 
-// `forecast(candidates, days_left, remaining)` gives the units that would sell in a day at each
-// rung, where `remaining` is the most units that any ladder could have left by then.
+pub spec fn is_at_most(most: Int, stocks: [Set<Size>]) -> Bool {
+  every listed in stocks {
+    every stock in listed { stock <= most }
+  }
+}
+
+// `openings` has the stocks that the lot could go on sale with, for each day to its sell-by date
+// and then the day after. `forecast(candidates, days_left, remaining)` gives the units that would
+// sell in a day at each rung, where `remaining` is the largest stock that the day could begin with.
 pub fn Outlook.gather<E>(
   quantity: Size,
   salvage: Money,
   candidates: [Money],
-  day_count: Size,
+  openings: [Set<Size>],
   forecast: fn([Money], Size, Size) -> List<Size> fails E,
 ) -> Outlook {
-  proved require quantity > 0 and fits(quantity, salvage, candidates) and is_falling(candidates)
+  proved require fits(quantity, salvage, candidates) and is_falling(candidates)
   proved require candidates.size <= prices.max_candidates
+  proved require openings.size > 1 and every listed in openings { not listed.has(0) }
+  proved require every stock in openings[openings.size - 1] { stock <= quantity }
   claim if succeeds {
     result.quantity == quantity and result.salvage == salvage and result.candidates == candidates
   }
 
   claim fails == forecast_failed()
 
-  // It covers every day, unless every ladder has sold out sooner.
+  // It covers every day and every opening, and no stock is larger than an opening's.
   claim if succeeds {
-    result.demand.size <= day_count
-      and (result.demand.size == day_count or result.stocks[result.demand.size].is_empty())
-  }
-
-  // Each day's demand is the model's answer for that day.
-  claim if succeeds {
-    every day, units in result.demand {
-      was_forecast(candidates, day_count - 1 - day, result.stocks[day], units)
+    result.stocks.size == openings.size and every day, listed in openings {
+      every stock in listed { result.stocks[day].has(stock) }
     }
   }
 
-  var demand = List<List<Size>>(), stocks: List<Set<Size>> = [Set.of([quantity])]
-  for day in 0..day_count {
-    invariant demand.size == day and stocks.size == day + 1 and stocks[0].has(quantity)
-    invariant every units in demand { units.size == candidates.size }
+  claim if succeeds {
+    every most: Size {
+      if is_at_most(most, openings) { is_at_most(most, result.stocks) }
+    }
+  }
 
-    most = stocks[day].keys().max() else break
-    units = call_forecast(candidates, day_count - 1 - day, most, forecast)
-    stocks.push(stocks_left(stocks[day], units))
+  claim if succeeds { is_from_model(result) }
+
+  day_count = openings.size - 1
+  var demand = List<List<Size>>(), stocks: List<Set<Size>> = [openings[0]]
+  for day in 0..day_count {
+    invariant demand.size == day and stocks.size == day + 1
+
+    units: List<Size> = if stocks[day].keys().max() is some(most) {
+      call_forecast(candidates, day_count - 1 - day, most, forecast)
+    } else {
+      []
+    }
+
+    stocks.push(stocks_left(quantity, stocks[day], units).union(openings[day + 1]))
     demand.push(units)
   }
 
@@ -112,8 +147,16 @@ fn call_forecast<E>(
 
 pub spec fn forecast_failed() -> Bool { call_forecast failed _ }
 
+// Each day that the lot could be on sale has the model's answer, for the days that are then left.
+pub spec fn is_from_model(outlook: Outlook) -> Bool {
+  every day, units in outlook.demand {
+    outlook.stocks[day].is_empty()
+      or was_forecast(outlook.candidates, outlook.demand.size - 1 - day, outlook.stocks[day], units)
+  }
+}
+
 // The model gave `demand` for these prices and this day, when told the largest of the `stocks`.
-pub spec fn was_forecast(
+spec fn was_forecast(
   candidates: [Money],
   days_left: Int,
   stocks: Set<Size>,
@@ -128,11 +171,12 @@ pub spec fn was_forecast(
   }
 }
 
-fn stocks_left(stocks: Set<Size>, demand: [Size]) -> Set<Size> {
+fn stocks_left(quantity: Size, stocks: Set<Size>, demand: [Size]) -> Set<Size> {
+  proved require quantity > 0
   claim never panics
-  claim leads_to(stocks, demand, result)
+  claim leads_to(quantity, stocks, demand, result)
   claim every rest in result {
-    rest > 0 and any stock in stocks { rest <= stock }
+    0 < rest <= quantity and any stock in stocks { rest <= stock }
   }
 
   distinct = Set.of(demand)
@@ -140,14 +184,16 @@ fn stocks_left(stocks: Set<Size>, demand: [Size]) -> Set<Size> {
   for units in distinct {
     invariant every done in distinct {
       _rest.has(done) or every stock in stocks {
-        if done < stock { left.has(stock - done) }
+        if done < stock { left.has(left_after(quantity, stock, done)) }
       }
     }
 
     for stock in stocks {
-      invariant every done in stocks { _rest.has(done) or done <= units or left.has(done - units) }
+      invariant every done in stocks {
+        _rest.has(done) or done <= units or left.has(left_after(quantity, done, units))
+      }
 
-      if units < stock { left.add(stock - units) }
+      if units < stock { left.add(left_after(quantity, stock, units)) }
     }
   }
 

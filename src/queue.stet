@@ -75,6 +75,22 @@ spec fn is_undercut(lot: Lot, shelf: [Lot], endings: [Ending], today: time.Date)
   }
 }
 
+// Its units and its value can each be added up, so no total for the queue can overflow.
+pub fn Queue.is_countable(self) -> Bool {
+  claim result
+    == (@lots.sum(lot => lot.quantity) <= Size.largest()
+      and @lots.sum(lot => lot.price.units * lot.quantity) <= Int.max_value())
+
+  var units: Size = 0, cents = 0
+  for lot in @lots {
+    units = Size.of(units + lot.quantity) else return false
+    value = lot.price.units.checked_mul(lot.quantity) else return false
+    cents = cents.checked_add(value) else return false
+  }
+
+  true
+}
+
 // Returns why the lot couldn't be planned even on a shelf of its own.
 pub fn refusal(lot: Lot, endings: [Ending], today: time.Date) -> Unplannable? {
   // A lot is refused just when the reason that's given is true.

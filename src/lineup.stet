@@ -1,0 +1,99 @@
+// The outlooks of a queue's lots, each of which goes on sale when the one ahead of it has gone.
+must only panic explicitly
+
+import time
+import ./lots { Lot }
+import ./outlook { Outlook, forecast_failed, is_at_most, is_from_model }
+import ./prices { Ending, Money }
+import ./queue { Queue, ceilings, is_allowed }
+
+pub type Lineup { pub readonly outlooks: List<Outlook> }
+  claim if @outlooks.first() is some(front) { front.stocks[0].has(front.quantity) }
+  claim every at in 1..@outlooks.size { hands_over(@outlooks[at - 1], @outlooks[at]) }
+  claim worth(@outlooks) <= Int.max_value()
+
+// The most that these lots could bring in, in cents.
+pub spec fn worth(outlooks: [Outlook]) -> Int {
+  outlooks.sum(outlook => outlook.candidates[0].units * outlook.quantity)
+}
+
+// The lot `behind` lasts as long, starts as high, and is ready for any way that `ahead` could end.
+pub spec fn hands_over(ahead: Outlook, behind: Outlook) -> Bool {
+  ahead.candidates[0] <= behind.candidates[0] and opens_after(ahead, behind.quantity, behind.stocks)
+}
+
+pub spec fn opens_after(ahead: Outlook, quantity: Size, stocks: [Set<Size>]) -> Bool {
+  ahead.demand.size < stocks.size
+    and (ahead.stocks[ahead.demand.size].is_empty() or stocks[ahead.demand.size].has(quantity))
+    and every day, demand in ahead.demand {
+      every stock in ahead.stocks[day] {
+        if demand.any(units => units >= stock) {
+          stock + quantity <= Size.largest() and stocks[day].has(stock + quantity)
+        }
+      }
+    }
+}
+
+// These are the queue's lots, with every day that each has left and every price that it may have.
+pub spec fn Lineup.is_for(self, queue: Queue) -> Bool {
+  @outlooks.size == queue.lots.size and every at, outlook in @outlooks {
+    describes(outlook, queue.lots[at], queue.today)
+      and has_prices(outlook, queue.lots, at, queue.endings)
+  }
+}
+
+pub spec fn describes(outlook: Outlook, lot: Lot, today: time.Date) -> Bool {
+  outlook.quantity == lot.quantity
+    and outlook.salvage == lot.salvage
+    and outlook.demand.size == time.days_between(today, lot.sell_by) + 1
+}
+
+pub spec fn has_prices(outlook: Outlook, lots: [Lot], at: Int, endings: [Ending]) -> Bool {
+  0 <= at < lots.size and every price: Money {
+    outlook.candidates.has(price)
+      == (is_allowed(price, lots[at], endings)
+        and every behind in at..lots.size { price <= lots[behind].price })
+  }
+}
+
+pub fn Lineup.gather<E>(
+  queue: Queue,
+  forecast: fn([Money], Size, Size) -> List<Size> fails E,
+) -> Lineup {
+  proved require queue.is_countable()
+  claim fails == forecast_failed()
+  claim if succeeds {
+    result.is_for(queue) and every outlook in result.outlooks { is_from_model(outlook) }
+  }
+
+  var outlooks = List<Outlook>()
+  for at, ceiling in ceilings(queue.lots) {
+    lot = queue.lots[at]
+    candidates = prices.candidates(ceiling, lot.salvage, queue.endings)
+    day_count = Size(time.days_between(queue.today, lot.sell_by) + 1)
+    stocks = openings(outlooks.last(), lot.quantity, day_count)
+    outlooks.push(Outlook.gather(lot.quantity, lot.salvage, candidates, stocks, forecast))
+  }
+
+  Lineup { outlooks }
+}
+
+// Returns the stocks that a lot could go on sale with, on each of its days and then the day after.
+pub fn openings(lot_ahead: read Outlook?, quantity: Size, day_count: Size) -> List<Set<Size>> {
+  var stocks = List.filled(day_count + 1, Set<Size>())
+  ahead = lot_ahead else {
+    stocks[0].add(quantity)
+    return stocks
+  }
+
+  // It starts on the day that the lot ahead sells out, or else the day after that one's date.
+  for day, demand in ahead.demand {
+    most = demand.max() else continue
+    for stock in ahead.stocks[day] {
+      if stock <= most { stocks[day].add(stock + quantity) }
+    }
+  }
+
+  if not ahead.stocks[ahead.demand.size].is_empty() { stocks[ahead.demand.size].add(quantity) }
+  stocks
+}
