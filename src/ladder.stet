@@ -4,12 +4,12 @@ must only panic explicitly
 part ladder_lemmas
 
 import time
-import ./lineup
+import ./lineup { Handover, Lineup }
 import ./lots { Lot }
-import ./outlook { Outlook, forecast_failed, is_from_model }
+import ./outlook { Outlook, forecast_failed, is_from_model, left_after }
 import ./prices { Ending, Money, is_permitted }
-import ./queue { Unplannable, is_allowed, is_plannable, refusal }
-import ./scores { Score, best_from, score_of }
+import ./queue { Queue, Unplannable, is_allowed, is_plannable, refusal }
+import ./scores { Score, best_after, score_of }
 import ./search { Strategy }
 
 // `sold` is the day's forecast, and `left` is what then remains.
@@ -50,7 +50,7 @@ pub type Ladder {
       ours = score(@lot.quantity, @lot.salvage, @steps)
       theirs = score_of(@outlook, others, 0, @lot.quantity)
       theirs.income <= ours.income
-        and if theirs.income == ours.income and theirs.clears { ours.clears }
+        and if theirs.income == ours.income { theirs.sold_out <= ours.sold_out }
     }
   }
 
@@ -82,7 +82,7 @@ spec fn takings(steps: [Step]) -> Int { steps.sum(step => step.price.units * ste
 
 spec fn score(quantity: Size, salvage: Money, steps: [Step]) -> Score {
   left = steps.last()?.left else quantity
-  Score { clears: left == 0, income: takings(steps) + salvage.units * left }
+  Score { income: takings(steps) + salvage.units * left, sold_out: if left == 0 { 1 } else { 0 } }
 }
 
 // `forecast(candidates, days_left, remaining)` gives the units that would sell in a day at each
@@ -118,60 +118,52 @@ pub fn Ladder.plan<E>(
 
   // A lot that's refused gets no ladder, and the model isn't asked about it.
   claim if refusal(lot, endings, today) is some(reason) {
-    (fails Unplannable(given) and given == reason) and Outlook.gather never called
+    (fails Unplannable(given) and given == reason) and Lineup.gather never called
   }
 
   // Any other lot gets a ladder, unless one of its forecasts failed.
   claim if is_plannable(lot, endings, today) { fails == forecast_failed() }
 
   if refusal(lot, endings, today) is some(reason) { fail reason }
-  candidates = prices.candidates(lot.price, lot.salvage, endings)
-  dates = today.through(lot.sell_by)
-  openings = lineup.openings(none, lot.quantity, dates.size)
-  outlook = Outlook.gather(lot.quantity, lot.salvage, candidates, openings, forecast)
-  proof is_unbeaten(outlook, lot, endings)
-  strategy = Strategy.find(outlook)
-  Ladder { lot, endings, steps: follow(strategy, dates), outlook: proof_only(strategy.outlook) }
+  strategy = Strategy.find(Lineup.gather(Queue.form([lot], endings, today).0, forecast))
+  (steps, _) = follow(strategy, 0, today.through(lot.sell_by), Handover { day: 0 })
+  Ladder { lot, endings, steps, outlook: proof_only(strategy.lineup.outlooks[0]) }
 }
 
-// Takes the strategy's choice on each of the `dates`, until nothing is left.
-fn follow(strategy: Strategy, dates: [time.Date]) -> List<Step> {
-  spec outlook = strategy.outlook
-  proved require outlook.demand.size <= dates.size and dates.size > 0
-  proved require outlook.demand.size == dates.size or outlook.stocks[outlook.demand.size].is_empty()
+// A lot waits at its highest price until the handover, and then takes the strategy's choice on each
+// of its `dates` until nothing is left. Returns its steps, and how it hands over to the next lot.
+fn follow(
+  strategy: Strategy,
+  at: Size,
+  dates: [time.Date],
+  handover: Handover,
+) -> (List<Step>, Handover) {
+  proved require at < strategy.lineup.outlooks.size and strategy.lineup.allows(at, handover)
+  proved require dates.size == strategy.lineup.outlooks[at].demand.size
+  spec spec_outlook = strategy.lineup.outlooks[at]
   claim never panics
-  claim never_rises(result) and accounts_for(outlook.quantity, result)
-  claim 0 < result.size <= dates.size
-    and (result.size == dates.size or result[result.size - 1].left == 0)
-  claim every day, step in result {
-    step.date == dates[day] and step.sold + step.left > 0 and sells_forecast(outlook, day, step)
+  claim never_rises(result.0) and accounts_for(spec_outlook.quantity, result.0)
+  claim strategy.lineup.allows(at + 1, result.1)
+  claim best_after(strategy.lineup, at + 1, result.1)
+      .plus(score(spec_outlook.quantity, spec_outlook.salvage, result.0))
+    == best_after(strategy.lineup, at, handover)
+
+  outlook = strategy.lineup.outlooks[at]
+  var steps = dates[..handover.day].map(date => {
+    Step { date, price: outlook.candidates[0], sold: 0, left: outlook.quantity }
+  })
+
+  var (stock, rung) = handover.start(outlook)
+  for day in handover.day..dates.size {
+    rung = strategy.choose(at, day, stock, rung)
+    price = outlook.candidates[rung]
+    left = left_after(outlook.quantity, stock, outlook.demand[day][rung])
+    steps.push(Step { date: dates[day], price, sold: min(stock, outlook.quantity) - left, left })
+    if left == 0 { return (steps, Handover { day, sold: stock, price }) }
+    stock = left
   }
 
-  claim score(outlook.quantity, outlook.salvage, result)
-    == best_from(outlook, 0, outlook.quantity, 0)
-
-  var steps = List<Step>(), rung: Size = 0, left = strategy.outlook.quantity
-  for day, date in dates {
-    invariant steps.size == day and rung < outlook.candidates.size
-    invariant left == if day == 0 { outlook.quantity } else { steps[day - 1].left }
-    invariant if day > 0 { steps[day - 1].price == outlook.candidates[rung] }
-    invariant never_rises(steps) and accounts_for(outlook.quantity, steps)
-    invariant day < outlook.stocks.size and outlook.stocks[day].has(left)
-    invariant every i, step in steps {
-      step.date == dates[i] and step.sold + step.left > 0 and sells_forecast(outlook, i, step)
-    }
-
-    invariant best_from(outlook, day, left, rung).plus(takings(steps))
-      == best_from(outlook, 0, outlook.quantity, 0)
-
-    (chosen, sold) = strategy.choose(day, left, rung)
-    rung = chosen
-    left -= sold
-    steps.push(Step { date, price: strategy.outlook.candidates[rung], sold, left })
-    if left == 0 { break }
-  }
-
-  steps
+  (steps, Handover { day: dates.size })
 }
 
 // The takings, plus salvage for what's left, less what the whole lot cost.

@@ -15,29 +15,3 @@ proof fn takings_fit(steps: [Step], top: Money) {
     <= steps.sum(step => step.price.units * step.sold)
     <= top.units * steps.sum(step => step.sold)
 }
-
-// Prices that keep the lot's rules are a ladder of the outlook's candidates.
-proof fn is_unbeaten(outlook: Outlook, lot: Lot, endings: [Ending]) {
-  require every price: Money {
-    outlook.candidates.has(price) == is_allowed(price, lot, endings)
-  }
-
-  claim every others: List<Money> {
-    if keeps_rules(others, lot, endings) and others.size >= outlook.demand.size {
-      not score_of(outlook, others, 0, outlook.quantity)
-        .beats(best_from(outlook, 0, outlook.quantity, 0))
-    }
-  } by {
-    scores.none_beats_best(outlook, others, 0, outlook.quantity, 0)
-  }
-
-  claim every others: List<Money> {
-    if keeps_rules(others, lot, endings)
-        and others.size >= outlook.demand.size
-        and outlook.stocks[outlook.demand.size].is_empty() {
-      score_of(outlook, others, 0, outlook.quantity).clears
-    }
-  } by {
-    scores.all_sell_out(outlook, others, 0, outlook.quantity)
-  }
-}

@@ -12,6 +12,35 @@ pub type Lineup { pub readonly outlooks: List<Outlook> }
   claim every at in 1..@outlooks.size { hands_over(@outlooks[at - 1], @outlooks[at]) }
   claim worth(@outlooks) <= Int.max_value()
 
+// A lot goes on sale on `day`, after those ahead have `sold` units that day, the last at `price`.
+pub data Handover { day: Size, sold: Size = 0, price: Money = 0.00 }
+
+// Returns the stock that the lot then has, and the rung that its choices start from.
+pub fn Handover.start(self, outlook: Outlook) -> (Size, Size) {
+  proved require @fits(outlook)
+
+  (@sold + outlook.quantity, if @sold == 0 { 0 } else { outlook.lowest_rung(@price) })
+}
+
+pub spec fn Handover.fits(self, outlook: Outlook) -> Bool {
+  @price <= outlook.candidates[0]
+    and @sold + outlook.quantity <= Size.largest()
+    and @day < outlook.stocks.size
+    and outlook.stocks[@day].has(@sold + outlook.quantity)
+}
+
+// Either the lot at this place in the queue is ready for the handover, or the queue has ended.
+pub spec fn Lineup.allows(self, at: Int, handover: Handover) -> Bool {
+  0 <= at <= @outlooks.size and (at == @outlooks.size or handover.fits(@outlooks[at]))
+}
+
+// The lot at this place in the queue could begin `day` with this stock.
+pub spec fn Lineup.lists(self, at: Int, day: Int, stock: Size) -> Bool {
+  0 <= at < @outlooks.size
+    and 0 <= day < @outlooks[at].stocks.size
+    and @outlooks[at].stocks[day].has(stock)
+}
+
 // The most that these lots could bring in, in cents.
 pub spec fn worth(outlooks: [Outlook]) -> Int {
   outlooks.sum(outlook => outlook.candidates[0].units * outlook.quantity)
@@ -79,7 +108,7 @@ pub fn Lineup.gather<E>(
 }
 
 // Returns the stocks that a lot could go on sale with, on each of its days and then the day after.
-pub fn openings(lot_ahead: read Outlook?, quantity: Size, day_count: Size) -> List<Set<Size>> {
+fn openings(lot_ahead: read Outlook?, quantity: Size, day_count: Size) -> List<Set<Size>> {
   var stocks = List.filled(day_count + 1, Set<Size>())
   ahead = lot_ahead else {
     stocks[0].add(quantity)

@@ -40,6 +40,15 @@ pub spec fn Outlook.demand_at(self, day: Int, price: Money) -> Int {
   if @candidates.find(price) is some(rung) { @demand[day].get(rung) else 0 } else { 0 }
 }
 
+// Returns the lowest rung that's no cheaper than `price`.
+pub fn Outlook.lowest_rung(self, price: Money) -> Size {
+  proved require price <= @candidates[0]
+  claim result < @candidates.size
+  claim every rung, candidate in @candidates { (rung <= result) == (candidate >= price) }
+
+  Size(@candidates.partition_point(candidate => candidate >= price) - 1)
+}
+
 pub spec fn is_falling(candidates: [Money]) -> Bool {
   every i in 0..candidates.size {
     every j in i + 1..candidates.size { candidates[j] < candidates[i] }

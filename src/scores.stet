@@ -1,40 +1,77 @@
-// What it means for one ladder to be better than another. This is all for proofs.
-import ./outlook { Outlook }
+// What it means for one plan to be better than another. This is all for proofs.
+//
+// A lot is named by `at`, its place in the queue. Its score includes those of all the lots behind
+// it.
+import ./lineup { Handover, Lineup }
+import ./outlook { Outlook, left_after }
 import ./prices { Money }
 
-// What the rest of a ladder achieves. The income is in cents, and includes any salvage.
-pub spec data Score { clears: Bool, income: Int }
+// What the rest of a plan achieves. The income is in cents, and includes any salvage.
+pub spec data Score { income: Int, sold_out: Int = 0 }
 
-// The money comes first, and selling out only settles a tie.
+// The money comes first, and how many lots sell out only settles a tie.
 pub spec fn Score.beats(self, other: Score) -> Bool {
-  if @income == other.income { @clears and not other.clears } else { @income > other.income }
+  if @income == other.income { @sold_out > other.sold_out } else { @income > other.income }
 }
 
-pub spec fn Score.plus(self, takings: Int) -> Score { Score { ..self, income: @income + takings } }
+pub spec fn Score.plus(self, other: Score) -> Score {
+  Score { income: @income + other.income, sold_out: @sold_out + other.sold_out }
+}
 
-// The best score from the morning of `day`, at `rung` or below. The search works this out.
-pub spec fn best_from(outlook: Outlook, day: Int, stock: Int, rung: Int) -> Score {
-  require 0 <= day, 0 <= rung < outlook.candidates.size
-  decreases (max(outlook.demand.size - day, 0), outlook.candidates.size - rung, 1)
+// The best score from the moment that a lot goes on sale. The search works this out.
+pub spec fn best_after(lineup: Lineup, at: Int, handover: Handover) -> Score {
+  require lineup.allows(at, handover)
+  decreases (lineup.outlooks.size - at, 1, 0, 0)
 
-  if stock <= 0 { return Score { clears: true, income: 0 } }
-  if day >= outlook.demand.size {
-    return Score { clears: false, income: outlook.salvage.units * stock }
+  if at == lineup.outlooks.size { return Score { income: 0 } }
+  (stock, rung) = handover.start(lineup.outlooks[at])
+  best_from(lineup, at, handover.day, stock, rung)
+}
+
+// The best score from the morning of `day`, at `rung` or below. A lot that takes over in mid-day
+// mustn't be cheaper than the one ahead, so it's at `rung` or above.
+pub spec fn best_from(lineup: Lineup, at: Int, day: Size, stock: Size, rung: Int) -> Score {
+  require lineup.lists(at, day, stock), 0 <= rung < lineup.outlooks[at].candidates.size
+  decreases (
+    lineup.outlooks.size - at,
+    0,
+    lineup.outlooks[at].demand.size - day,
+    if stock > lineup.outlooks[at].quantity {
+      rung + 1
+    } else {
+      lineup.outlooks[at].candidates.size - rung
+    },
+  )
+
+  outlook = lineup.outlooks[at]
+  if day == outlook.demand.size {
+    return best_after(lineup, at + 1, Handover { day })
+      .plus(Score { income: outlook.salvage.units * stock })
   }
 
-  here = best_at(outlook, day, stock, rung)
-  if rung + 1 == outlook.candidates.size { return here }
-  lower = best_from(outlook, day, stock, rung + 1)
-  if lower.beats(here) { lower } else { here }
+  here = best_at(lineup, at, day, stock, rung)
+  next = if stock > outlook.quantity { rung - 1 } else { rung + 1 }
+  if next < 0 or next == outlook.candidates.size { return here }
+  other = best_from(lineup, at, day, stock, next)
+  if other.beats(here) { other } else { here }
 }
 
 // The same, if `day` has to sell at exactly `rung`.
-pub spec fn best_at(outlook: Outlook, day: Int, stock: Int, rung: Int) -> Score {
-  require 0 <= day < outlook.demand.size, 0 <= rung < outlook.candidates.size
-  decreases (max(outlook.demand.size - day, 0), outlook.candidates.size - rung, 0)
+pub spec fn best_at(lineup: Lineup, at: Int, day: Size, stock: Size, rung: Int) -> Score {
+  require lineup.lists(at, day, stock), day < lineup.outlooks[at].demand.size
+  require 0 <= rung < lineup.outlooks[at].candidates.size
+  decreases (lineup.outlooks.size - at, 0, lineup.outlooks[at].demand.size - day, 0)
 
-  sold = min(outlook.demand[day][rung], stock)
-  best_from(outlook, day + 1, stock - sold, rung).plus(outlook.candidates[rung].units * sold)
+  outlook = lineup.outlooks[at]
+  price = outlook.candidates[rung]
+  left = left_after(outlook.quantity, stock, outlook.demand[day][rung])
+  takings = price.units * (min(stock, outlook.quantity) - left)
+  if left > 0 {
+    return best_from(lineup, at, day + 1, left, rung).plus(Score { income: takings })
+  }
+
+  best_after(lineup, at + 1, Handover { day, sold: stock, price })
+    .plus(Score { income: takings, sold_out: 1 })
 }
 
 // What charging `prices`, one for each day, achieves from the morning of `day`.
@@ -42,44 +79,9 @@ pub spec fn score_of(outlook: Outlook, prices: [Money], day: Int, stock: Int) ->
   require 0 <= day, prices.size >= outlook.demand.size
   decreases max(outlook.demand.size - day, 0)
 
-  if stock <= 0 { return Score { clears: true, income: 0 } }
-  if day >= outlook.demand.size {
-    return Score { clears: false, income: outlook.salvage.units * stock }
-  }
+  if stock <= 0 { return Score { income: 0, sold_out: 1 } }
+  if day >= outlook.demand.size { return Score { income: outlook.salvage.units * stock } }
 
   sold = min(outlook.demand_at(day, prices[day]), stock)
-  score_of(outlook, prices, day + 1, stock - sold).plus(prices[day].units * sold)
-}
-
-// There's a candidate price for each day, and none is above the day before's.
-pub spec fn is_ladder(outlook: Outlook, prices: [Money]) -> Bool {
-  prices.size >= outlook.demand.size
-    and every price in prices { outlook.candidates.has(price) }
-    and every day in 1..prices.size { prices[day] <= prices[day - 1] }
-}
-
-pub proof fn none_beats_best(outlook: Outlook, prices: [Money], day: Int, stock: Int, rung: Int) {
-  require is_ladder(outlook, prices), 0 <= day, 0 <= rung < outlook.candidates.size
-  require day >= prices.size or prices[day] <= outlook.candidates[rung]
-  decreases (max(outlook.demand.size - day, 0), outlook.candidates.size - rung)
-  claim not score_of(outlook, prices, day, stock).beats(best_from(outlook, day, stock, rung))
-
-  if stock > 0 and day < outlook.demand.size {
-    if prices[day] == outlook.candidates[rung] {
-      none_beats_best(outlook, prices, day + 1, stock - min(outlook.demand[day][rung], stock), rung)
-    } else {
-      none_beats_best(outlook, prices, day, stock, rung + 1)
-    }
-  }
-}
-
-// If the outlook lists no stock after its last day, every ladder has sold out by then.
-pub proof fn all_sell_out(outlook: Outlook, prices: [Money], day: Int, stock: Size) {
-  require is_ladder(outlook, prices), outlook.stocks[outlook.demand.size].is_empty()
-  require 0 <= day <= outlook.demand.size, outlook.stocks[day].has(stock)
-  decreases outlook.demand.size - day
-  claim score_of(outlook, prices, day, stock).clears
-
-  sold = outlook.demand_at(day, prices[day])
-  if sold < stock { all_sell_out(outlook, prices, day + 1, stock - sold) }
+  score_of(outlook, prices, day + 1, stock - sold).plus(Score { income: prices[day].units * sold })
 }
