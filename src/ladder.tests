@@ -1,4 +1,6 @@
 import random
+import ./plan { Plan }
+import ./queue { Queue, Unplannable }
 
 const usual: List<Ending> = [99, 49, 29]
 
@@ -15,6 +17,18 @@ fn kale(quantity: Size, days: Int) -> Lot {
     price: 2.00,
     sell_by: january(days),
   }
+}
+
+// Plans a lot that has the shelf to itself.
+fn Ladder.plan<E>(
+  lot: Lot,
+  endings: [Ending],
+  today: time.Date,
+  forecast: fn([Money], Size, Size) -> List<Size> fails E,
+) -> Ladder {
+  (alone, refused) = Queue.form([lot], endings, today)
+  if refused.get(lot) is some(reason) { fail reason }
+  Plan.find(alone, forecast).ladders[0]
 }
 
 // Plans from January 1, with the same demand every day.

@@ -12,7 +12,9 @@ import ./forecasts
 import ./ladder { Ladder }
 import ./lots { Lot }
 import ./outlook
+import ./plan { Plan }
 import ./prices { Ending, Endings }
+import ./queue { Queue }
 import ./report
 
 // Steps down produce prices as their sell-by dates approach.
@@ -73,20 +75,21 @@ fn print(text: Str) {
   }
 }
 
-fn plan_with_model(lot: Lot, endings: [Ending], today: time.Date) -> Ladder {
-  proved require lot.is_countable()
+fn plan_with_model(item: Str, queue: Queue) -> Plan {
+  proved require queue.is_countable()
+  proved require every lot in queue.lots { lot.item == item and lot.is_countable() }
 
-  // The planner is never given a forecast that isn't Python's answer for this lot's item.
+  // The planner is never given a forecast that isn't Python's answer for these lots' item.
   claim not any outlook.call_forecast(candidates, days_left, remaining, _) returned units {
-    not forecasts.model_said(lot.item, candidates, days_left, remaining, units)
+    not forecasts.model_said(item, candidates, days_left, remaining, units)
   }
 
-  Ladder.plan(lot, endings, today, (candidates, days_left, remaining) => {
+  Plan.find(queue, (candidates, days_left, remaining) => {
     claim if succeeds {
-      forecasts.model_said(lot.item, candidates, days_left, remaining, result)
+      forecasts.model_said(item, candidates, days_left, remaining, result)
     }
 
-    forecasts.ask(lot.item, candidates, days_left, remaining)
+    forecasts.ask(item, candidates, days_left, remaining)
   })
 }
 
@@ -97,10 +100,14 @@ fn plan_lot(lot: Lot, endings: [Ending], today: time.Date, max_bytes: Int) -> La
   claim if succeeds { time.days_between(today, result.steps[0].date) == 0 }
 
   // Unless its planning was stopped, a lot is only refused by the planner.
-  claim if fails and not (fails Stopped) { Ladder.plan(lot, endings, today) failed _ }
+  claim if fails and not (fails Stopped) {
+    queue.refusal(lot, endings, today) is not none or Plan.find failed _
+  }
 
+  (alone, refused) = Queue.form([lot], endings, today)
+  if refused.get(lot) is some(reason) { fail reason }
   tasks.isolated(limits: tasks.Limits { memory: max_bytes }, count_nested: false, () => {
-    plan_with_model(lot, endings, today)
+    plan_with_model(lot.item, alone).ladders[0]
   }) catch tasks.StopReport(stop) {
     fail Stopped { reason: stop.reason }
   }

@@ -3,8 +3,7 @@
 // A lot is named by `at`, its place in the queue. Its score includes those of all the lots behind
 // it.
 import ./lineup { Handover, Lineup }
-import ./outlook { Outlook, left_after }
-import ./prices { Money }
+import ./outlook { left_after }
 
 // What the rest of a plan achieves. The income is in cents, and includes any salvage.
 pub spec data Score { income: Int, sold_out: Int = 0 }
@@ -72,16 +71,4 @@ pub spec fn best_at(lineup: Lineup, at: Int, day: Size, stock: Size, rung: Int) 
 
   best_after(lineup, at + 1, Handover { day, sold: stock, price })
     .plus(Score { income: takings, sold_out: 1 })
-}
-
-// What charging `prices`, one for each day, achieves from the morning of `day`.
-pub spec fn score_of(outlook: Outlook, prices: [Money], day: Int, stock: Int) -> Score {
-  require 0 <= day, prices.size >= outlook.demand.size
-  decreases max(outlook.demand.size - day, 0)
-
-  if stock <= 0 { return Score { income: 0, sold_out: 1 } }
-  if day >= outlook.demand.size { return Score { income: outlook.salvage.units * stock } }
-
-  sold = min(outlook.demand_at(day, prices[day]), stock)
-  score_of(outlook, prices, day + 1, stock - sold).plus(Score { income: prices[day].units * sold })
 }

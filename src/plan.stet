@@ -1,0 +1,168 @@
+// The ladders that together get the best return from a queue. A lot on its own is a queue of one.
+must only panic explicitly
+
+import time
+import ./ladder { Ladder, Step, is_ladder, score }
+import ./lineup { Handover, Lineup }
+import ./outlook { Outlook, forecast_failed, is_from_model, left_after }
+import ./prices { Money }
+import ./queue { Queue }
+import ./scores { Score, best_after }
+import ./search { Strategy }
+
+// The ladders are in the queue's order.
+pub type Plan {
+  pub readonly ladders: List<Ladder>,
+  pub readonly queue: ProofOnly<Queue>,
+  pub readonly lineup: ProofOnly<Lineup>,
+}
+  claim @lineup.is_for(@queue) and @ladders.size == @queue.lots.size
+  claim every at, ladder in @ladders {
+    ladder.lot == @queue.lots[at] and ladder.endings == @queue.endings
+  }
+
+  // Each ladder starts today, and has each day once, in order.
+  claim every ladder in @ladders {
+    every day, step in ladder.steps { time.days_between(@queue.today, step.date) == day }
+  }
+
+  claim keeps_rules(steps_of(@ladders), @queue, @lineup)
+
+  // No other ladders that keep the rules would bring in more, and none that bring in as much would
+  // sell out more lots.
+  claim every others: List<List<Step>> {
+    if keeps_rules(others, @queue, @lineup) {
+      ours = total(steps_of(@ladders), @lineup, 0)
+      theirs = total(others, @lineup, 0)
+      theirs.income <= ours.income
+        and if theirs.income == ours.income { theirs.sold_out <= ours.sold_out }
+    }
+  }
+
+  // That's a fair comparison, since the model was asked about all that they could sell.
+  claim every others: List<List<Step>> {
+    if keeps_rules(others, @queue, @lineup) {
+      every at, steps in others { is_covered(steps, others[..at], @lineup.outlooks[at]) }
+    }
+  }
+
+spec fn steps_of(ladders: [Ladder]) -> [List<Step>] { ladders.map(ladder => ladder.steps) }
+
+// There's a ladder for each lot, which keeps its own rules and those of the shelf.
+spec fn keeps_rules(ladders: [List<Step>], queue: Queue, lineup: Lineup) -> Bool {
+  ladders.size == queue.lots.size == lineup.outlooks.size and every at, steps in ladders {
+    is_ladder(steps, queue.lots[at], queue.endings)
+      and shares_shelf(steps, ladders[..at], lineup.outlooks[at])
+  }
+}
+
+// The lot runs to its sell-by date unless it sells out, and is never cheaper than one `ahead`. It
+// sells nothing while any of those has units left, and then its forecast less what they sold.
+spec fn shares_shelf(steps: [Step], ahead: [List<Step>], outlook: Outlook) -> Bool {
+  0 < steps.size <= outlook.demand.size
+    and (steps.size == outlook.demand.size or steps[steps.size - 1].left == 0)
+    and every day, step in steps {
+      demand = max(outlook.demand_at(day, step.price) - sold_on(day, ahead), 0)
+      costs_at_most(step.price, day, ahead)
+        and step.sold
+          == if has_units_after(day, ahead) { 0 } else { min(demand, step.sold + step.left) }
+    }
+}
+
+spec fn sold_on(day: Int, ladders: [List<Step>]) -> Int {
+  ladders.sum(steps => if 0 <= day < steps.size { steps[day].sold } else { 0 })
+}
+
+spec fn has_units_after(day: Int, ladders: [List<Step>]) -> Bool {
+  any steps in ladders { 0 <= day < steps.size and steps[day].left > 0 }
+}
+
+spec fn costs_at_most(price: Money, day: Int, ladders: [List<Step>]) -> Bool {
+  every steps in ladders {
+    if 0 <= day < steps.size { steps[day].price <= price }
+  }
+}
+
+// On each day that the lot can sell, its price has a forecast, which was made with enough stock for
+// its own units and those that are sold ahead of it.
+spec fn is_covered(steps: [Step], ahead: [List<Step>], outlook: Outlook) -> Bool {
+  steps.size <= outlook.demand.size and every day, step in steps {
+    has_units_after(day, ahead)
+      or (outlook.candidates.has(step.price) and any stock in outlook.stocks[day] {
+        stock == sold_on(day, ahead) + step.sold + step.left
+      })
+  }
+}
+
+// What the lots from this place in the queue achieve.
+spec fn total(ladders: [List<Step>], lineup: Lineup, at: Int) -> Score {
+  require 0 <= at, ladders.size <= lineup.outlooks.size
+  decreases max(ladders.size - at, 0)
+
+  if at >= ladders.size { return Score { income: 0 } }
+  total(ladders, lineup, at + 1).plus(score(lineup.outlooks[at].salvage, ladders[at]))
+}
+
+// `forecast(candidates, days_left, remaining)` gives the units that would sell in a day at each
+// candidate price. `days_left` is 0 on the sell-by date.
+pub fn Plan.find<E>(queue: Queue, forecast: fn([Money], Size, Size) -> List<Size> fails E) -> Plan {
+  proved require queue.is_countable() and every lot in queue.lots { lot.is_countable() }
+  claim fails == forecast_failed()
+  claim if succeeds { result.queue == queue }
+
+  // Its forecasts are the model's own answers.
+  claim if succeeds {
+    every outlook in result.lineup.outlooks { is_from_model(outlook) }
+  }
+
+  follow_queue(Strategy.find(Lineup.gather(queue, forecast)), queue)
+}
+
+fn follow_queue(strategy: Strategy, queue: Queue) -> Plan {
+  proved require strategy.lineup.is_for(queue) and every lot in queue.lots { lot.is_countable() }
+  claim never panics
+  claim result.queue == queue and identical(result.lineup, strategy.lineup)
+
+  var ladders = List<Ladder>(), handover = Handover { day: 0 }
+  for at, lot in queue.lots {
+    (steps, next) = follow(strategy, at, queue.today.through(lot.sell_by), handover)
+    ladders.push(Ladder(lot, queue.endings, steps))
+    handover = next
+  }
+
+  Plan { ladders, queue: proof_only(queue), lineup: proof_only(strategy.lineup) }
+}
+
+// A lot waits at its highest price until the handover, and then takes the strategy's choice on each
+// of its `dates` until nothing is left. Returns its steps, and how it hands over to the next lot.
+fn follow(
+  strategy: Strategy,
+  at: Size,
+  dates: [time.Date],
+  handover: Handover,
+) -> (List<Step>, Handover) {
+  proved require at < strategy.lineup.outlooks.size and strategy.lineup.allows(at, handover)
+  proved require dates.size == strategy.lineup.outlooks[at].demand.size
+  claim never panics
+  claim strategy.lineup.allows(at + 1, result.1)
+  claim best_after(strategy.lineup, at + 1, result.1)
+      .plus(score(strategy.lineup.outlooks[at].salvage, result.0))
+    == best_after(strategy.lineup, at, handover)
+
+  outlook = strategy.lineup.outlooks[at]
+  var steps = dates[..handover.day].map(date => {
+    Step { date, price: outlook.candidates[0], sold: 0, left: outlook.quantity }
+  })
+
+  var (stock, rung) = handover.start(outlook)
+  for day in handover.day..dates.size {
+    rung = strategy.choose(at, day, stock, rung)
+    price = outlook.candidates[rung]
+    left = left_after(outlook.quantity, stock, outlook.demand[day][rung])
+    steps.push(Step { date: dates[day], price, sold: min(stock, outlook.quantity) - left, left })
+    if left == 0 { return (steps, Handover { day, sold: stock, price }) }
+    stock = left
+  }
+
+  (steps, Handover { day: dates.size })
+}
