@@ -1,4 +1,4 @@
-// markdown LOTS --history FILE --endings 99,49,29 [--today DATE]
+// markdown LOTS --history FILE --endings 99,49,29 [--today DATE] [--shared-shelf]
 //
 // Prints a daily ladder of prices for each lot.
 import cli
@@ -19,10 +19,11 @@ import ./report
 
 // Steps down produce prices as their sell-by dates approach.
 data Options {
-  lots: cli.File,     // CSV with lot, item, quantity, cost, salvage, price and sell_by
-  history: cli.File,  // past daily sales, as CSV with item, price, days_left and sold
-  endings: Endings,   // the cents that a price may end in, such as 99,49,29
-  today: time.Date?,  // the ladders' first day, if it isn't today
+  lots: cli.File,      // CSV with lot, item, quantity, cost, salvage, price and sell_by
+  history: cli.File,   // past daily sales, as CSV with item, price, days_left and sold
+  endings: Endings,    // the cents that a price may end in, such as 99,49,29
+  today: time.Date?,   // the ladders' first day, if it isn't today
+  shared_shelf: Bool,  // plan each item's lots together, and sell the oldest first
 }
 
 Options is cli.Cli {
@@ -34,19 +35,29 @@ const could_not_start: u8 = 2
 const output_lost: u8 = 3
 
 // That's several times what 100,000 units take over 30 days, at 30 prices.
-const max_bytes_per_lot = 1 << 30
+const max_bytes_per_queue = 1 << 30
 
-type Stopped { reason: tasks.StopReason }
+type Stopped { reason: tasks.StopReason, lot_count: Size }
 
 Stopped is Shown {
   fn text(self) -> LogLine {
-    if @reason == :memory {
+    if @reason != :memory {
+      "its planning was stopped: {@reason}"
+    } else if @lot_count == 1 {
       "it's too large to plan, so check its price, quantity and date"
     } else {
-      "its planning was stopped: {@reason}"
+      "it's too large to plan, so check its price, quantity and date, and those of its item's other lots"
     }
   }
 }
+
+type Uncountable {}
+
+Uncountable is Shown {
+  fn text(self) -> LogLine { "its item's lots are too large to total" }
+}
+
+type Answer = planned(Ladder) | skipped(LogLine)
 
 // A failure that ends the whole run.
 type Fatal { exit_code: u8, message: LogLine }
@@ -94,23 +105,60 @@ fn plan_with_model(item: Str, queue: Queue) -> Plan {
 }
 
 // A mistyped price, quantity or date can make a search of any size, which mustn't end the run.
-fn plan_lot(lot: Lot, endings: [Ending], today: time.Date, max_bytes: Int) -> Ladder {
-  proved require lot.is_countable()
-  claim if succeeds { result.lot == lot and result.endings == endings }
-  claim if succeeds { time.days_between(today, result.steps[0].date) == 0 }
+fn plan_queue(item: Str, queue: Queue, max_bytes: Int) -> Plan {
+  proved require every lot in queue.lots { lot.item == item and lot.is_countable() }
+  claim if succeeds { result.queue == queue }
 
-  // Unless its planning was stopped, a lot is only refused by the planner.
-  claim if fails and not (fails Stopped) {
-    queue.refusal(lot, endings, today) is not none or Plan.find failed _
-  }
+  // Unless it's too large to total or its planning was stopped, a queue is only refused by the
+  // planner.
+  claim (fails Uncountable) == not queue.is_countable()
+  claim if fails and not (fails Stopped) and not (fails Uncountable) { Plan.find(queue) failed _ }
 
-  (alone, refused) = Queue.form([lot], endings, today)
-  if refused.get(lot) is some(reason) { fail reason }
+  if not queue.is_countable() { fail Uncountable {} }
   tasks.isolated(limits: tasks.Limits { memory: max_bytes }, count_nested: false, () => {
-    plan_with_model(lot.item, alone).ladders[0]
+    plan_with_model(item, queue)
   }) catch tasks.StopReport(stop) {
-    fail Stopped { reason: stop.reason }
+    fail Stopped { reason: stop.reason, lot_count: queue.lots.size }
   }
+}
+
+// Returns an answer for each of the lots that share a shelf.
+fn plan_shelf(item: Str, shelf: [Lot], endings: [Ending], today: time.Date) -> Map<Lot, Answer> {
+  proved require every lot in shelf { lot.item == item and lot.is_countable() }
+  claim every lot in shelf { result.has(lot) }
+  claim every lot, answer in result {
+    if answer is :planned(ladder) { is_ladder_for(lot, ladder, endings, today) }
+  }
+
+  // A lot's ladder is from its queue's plan. It's only skipped if it's left out, or there's no
+  // plan.
+  claim before plan_queue(_, queue, _) { Queue.form(shelf, endings, today) returned (queue, _) }
+  claim every lot, answer in result {
+    if answer is :planned(ladder) {
+      any plan_queue(_, _, _) returned plan { plan.ladders.has(ladder) }
+    } else {
+      Queue.form(shelf, endings, today).1.has(lot) or plan_queue failed _
+    }
+  }
+
+  (queue, refused) = Queue.form(shelf, endings, today)
+  var answers = Map<Lot, Answer>()
+  for lot, reason in refused { answers[lot] = :skipped("{reason}") }
+
+  plan = plan_queue(item, queue, max_bytes_per_queue) catch e {
+    for lot in queue.lots { answers[lot] = :skipped("{e}") }
+    return answers
+  }
+
+  for ladder in plan.ladders { answers[ladder.lot] = :planned(ladder) }
+  answers
+}
+
+// It's this lot's ladder, which keeps this store's endings and starts today.
+spec fn is_ladder_for(lot: Lot, ladder: Ladder, endings: [Ending], today: time.Date) -> Bool {
+  ladder.lot == lot
+    and ladder.endings == endings
+    and time.days_between(today, ladder.steps[0].date) == 0
 }
 
 fn print_ladder(ladder: Ladder) {
@@ -133,7 +181,13 @@ spec fn was_answered(lot: Lot) -> Bool {
     or (any report_skipped(skipped, _) returned _ { skipped == lot })
 }
 
-fn print_ladders(department: [Lot], endings: [Ending], today: time.Date) -> u8 {
+spec fn was_given(lot: Lot, answer: Answer, endings: [Ending], today: time.Date) -> Bool {
+  any plan_shelf(_, _, store_endings, day) returned answers {
+    store_endings == endings and day == today and answers.get(lot) == answer
+  }
+}
+
+fn print_ladders(department: [Lot], endings: [Ending], today: time.Date, is_shared: Bool) -> u8 {
   proved require every lot in department { lot.is_countable() }
 
   // No lot is passed over in silence or answered twice, and the exit code says if any was skipped.
@@ -154,21 +208,36 @@ fn print_ladders(department: [Lot], endings: [Ending], today: time.Date) -> u8 {
     ladder.endings == endings and time.days_between(today, ladder.steps[0].date) == 0
   }
 
-  // A lot is only skipped if its planning failed, and only lost output ends the run early.
-  claim before report_skipped(skipped, _) { plan_lot(skipped, endings, today) failed _ }
+  // A shelf has all of an item's lots if it's shared, and otherwise just one.
+  claim before plan_shelf(item, shelf, _, _) {
+    if is_shared { shelf == department.filter(lot => lot.item == item) } else { shelf.size == 1 }
+  }
+
+  // Each lot gets the answer from its shelf, and only lost output ends the run early.
+  claim before print_ladder(ladder) { was_given(ladder.lot, :planned(ladder), endings, today) }
+  claim before report_skipped(lot, reason) { was_given(lot, :skipped(reason), endings, today) }
   claim if fails { print failed _ }
 
   print(report.header)
-  var exit_code: u8 = 0
+  by_item = department.group_by(lot => lot.item)
+
+  // A shelf is planned when its first lot comes up, and its other answers wait here for their
+  // turns.
+  var waiting = Map<Lot, Answer>(), exit_code: u8 = 0
   for at, lot in department {
     invariant every done in department[..at] { was_answered(done) }
 
-    planned = plan_lot(lot, endings, today, max_bytes_per_lot) catch e {
-      exit_code = report_skipped(lot, "{e}")
-      continue
+    if not waiting.has(lot) {
+      shelf = if is_shared { by_item[lot.item][..] } else { department[at..at + 1] }
+      for planned, answer in plan_shelf(lot.item, shelf, endings, today) {
+        waiting[planned] = answer
+      }
     }
 
-    print_ladder(planned)
+    match waiting.swap_remove(lot) else panic("a shelf has an answer for each of its lots") {
+      :planned(ladder) => print_ladder(ladder)
+      :skipped(reason) => exit_code = report_skipped(lot, reason)
+    }
   }
 
   exit_code
@@ -176,9 +245,10 @@ fn print_ladders(department: [Lot], endings: [Ending], today: time.Date) -> u8 {
 
 fn run(options: Options) -> u8 {
   // All the lots that were read are planned, with the options that were given.
-  claim before print_ladders(department, endings, today) {
+  claim before print_ladders(department, endings, today, is_shared) {
     (any lots.parse(_) returned parsed { parsed == department })
       and endings == options.endings.cents
+      and is_shared == options.shared_shelf
       and if options.today is some(given) { today == given } else { local_date returned today }
   }
 
@@ -189,7 +259,7 @@ fn run(options: Options) -> u8 {
   history = read_input(options.history, text => demand.parse_history(text))
   with forecasts.Loaded = forecasts.Cache(history) {
     forecasts.load() catch e { fail Fatal { exit_code: could_not_start, message: "{e}" } }
-    print_ladders(department, options.endings.cents, today)
+    print_ladders(department, options.endings.cents, today, options.shared_shelf)
   }
 }
 

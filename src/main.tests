@@ -273,20 +273,199 @@ fn kale_history(days: Size) -> List<demand.Sale> {
   List.filled(days, demand.Sale { item: "kale", price: 9.99, days_left: 2, sold: 10 })
 }
 
+fn plan_alone(lot: Lot, max_bytes: Int) -> Ladder {
+  plan_queue(lot.item, Queue.form([lot], [99, 49], january_7()).0, max_bytes).ladders[0]
+}
+
 test "a lot that outgrows its memory is given up, and the next one is planned" {
   sim.allow_panics(1)
   with forecasts.Loaded = forecasts.Cache(kale_history(1)) {
-    expect plan_lot(kale_lot(5000, 300), [99, 49], january_7(), max_bytes: 1 << 20) fails Stopped {
+    expect plan_alone(kale_lot(5000, 300), max_bytes: 1 << 20) fails Stopped {
       reason: :memory,
+      lot_count: 1,
     }
 
-    expect plan_lot(kale_lot(15, 2), [99, 49], january_7(), max_bytes: 1 << 20).steps.size == 2
+    expect plan_alone(kale_lot(15, 2), max_bytes: 1 << 20).steps.size == 2
   }
 }
 
 // Otherwise a crash, which makes the next forecast load the model, could cost a lot its ladder.
 test "loading the model doesn't count toward a lot's memory" {
   with forecasts.Loaded = forecasts.Cache(kale_history(50_000)) {
-    expect plan_lot(kale_lot(15, 2), [99, 49], january_7(), max_bytes: 1 << 20).steps.size == 2
+    expect plan_alone(kale_lot(15, 2), max_bytes: 1 << 20).steps.size == 2
   }
+}
+
+// With --shared-shelf.
+fn expect_shared(rows: Str, ladders: Str, stderr: Str = "") {
+  exit_code = if stderr.is_empty() { 0 } else { 1 }
+  with_lots_and_history(rows, lettuce_history + "kale,1.99,3,10\n", () => {
+    expect run_command("{arguments} --shared-shelf")
+      == CommandResult { exit_code, stdout: report.header + ladders, stderr }
+  })
+}
+
+test "two lots share the day's shoppers, and the fresher one waits its turn" with scenarios {
+  rows = """
+    K-1,kale,20,0.80,0.20,1.99,2027-01-08
+    K-2,kale,20,0.80,0.20,1.99,2027-01-09
+
+    """
+
+  ladders = """
+    K-1,kale,2027-01-07,1.99,10,10,
+    K-1,kale,2027-01-08,1.49,10,0,18.80
+    K-2,kale,2027-01-07,1.99,0,20,
+    K-2,kale,2027-01-08,1.49,5,15,
+    K-2,kale,2027-01-09,1.49,15,0,13.80
+
+    """
+
+  expect_shared(rows, ladders)
+}
+
+test "lots queue by date and print in input order, and the next starts the day after one expires"
+    with scenarios {
+  rows = """
+    N-1,lettuce,40,0.90,0.25,2.49,2027-01-11
+    K-3,kale,15,0.80,0.20,1.99,2027-01-08
+    O-1,lettuce,30,0.90,0.25,2.49,2027-01-08
+
+    """
+
+  ladders = """
+    N-1,lettuce,2027-01-07,2.49,0,40,
+    N-1,lettuce,2027-01-08,2.49,0,40,
+    N-1,lettuce,2027-01-09,2.49,12,28,
+    N-1,lettuce,2027-01-10,1.99,16,12,
+    N-1,lettuce,2027-01-11,1.99,12,0,49.60
+    K-3,kale,2027-01-07,1.99,10,5,
+    K-3,kale,2027-01-08,1.99,5,0,17.85
+    O-1,lettuce,2027-01-07,1.99,16,14,
+    O-1,lettuce,2027-01-08,1.99,12,2,29.22
+
+    """
+
+  expect_shared(rows, ladders)
+}
+
+test "several lots can sell in one day" with scenarios {
+  rows = """
+    K-4,kale,4,0.80,0.20,1.99,2027-01-08
+    K-5,kale,3,0.80,0.20,1.99,2027-01-08
+    K-6,kale,5,0.80,0.20,1.99,2027-01-08
+
+    """
+
+  ladders = """
+    K-4,kale,2027-01-07,1.99,4,0,4.76
+    K-5,kale,2027-01-07,1.99,3,0,3.57
+    K-6,kale,2027-01-07,1.99,3,2,
+    K-6,kale,2027-01-08,1.99,2,0,5.95
+
+    """
+
+  expect_shared(rows, ladders)
+}
+
+test "a lot returns less than it could if that's best for its item" with scenarios {
+  rows = """
+    K-7,kale,10,0.50,0.20,1.99,2027-01-07
+    K-8,kale,5,0.50,0.20,1.99,2027-01-07
+    K-9,kale,6,0.50,0.20,1.99,2027-01-07
+
+    """
+
+  ladders = """
+    K-7,kale,2027-01-07,1.49,10,0,9.90
+    K-8,kale,2027-01-07,1.49,5,0,4.95
+    "K-9","kale","2027-01-07","1.99","0","6","-1.80"
+
+    """
+
+  expect_shared(rows, ladders)
+}
+
+test "a lot whose turn never comes has rows to its sell-by date" with scenarios {
+  rows = """
+    K-10,kale,40,0.50,0.20,1.99,2027-01-07
+    K-11,kale,6,0.10,0.20,1.99,2027-01-07
+    K-12,kale,8,0.80,0.20,1.99,2027-01-09
+
+    """
+
+  ladders = """
+    K-10,kale,2027-01-07,1.49,15,25,7.35
+    K-11,kale,2027-01-07,1.99,0,6,0.60
+    K-12,kale,2027-01-07,1.99,0,8,
+    K-12,kale,2027-01-08,1.99,8,0,9.52
+
+    """
+
+  expect_shared(rows, ladders)
+}
+
+test "a lot that can't be priced as low as a fresher one leaves the queue" with scenarios {
+  rows = """
+    K-13,kale,6,0.80,0.20,1.99,2027-01-08
+    K-14,kale,5,0.80,1.60,1.99,2027-01-07
+    K-15,kale,12,0.80,0.20,1.49,2027-01-09
+
+    """
+
+  ladders = """
+    K-13,kale,2027-01-07,1.49,6,0,4.14
+    K-15,kale,2027-01-07,1.49,9,3,
+    K-15,kale,2027-01-08,1.49,3,0,8.28
+
+    """
+
+  stderr = """
+    markdown: lot K-14 has no ladder: it can't be priced as low as a fresher lot of its item
+
+    """
+
+  expect_shared(rows, ladders, stderr)
+}
+
+test "a lot that's refused for its units or date affects no other" with scenarios {
+  rows = """
+    K-16,kale,30,0.80,0.20,1.99,2027-01-06
+    K-17,kale,30,0.80,0.20,0.49,2028-01-08
+    K-18,kale,0,0.80,0.20,0.49,2027-01-09
+    K-19,kale,15,0.80,0.20,1.99,2027-01-08
+
+    """
+
+  ladders = """
+    K-19,kale,2027-01-07,1.99,10,5,
+    K-19,kale,2027-01-08,1.99,5,0,17.85
+
+    """
+
+  stderr = """
+    markdown: lot K-16 has no ladder: its sell-by date has passed
+    markdown: lot K-17 has no ladder: its sell-by date is more than 365 days away
+    markdown: lot K-18 has no ladder: it has no units
+
+    """
+
+  expect_shared(rows, ladders, stderr)
+}
+
+test "of lots with one date, the cheaper sells first" with scenarios {
+  rows = """
+    K-20,kale,12,0.80,0.20,1.99,2027-01-08
+    K-21,kale,8,0.50,0.20,0.99,2027-01-08
+
+    """
+
+  ladders = """
+    K-20,kale,2027-01-07,1.99,2,10,
+    K-20,kale,2027-01-08,1.99,10,0,14.28
+    K-21,kale,2027-01-07,0.99,8,0,3.92
+
+    """
+
+  expect_shared(rows, ladders)
 }
