@@ -10,7 +10,7 @@ import ./queue { Queue, ceilings, is_allowed }
 pub type Lineup { pub readonly outlooks: List<Outlook> }
   claim if @outlooks.first() is some(front) { front.stocks[0].has(front.quantity) }
   claim every at in 1..@outlooks.size { hands_over(@outlooks[at - 1], @outlooks[at]) }
-  claim worth(@outlooks) <= Int.max_value()
+  claim worth(@outlooks) <= Int.max_value() and @outlooks.size <= u32.max_value()
 
 // A lot goes on sale on `day`, after those ahead have `sold` units that day, the last at `price`.
 pub data Handover { day: Size, sold: Size = 0, price: Money = 0.00 }

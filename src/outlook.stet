@@ -135,7 +135,7 @@ pub fn Outlook.gather<E>(
       []
     }
 
-    stocks.push(stocks_left(quantity, stocks[day], units).union(openings[day + 1]))
+    stocks.push(next_stocks(quantity, stocks[day], units, openings[day + 1]))
     demand.push(units)
   }
 
@@ -180,16 +180,23 @@ spec fn was_forecast(
   }
 }
 
-fn stocks_left(quantity: Size, stocks: Set<Size>, demand: [Size]) -> Set<Size> {
+// Returns the next day's `openings`, and all that could be left of today's `stocks`.
+fn next_stocks(
+  quantity: Size,
+  stocks: Set<Size>,
+  demand: [Size],
+  openings: Set<Size>,
+) -> Set<Size> {
   proved require quantity > 0
   claim never panics
   claim leads_to(quantity, stocks, demand, result)
+  claim every opening in openings { result.has(opening) }
   claim every rest in result {
-    0 < rest <= quantity and any stock in stocks { rest <= stock }
+    openings.has(rest) or (0 < rest <= quantity and any stock in stocks { rest <= stock })
   }
 
   distinct = Set.of(demand)
-  var left = Set<Size>()
+  var left = copy openings
   for units in distinct {
     invariant every done in distinct {
       _rest.has(done) or every stock in stocks {

@@ -75,10 +75,11 @@ spec fn is_undercut(lot: Lot, shelf: [Lot], endings: [Ending], today: time.Date)
   }
 }
 
-// Its units and its value can each be added up, so no total for the queue can overflow.
+// Its lots, units and value can each be added up, so no total for the queue can overflow.
 pub fn Queue.is_countable(self) -> Bool {
   claim result
-    == (@lots.sum(lot => lot.quantity) <= Size.largest()
+    == (@lots.size <= u32.max_value()
+      and @lots.sum(lot => lot.quantity) <= Size.largest()
       and @lots.sum(lot => lot.price.units * lot.quantity) <= Int.max_value())
 
   var units: Size = 0, cents = 0
@@ -88,7 +89,7 @@ pub fn Queue.is_countable(self) -> Bool {
     cents = cents.checked_add(value) else return false
   }
 
-  true
+  @lots.size <= u32.max_value()
 }
 
 // Returns why the lot couldn't be planned even on a shelf of its own.

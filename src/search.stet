@@ -9,8 +9,9 @@ import ./prices { Money }
 import ./scores { Score, best_after, best_at, best_from }
 
 // What the rest of a plan achieves. Outcomes compare by their fields in order, so the money, which
-// includes salvage for any units that are left, comes before how many lots sell out.
-type Outcome { income: Money, sold_out: Size }
+// includes salvage for any units that are left, comes before how many lots sell out. These take
+// much of a search's memory, so that count is narrow.
+type Outcome { income: Money, sold_out: u32 }
 
 Outcome is Ordered
 
