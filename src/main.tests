@@ -469,3 +469,94 @@ test "of lots with one date, the cheaper sells first" with scenarios {
 
   expect_shared(rows, ladders)
 }
+
+fn reported(ids: [Str], reason: Str) -> Text {
+  ids.map(id => "markdown: lot {id} has no ladder: {reason}\n").join("")
+}
+
+const lettuce = "L-1,lettuce,34,0.90,0.25,2.49,2027-01-07\n"
+const lettuce_rows = "L-1,lettuce,2027-01-07,1.49,18,16,0.22\n"
+
+test "a fresher lot forces an older one down from the first day, though it's waiting"
+    with scenarios {
+  rows = """
+    A,kale,15,0.80,0.20,1.99,2027-01-07
+    B,kale,5,0.80,0.20,1.99,2027-01-08
+    C,kale,5,0.80,0.20,1.35,2027-01-09
+
+    """
+
+  ladders = """
+    A,kale,2027-01-07,1.29,15,0,7.35
+    B,kale,2027-01-07,1.29,2,3,
+    B,kale,2027-01-08,1.29,3,0,2.45
+    C,kale,2027-01-07,1.29,0,5,
+    C,kale,2027-01-08,1.29,5,0,2.45
+
+    """
+
+  expect_shared(rows, ladders)
+}
+
+test "being undercut is reported after the other reasons about price, and before history"
+    with scenarios {
+  rows = """
+    A,figs,5,1.00,0.50,1.49,2027-01-09
+    B,figs,5,1.00,1.60,1.99,2027-01-08
+    C,figs,5,1.00,1.60,1.70,2027-01-08
+    D,figs,5,1.00,0.50,1.99,2027-01-08
+
+    """
+
+  stderr = reported(["A"], "its item has no sales history")
+    + reported(["B"], "it can't be priced as low as a fresher lot of its item")
+    + reported(["C"], "no permitted price lies between its salvage value and its current price")
+    + reported(["D"], "its item has no sales history")
+  expect_shared(rows + lettuce, lettuce_rows, stderr)
+}
+
+test "if a forecast for any lot fails, its whole queue is reported, and other items carry on"
+    with scenarios {
+  // The front lot's forecast comes first.
+  demand.Demand.forecast.answer_next(:ok([5]))
+  demand.Demand.forecast.answer_next(:failed(glue.LibraryError { message: "ValueError" }))
+  rows = "A,kale,5,1.00,1.60,1.99,2027-01-09\n{lettuce}B,kale,5,1.00,1.60,1.99,2027-01-07\n"
+  expect_shared(rows, lettuce_rows, reported(["A", "B"], "the demand model failed: ValueError"))
+}
+
+test "lots that are too large to total are each reported, and other items carry on" with scenarios {
+  rows = """
+    A,kale,40000000000000000,0.00,0.00,1.99,2027-01-07
+    B,kale,10000000000000000,0.00,0.00,1.99,2027-01-07
+
+    """
+
+  expect_shared(
+    rows + lettuce,
+    lettuce_rows,
+    reported(["A", "B"], "its item's lots are too large to total"),
+  )
+}
+
+test "the memory limit is for a queue's lots together" {
+  sim.allow_panics(1)
+
+  shelf = List.filled_by(30, number => Lot { ..kale_lot(100, 20), id: "K{number}" })
+  with forecasts.Loaded = forecasts.Cache(kale_history(1)) {
+    expect plan_alone(shelf[0], max_bytes: 1 << 20) succeeds
+    expect plan_queue(
+      "kale",
+      Queue.form(shelf, [99, 49], january_7()).0,
+      max_bytes: 1 << 20,
+    ) fails Stopped { reason: :memory, lot_count: 30 }
+  }
+}
+
+test "a lot that's alone in its queue gets the same ladder as without the option" with scenarios {
+  rows = kale + lettuce + "K2,kale,5,1.00,1.10,1.20,2027-01-10\n"
+  with_lots_and_history(rows, lettuce_history + "kale,1.99,2,10\n", () => {
+    alone = run_command(arguments)
+    expect alone.stdout == report.header + kale_rows + lettuce_rows
+    expect run_command("{arguments} --shared-shelf") == alone
+  })
+}
