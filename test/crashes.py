@@ -103,6 +103,13 @@ command, _ = department.write(items=50, history_days=30, lots=12_000, max_quanti
 log = check(command, kill_between_forecasts)
 assert log.count("killed by signal 9") == 4, log
 
+command, _ = department.write(items=400, history_days=5, lots=4000, max_quantity=100, max_days=7)
+# An item is planned when its first lot comes up, so they're grouped to keep the model busy to the end.
+header, *rows = Path("lots.csv").read_text().splitlines(keepends=True)
+Path("lots.csv").write_text(header + "".join(sorted(rows, key=lambda row: row.split(",")[1])))
+log = check(command + ["--shared-shelf"], kill_between_forecasts)
+assert log.count("killed by signal 9") == 4, log
+
 command, _ = department.write(items=1, history_days=200_000, lots=5, max_quantity=100, max_days=7)
 log = check(command, kill_during_a_forecast)
 assert "Model.forecast failed" in log, log

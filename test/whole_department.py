@@ -1,5 +1,6 @@
 #!/usr/bin/env python3
 """Plans a large department, and then very large lots, and checks the rules on what's printed."""
+import collections
 import csv
 import datetime
 import itertools
@@ -27,13 +28,33 @@ def check_ladder(rows, quantity, salvage, price, sell_by):
 
 
 def check(command, lots):
+    """Returns each lot's rows."""
     output = subprocess.run(command, stdout=subprocess.PIPE, text=True, check=True).stdout
     planned = []
     for lot, rows in itertools.groupby(csv.DictReader(output.splitlines()), lambda row: row["lot"]):
-        check_ladder(list(rows), *lots[lot])
-        planned.append(lot)
-    assert planned == list(lots)
+        planned.append((lot, list(rows)))
+        check_ladder(planned[-1][1], *lots[lot])
+    assert [lot for lot, _ in planned] == list(lots)
+    return dict(planned)
+
+
+def check_shared(command, lots):
+    ladders = check(command + ["--shared-shelf"], lots)
+
+    # An item's lots all have the same price here, so they queue by date.
+    shelves = collections.defaultdict(list)
+    for lot in sorted(lots, key=lambda lot: lots[lot][3]):
+        for row in ladders[lot]:
+            shelves[row["item"], row["date"]].append(row)
+
+    for rows in shelves.values():
+        for ahead, behind in itertools.combinations(rows, 2):
+            assert cents(ahead["price"]) <= cents(behind["price"]), (ahead, behind)
+            assert ahead["left"] == "0" or behind["sold"] == "0", (ahead, behind)
 
 
 check(*department.write(items=500, history_days=365, lots=5000, max_quantity=500, max_days=14))
 check(*department.write(items=3, history_days=365, lots=5, max_quantity=50_000, max_days=30))
+check_shared(*department.write(items=500, history_days=365, lots=5000, max_quantity=500, max_days=7))
+check_shared(*department.write(items=1, history_days=365, lots=5, max_quantity=50_000, max_days=30))
+check_shared(*department.write(items=1, history_days=365, lots=1000, max_quantity=100, max_days=7))
