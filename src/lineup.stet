@@ -1,11 +1,13 @@
 // The outlooks of a queue's lots, each of which goes on sale when the one ahead of it has gone.
 must only panic explicitly
 
+part lineup_lemmas
+
 import time
 import ./lots { Lot }
-import ./outlook { Outlook, forecast_failed, is_at_most, is_from_model }
+import ./outlook { Outlook, forecast_failed, is_at_most, is_falling, is_from_model }
 import ./prices { Ending, Money }
-import ./queue { Queue, ceilings, is_allowed }
+import ./queue { Queue, ceilings, has_price_up_to, is_allowed, is_ceiling, is_plannable }
 
 pub type Lineup { pub readonly outlooks: List<Outlook> }
   claim if @outlooks.first() is some(front) { front.stocks[0].has(front.quantity) }
@@ -67,7 +69,7 @@ pub spec fn opens_after(ahead: Outlook, quantity: Size, stocks: [Set<Size>]) -> 
 pub spec fn Lineup.is_for(self, queue: Queue) -> Bool {
   @outlooks.size == queue.lots.size and every at, outlook in @outlooks {
     describes(outlook, queue.lots[at], queue.today)
-      and has_prices(outlook, queue.lots, at, queue.endings)
+      and has_prices(outlook.candidates, queue.lots, at, queue.endings)
   }
 }
 
@@ -77,9 +79,9 @@ pub spec fn describes(outlook: Outlook, lot: Lot, today: time.Date) -> Bool {
     and outlook.demand.size == time.days_between(today, lot.sell_by) + 1
 }
 
-pub spec fn has_prices(outlook: Outlook, lots: [Lot], at: Int, endings: [Ending]) -> Bool {
+pub spec fn has_prices(candidates: [Money], lots: [Lot], at: Int, endings: [Ending]) -> Bool {
   0 <= at < lots.size and every price: Money {
-    outlook.candidates.has(price)
+    candidates.has(price)
       == (is_allowed(price, lots[at], endings)
         and every behind in at..lots.size { price <= lots[behind].price })
   }
@@ -96,19 +98,79 @@ pub fn Lineup.gather<E>(
   }
 
   var outlooks = List<Outlook>()
+  prove starts_lineup(outlooks, queue)
   for at, ceiling in ceilings(queue.lots) {
-    lot = queue.lots[at]
-    candidates = prices.candidates(ceiling, lot.salvage, queue.endings)
-    day_count = Size(time.days_between(queue.today, lot.sell_by) + 1)
-    stocks = openings(outlooks.last(), lot.quantity, day_count)
-    outlooks.push(Outlook.gather(lot.quantity, lot.salvage, candidates, stocks, forecast))
+    invariant outlooks.size == at and not forecast_failed()
+    invariant every outlook in outlooks { is_from_model(outlook) }
+    invariant starts_lineup(outlooks, queue)
+
+    proof last_leads(outlooks, queue)
+    outlook = gather_lot(queue, at, ceiling, outlooks.last(), forecast)
+    proof one_more(outlooks, outlook, queue)
+    outlooks.push(outlook)
   }
 
+  proof is_lineup(outlooks, queue)
   Lineup { outlooks }
+}
+
+fn gather_lot<E>(
+  queue: Queue,
+  at: Size,
+  ceiling: Money,
+  lot_ahead: read Outlook?,
+  forecast: fn([Money], Size, Size) -> List<Size> fails E,
+) -> Outlook {
+  proved require queue.is_countable() and is_ceiling(ceiling, queue.lots, at)
+  proved require if lot_ahead is some(ahead) { is_outlook_of(queue, at - 1, ahead) }
+  claim fails == forecast_failed()
+  claim if succeeds { is_from_model(result) and is_outlook_of(queue, at, result) }
+  claim if succeeds {
+    if lot_ahead is some(ahead) {
+      hands_over(ahead, result)
+    } else {
+      result.stocks[0].has(result.quantity)
+    }
+  }
+
+  lot = queue.lots[at]
+  candidates = prices.candidates(ceiling, lot.salvage, queue.endings)
+  proof lot_fits(queue, at, ceiling, candidates)
+  proof if lot_ahead is some(ahead) { starts_as_high(queue, at, ahead, candidates) }
+  day_count = Size(time.days_between(queue.today, lot.sell_by) + 1)
+  stocks = openings(lot_ahead, lot.quantity, day_count)
+  spec units = Size(queue.lots[..at + 1].sum(each => each.quantity))
+  prove is_at_most(units, stocks)
+  outlook = Outlook.gather(lot.quantity, lot.salvage, candidates, stocks, forecast)
+  proof if lot_ahead is some(ahead) { still_opens(ahead, lot.quantity, stocks, outlook.stocks) }
+  prove is_at_most(units, outlook.stocks)
+  prove is_outlook_of(queue, at, outlook)
+  outlook
 }
 
 // Returns the stocks that a lot could go on sale with, on each of its days and then the day after.
 fn openings(lot_ahead: read Outlook?, quantity: Size, day_count: Size) -> List<Set<Size>> {
+  proved require quantity > 0 and day_count > 0
+  proved require if lot_ahead is some(ahead) {
+    ahead.demand.size <= day_count and is_at_most(Size.largest() - quantity, ahead.stocks)
+  }
+
+  claim result.size == day_count + 1 and every listed in result { not listed.has(0) }
+  claim if lot_ahead is some(ahead) {
+    opens_after(ahead, quantity, result)
+  } else {
+    result[0].has(quantity)
+  }
+
+  claim every day, listed in result {
+    every stock in listed {
+      stock == quantity
+        or (lot_ahead is some(ahead)
+          and day < ahead.demand.size
+          and any units in ahead.stocks[day] { stock == units + quantity })
+    }
+  }
+
   var stocks = List.filled(day_count + 1, Set<Size>())
   ahead = lot_ahead else {
     stocks[0].add(quantity)

@@ -143,14 +143,30 @@ fn plan_shelf(item: Str, shelf: [Lot], endings: [Ending], today: time.Date) -> M
 
   (queue, refused) = Queue.form(shelf, endings, today)
   var answers = Map<Lot, Answer>()
-  for lot, reason in refused { answers[lot] = :skipped("{reason}") }
+  for lot, reason in refused {
+    invariant every done, _ in refused { _rest.has(done) or answers.has(done) }
+
+    answers[lot] = :skipped("{reason}")
+  }
 
   plan = plan_queue(item, queue, max_bytes_per_queue) catch e {
-    for lot in queue.lots { answers[lot] = :skipped("{e}") }
+    for at, lot in queue.lots {
+      invariant every done, _ in refused { answers.has(done) }
+      invariant every done in queue.lots[..at] { answers.has(done) }
+
+      answers[lot] = :skipped("{e}")
+    }
+
     return answers
   }
 
-  for ladder in plan.ladders { answers[ladder.lot] = :planned(ladder) }
+  for at, ladder in plan.ladders {
+    invariant every done, _ in refused { answers.has(done) }
+    invariant every i in 0..at { answers.has(queue.lots[i]) }
+
+    answers[ladder.lot] = :planned(ladder)
+  }
+
   answers
 }
 
@@ -170,7 +186,7 @@ fn print_ladder(ladder: Ladder) {
 }
 
 fn report_skipped(lot: Lot, reason: LogLine) -> u8 {
-  claim io.report called
+  claim io.report called and result == some_lots_skipped
 
   io.report(some_lots_skipped, "markdown: lot {lot.id} has no ladder: {reason}")
 }
@@ -182,9 +198,38 @@ spec fn was_answered(lot: Lot) -> Bool {
 }
 
 spec fn was_given(lot: Lot, answer: Answer, endings: [Ending], today: time.Date) -> Bool {
-  any plan_shelf(_, _, store_endings, day) returned answers {
-    store_endings == endings and day == today and answers.get(lot) == answer
+  (if answer is :planned(ladder) { is_ladder_for(lot, ladder, endings, today) })
+    and any plan_shelf(_, _, store_endings, day) returned answers {
+      store_endings == endings and day == today and answers.get(lot) == answer
+    }
+}
+
+// A shelf is planned when its first lot comes up, and its other answers wait for their turns.
+fn take_answer(
+  lot: Lot,
+  shelf: [Lot],
+  endings: [Ending],
+  today: time.Date,
+  edit waiting: Map<Lot, Answer>,
+) -> Answer {
+  proved require shelf.has(lot)
+    and every other in shelf { other.item == lot.item and other.is_countable() }
+  claim (old waiting).get(lot) == result or was_given(lot, result, endings, today)
+  claim every other, answer in waiting {
+    (old waiting).get(other) == answer or was_given(other, answer, endings, today)
   }
+
+  if not waiting.has(lot) {
+    for planned, answer in plan_shelf(lot.item, shelf, endings, today) {
+      invariant every other, given in waiting {
+        (old waiting).get(other) == given or was_given(other, given, endings, today)
+      }
+
+      waiting[planned] = answer
+    }
+  }
+
+  waiting.swap_remove(lot) else panic("a shelf has an answer for each of its lots")
 }
 
 fn print_ladders(department: [Lot], endings: [Ending], today: time.Date, is_shared: Bool) -> u8 {
@@ -221,20 +266,14 @@ fn print_ladders(department: [Lot], endings: [Ending], today: time.Date, is_shar
   print(report.header)
   by_item = department.group_by(lot => lot.item)
 
-  // A shelf is planned when its first lot comes up, and its other answers wait here for their
-  // turns.
   var waiting = Map<Lot, Answer>(), exit_code: u8 = 0
   for at, lot in department {
     invariant every done in department[..at] { was_answered(done) }
+    invariant exit_code == if report_skipped called { some_lots_skipped } else { 0 }
+    invariant every other, answer in waiting { was_given(other, answer, endings, today) }
 
-    if not waiting.has(lot) {
-      shelf = if is_shared { by_item[lot.item][..] } else { department[at..at + 1] }
-      for planned, answer in plan_shelf(lot.item, shelf, endings, today) {
-        waiting[planned] = answer
-      }
-    }
-
-    match waiting.swap_remove(lot) else panic("a shelf has an answer for each of its lots") {
+    shelf = if is_shared { by_item[lot.item][..] } else { department[at..at + 1] }
+    match take_answer(lot, shelf, endings, today, edit waiting) {
       :planned(ladder) => print_ladder(ladder)
       :skipped(reason) => exit_code = report_skipped(lot, reason)
     }

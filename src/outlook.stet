@@ -8,6 +8,8 @@
 // that it takes over from a lot that sells out.
 must only panic explicitly
 
+part outlook_lemmas
+
 import ./prices { Money }
 
 pub type Outlook {
@@ -126,8 +128,13 @@ pub fn Outlook.gather<E>(
 
   day_count = openings.size - 1
   var demand = List<List<Size>>(), stocks: List<Set<Size>> = [openings[0]]
+  prove is_gathered(quantity, candidates, openings, demand, stocks)
   for day in 0..day_count {
     invariant demand.size == day and stocks.size == day + 1
+    invariant is_gathered(quantity, candidates, openings, demand, stocks)
+    invariant every done, units in demand {
+      stocks[done].is_empty() or was_forecast(candidates, day_count - 1 - done, stocks[done], units)
+    }
 
     units: List<Size> = if stocks[day].keys().max() is some(most) {
       call_forecast(candidates, day_count - 1 - day, most, forecast)
@@ -135,10 +142,13 @@ pub fn Outlook.gather<E>(
       []
     }
 
-    stocks.push(next_stocks(quantity, stocks[day], units, openings[day + 1]))
+    next = next_stocks(quantity, stocks[day], units, openings[day + 1])
+    proof one_more_day(quantity, candidates, openings, demand, stocks, units, next)
+    stocks.push(next)
     demand.push(units)
   }
 
+  proof all_days(quantity, candidates, openings, demand, stocks)
   Outlook { quantity, salvage, candidates, demand, stocks }
 }
 
@@ -189,15 +199,16 @@ fn next_stocks(
 ) -> Set<Size> {
   proved require quantity > 0
   claim never panics
-  claim leads_to(quantity, stocks, demand, result)
-  claim every opening in openings { result.has(opening) }
-  claim every rest in result {
-    openings.has(rest) or (0 < rest <= quantity and any stock in stocks { rest <= stock })
-  }
+  claim is_next(quantity, stocks, demand, openings, result)
 
   distinct = Set.of(demand)
   var left = copy openings
   for units in distinct {
+    invariant every opening in openings { left.has(opening) }
+    invariant every rest in left {
+      openings.has(rest) or (0 < rest <= quantity and any stock in stocks { rest <= stock })
+    }
+
     invariant every done in distinct {
       _rest.has(done) or every stock in stocks {
         if done < stock { left.has(left_after(quantity, stock, done)) }
@@ -205,6 +216,11 @@ fn next_stocks(
     }
 
     for stock in stocks {
+      invariant every opening in openings { left.has(opening) }
+      invariant every rest in left {
+        openings.has(rest) or (0 < rest <= quantity and any first in stocks { rest <= first })
+      }
+
       invariant every done in stocks {
         _rest.has(done) or done <= units or left.has(left_after(quantity, done, units))
       }
@@ -213,5 +229,6 @@ fn next_stocks(
     }
   }
 
+  prove leads_to(quantity, stocks, demand, left)
   left
 }

@@ -1,13 +1,15 @@
 // The ladders that together get the best return from a queue. A lot on its own is a queue of one.
 must only panic explicitly
 
+part plan_lemmas
+
 import time
-import ./ladder { Ladder, Step, is_ladder, score }
-import ./lineup { Handover, Lineup }
+import ./ladder { Ladder, Step, accounts_for, is_ladder, never_rises, score, takings }
+import ./lineup { Handover, Lineup, has_prices }
 import ./outlook { Outlook, forecast_failed, is_from_model, left_after }
 import ./prices { Money }
 import ./queue { Queue }
-import ./scores { Score, best_after }
+import ./scores { Score, best_after, best_at, best_from }
 import ./search { Strategy }
 
 // The ladders are in the queue's order.
@@ -27,6 +29,25 @@ pub type Plan {
   }
 
   claim keeps_rules(steps_of(@ladders), @queue, @lineup)
+
+  // Shoppers never find fresher stock that's cheaper.
+  claim every at, ladder in @ladders {
+    every ahead in @ladders[..at] {
+      every day in 0..min(ahead.steps.size, ladder.steps.size) {
+        ahead.steps[day].price <= ladder.steps[day].price
+      }
+    }
+  }
+
+  // No shopper is counted twice. Whenever a lot sells, it and all those ahead sell no more between
+  // them than it would have sold alone.
+  claim every at, ladder in @ladders {
+    every day, step in ladder.steps {
+      step.sold == 0
+        or sold_on(day, steps_of(@ladders)[..at]) + step.sold
+          <= @lineup.outlooks[at].demand_at(day, step.price)
+    }
+  }
 
   // No other ladders that keep the rules would bring in more, and none that bring in as much would
   // sell out more lots.
@@ -123,13 +144,36 @@ fn follow_queue(strategy: Strategy, queue: Queue) -> Plan {
   claim never panics
   claim result.queue == queue and identical(result.lineup, strategy.lineup)
 
+  spec lineup = strategy.lineup
   var ladders = List<Ladder>(), handover = Handover { day: 0 }
+  spec var handovers: List<Handover> = [handover]
   for at, lot in queue.lots {
+    invariant ladders.size == at and handovers.size == at + 1
+    invariant handovers[0] == Handover { day: 0 } and handovers[at] == handover
+    invariant lineup.allows(at, handover)
+    invariant every i, ladder in ladders {
+      ladder.lot == queue.lots[i] and ladder.endings == queue.endings
+    }
+
+    invariant every i, ladder in ladders { is_ladder(ladder.steps, queue.lots[i], queue.endings) }
+    invariant every i, ladder in ladders {
+      is_best_turn(lineup, i, ladder.steps, handovers[i], handovers[i + 1])
+    }
+
+    invariant every ladder in ladders {
+      every day, step in ladder.steps { time.days_between(queue.today, step.date) == day }
+    }
+
     (steps, next) = follow(strategy, at, queue.today.through(lot.sell_by), handover)
+    proof turn_is_ladder(steps, handover, queue, lineup, at)
     ladders.push(Ladder(lot, queue.endings, steps))
     handover = next
+    spec handovers = handovers + [next]
   }
 
+  proof achieves_best(steps_of(ladders), handovers, lineup, 0)
+  prove keeps_rules(steps_of(ladders), queue, lineup)
+  proof is_unbeaten(queue, lineup)
   Plan { ladders, queue: proof_only(queue), lineup: proof_only(strategy.lineup) }
 }
 
@@ -144,25 +188,67 @@ fn follow(
   proved require at < strategy.lineup.outlooks.size and strategy.lineup.allows(at, handover)
   proved require dates.size == strategy.lineup.outlooks[at].demand.size
   claim never panics
-  claim strategy.lineup.allows(at + 1, result.1)
-  claim best_after(strategy.lineup, at + 1, result.1)
-      .plus(score(strategy.lineup.outlooks[at].salvage, result.0))
-    == best_after(strategy.lineup, at, handover)
+  claim result.0.size <= dates.size and every day, step in result.0 { step.date == dates[day] }
+  claim takes_turn(result.0, handover, strategy.lineup.outlooks[at])
+    and strategy.lineup.allows(at + 1, result.1)
+  claim is_best_turn(strategy.lineup, at, result.0, handover, result.1)
 
+  spec lineup = strategy.lineup
   outlook = strategy.lineup.outlooks[at]
   var steps = dates[..handover.day].map(date => {
     Step { date, price: outlook.candidates[0], sold: 0, left: outlook.quantity }
   })
 
+  proof nothing_taken(steps)
   var (stock, rung) = handover.start(outlook)
   for day in handover.day..dates.size {
+    invariant steps.size == day and rung < outlook.candidates.size and lineup.lists(at, day, stock)
+    invariant stock == stock_on(day, steps, handover, outlook)
+    invariant if day == handover.day {
+      rung == handover.start(outlook).1
+    } else {
+      steps[day - 1].price == outlook.candidates[rung] and stock <= outlook.quantity
+    }
+
+    invariant never_rises(steps) and accounts_for(outlook.quantity, steps)
+    invariant every i in 0..handover.day {
+      steps[i].price == outlook.candidates[0] and steps[i].left == outlook.quantity
+    }
+
+    invariant every i, step in steps { step.date == dates[i] }
+    invariant every i, step in steps { is_step(i, step, handover, outlook) }
+    invariant best_from(lineup, at, day, stock, rung).plus(Score { income: takings(steps) })
+      == best_after(lineup, at, handover)
+
     rung = strategy.choose(at, day, stock, rung)
     price = outlook.candidates[rung]
     left = left_after(outlook.quantity, stock, outlook.demand[day][rung])
-    steps.push(Step { date: dates[day], price, sold: min(stock, outlook.quantity) - left, left })
-    if left == 0 { return (steps, Handover { day, sold: stock, price }) }
+    step = Step { date: dates[day], price, sold: min(stock, outlook.quantity) - left, left }
+    proof rung_sells(outlook, day, rung)
+    prove is_step(day, step, handover, outlook)
+    spec earlier = takings(steps)
+    steps.push(step)
+    prove takings(steps) == earlier + price.units * step.sold
+    prove never_rises(steps) and accounts_for(outlook.quantity, steps)
+    if left == 0 {
+      next = Handover { day, sold: stock, price }
+      proof lineup.sells_out(at, day, stock, rung)
+      prove takes_turn(steps, handover, outlook)
+      prove next == handover_after(steps, handover, outlook)
+      prove best_after(lineup, at + 1, next).plus(score(outlook.salvage, steps))
+        == best_after(lineup, at, handover)
+      return (steps, next)
+    }
+
     stock = left
   }
 
-  (steps, Handover { day: dates.size })
+  next = Handover { day: dates.size }
+  proof lineup.expires(at, stock)
+  prove takes_turn(steps, handover, outlook)
+  prove stock == steps[steps.size - 1].left and stock > 0
+  prove next == handover_after(steps, handover, outlook)
+  prove best_after(lineup, at + 1, next).plus(score(outlook.salvage, steps))
+    == best_after(lineup, at, handover)
+  (steps, next)
 }

@@ -115,16 +115,26 @@ pub fn refusal(lot: Lot, endings: [Ending], today: time.Date) -> Unplannable? {
   none
 }
 
+pub spec fn is_ceiling(ceiling: Money, lots: [Lot], at: Int) -> Bool {
+  0 <= at
+    and (every behind in at..lots.size { ceiling <= lots[behind].price })
+    and any behind in at..lots.size { ceiling == lots[behind].price }
+}
+
 // Returns the most that each lot may cost, so as to be no dearer than those behind it.
 pub fn ceilings(lots: [Lot]) -> List<Money> {
   claim result.size == lots.size
-  claim every at, ceiling in result {
-    (every behind in at..lots.size { ceiling <= lots[behind].price })
-      and any behind in at..lots.size { ceiling == lots[behind].price }
-  }
+  claim every at, ceiling in result { is_ceiling(ceiling, lots, at) }
 
   var lowest = lots.map(lot => Money(lot.price))
-  for at in reverse 1..lots.size { lowest[at - 1] = min(lowest[at - 1], lowest[at]) }
+  for at in reverse 1..lots.size {
+    invariant lowest.size == lots.size
+    invariant every i in 0..at - 1 { lowest[i] == lots[i].price }
+    invariant every i in max(at - 1, 0)..lots.size { is_ceiling(lowest[i], lots, i) }
+
+    lowest[at - 1] = min(lowest[at - 1], lowest[at])
+  }
+
   lowest
 }
 
@@ -151,28 +161,107 @@ pub fn Queue.form(
       }
   }
 
-  var refused = Map<Lot, Unplannable>(), plannable = List<Lot>()
-  for lot in shelf {
-    if refusal(lot, endings, today) is some(reason) {
-      refused[lot] = reason
-    } else {
-      plannable.push(lot)
+  var refused = Map<Lot, Unplannable>()
+  for at, lot in shelf {
+    invariant every other: Lot {
+      refused.get(other)
+        == if shelf[..at].has(other) { refusal(other, endings, today) } else { none }
     }
+
+    if refusal(lot, endings, today) is some(reason) { refused[lot] = reason }
   }
 
   // The sort is stable, which leaves ties in input order.
+  var plannable = shelf.filter(lot => not refused.has(lot))
   plannable.sort_by(lot => (lot.sell_by, lot.price))
+  prove every lot: Lot {
+    plannable.has(lot) == (shelf.has(lot) and is_plannable(lot, endings, today))
+  }
 
-  // A lot that's undercut is dearer than its ceiling, so taking it out changes no other's.
-  var lots = List<Lot>()
-  for at, ceiling in ceilings(plannable) {
-    lot = plannable[at]
-    if prices.has_candidate(ceiling, lot.salvage, endings) {
+  prove every lot: Lot {
+    is_undercut(lot, plannable, endings, today) == is_undercut(lot, shelf, endings, today)
+  }
+
+  (queue, undercut) = leave_out_undercut(plannable, endings, today)
+  spec before = refused
+  for at, lot in undercut {
+    invariant every other: Lot {
+      refused.get(other) == if undercut[..at].has(other) { :undercut } else { before.get(other) }
+    }
+
+    refused[lot] = :undercut
+  }
+
+  (queue, refused)
+}
+
+// A lot that's undercut is dearer than its ceiling, so leaving it out changes no other's.
+fn leave_out_undercut(sorted: [Lot], endings: [Ending], today: time.Date) -> (Queue, List<Lot>) {
+  proved require is_rotated(sorted) and every lot in sorted { is_plannable(lot, endings, today) }
+  claim result.0.endings == endings and result.0.today == today
+  claim every lot: Lot {
+    result.0.lots.has(lot) == (sorted.has(lot) and not is_undercut(lot, sorted, endings, today))
+  }
+
+  claim every lot: Lot {
+    result.1.has(lot) == (sorted.has(lot) and is_undercut(lot, sorted, endings, today))
+  }
+
+  var lots = List<Lot>(), undercut = List<Lot>()
+  highest = ceilings(sorted)
+  for at, lot in sorted {
+    invariant every other: Lot {
+      lots.has(other)
+        == (sorted[..at].has(other) and not is_undercut(other, sorted, endings, today))
+    }
+
+    invariant every other: Lot {
+      undercut.has(other)
+        == (sorted[..at].has(other) and is_undercut(other, sorted, endings, today))
+    }
+
+    invariant every kept in lots { is_plannable(kept, endings, today) }
+    invariant every kept in lots {
+      every later in at..sorted.size { can_precede(kept, sorted[later], endings) }
+    }
+
+    invariant every i, kept in lots {
+      every j in i..lots.size { can_precede(kept, lots[j], endings) }
+    }
+
+    proof ceiling_decides(sorted, at, highest[at], endings, today)
+    if prices.has_candidate(highest[at], lot.salvage, endings) {
       lots.push(lot)
     } else {
-      refused[lot] = :undercut
+      undercut.push(lot)
     }
   }
 
-  (Queue { lots, endings, today }, refused)
+  (Queue { lots, endings, today }, undercut)
+}
+
+spec fn can_precede(lot: Lot, behind: Lot, endings: [Ending]) -> Bool {
+  lot.sell_by <= behind.sell_by
+    and (lot.sell_by < behind.sell_by or lot.price <= behind.price)
+    and has_price_up_to(behind.price, lot, endings)
+}
+
+proof fn ceiling_decides(
+  sorted: [Lot],
+  at: Int,
+  ceiling: Money,
+  endings: [Ending],
+  today: time.Date,
+) {
+  require is_rotated(sorted), every lot in sorted { is_plannable(lot, endings, today) }
+  require is_ceiling(ceiling, sorted, at), at < sorted.size
+  claim has_price_up_to(ceiling, sorted[at], endings)
+    == not is_undercut(sorted[at], sorted, endings, today)
+  claim has_price_up_to(ceiling, sorted[at], endings) == any price: Money {
+    sorted[at].salvage <= price <= ceiling and is_permitted(price, endings)
+  }
+
+  claim if has_price_up_to(ceiling, sorted[at], endings) {
+    every later in at..sorted.size { can_precede(sorted[at], sorted[later], endings) }
+  }
 }

@@ -3,7 +3,7 @@
 // The best that the rest of a plan can do depends only on the lot that's on sale, the day, the
 // stock that morning and the rung. So the search solves the days from last to first, and each day's
 // lots from the back of the queue to the front, for each stock that their outlooks list.
-import ./lineup { Handover, Lineup, worth }
+import ./lineup { Handover, Lineup, dates_rise, worth, worth_fits }
 import ./outlook { left_after }
 import ./prices { Money }
 import ./scores { Score, best_after, best_at, best_from }
@@ -26,26 +26,35 @@ type Stays = Map<Size, List<Bool>>
 // `stays` has each day of each lot.
 pub type Strategy { pub readonly lineup: Lineup, stays: List<List<Stays>> }
   claim @stays.size == @lineup.outlooks.size
-  claim every at, days in @stays {
-    days.size == @lineup.outlooks[at].demand.size
-      and every day, stays in days { is_decided(@lineup, at, day, stays) }
-  }
+  claim every at, days in @stays { is_decided_from(@lineup, at, 0, days) }
 
-// This is true of any lot or day that isn't in the lineup.
-spec fn is_solved(lineup: Lineup, at: Int, day: Size, outcomes: [Outcomes]) -> Bool {
-  outcomes.size == lineup.outlooks.size and every stock: Size {
+// This is true of any day that the lot doesn't have.
+spec fn is_solved(lineup: Lineup, at: Int, day: Int, outcomes: Outcomes) -> Bool {
+  every stock: Size {
     if lineup.lists(at, day, stock) {
-      outcomes[at].get(stock) is some(row) and has_best(lineup, at, day, stock, row)
+      outcomes.get(stock) is some(row) and has_best(lineup, at, Size(day), stock, row)
     }
   }
 }
 
-spec fn is_decided(lineup: Lineup, at: Int, day: Size, stays: Stays) -> Bool {
+// The same, for a lot that may be past the end of the queue.
+spec fn has_solved(lineup: Lineup, at: Int, day: Int, outcomes: [Outcomes]) -> Bool {
+  outcomes.size == lineup.outlooks.size
+    and if 0 <= at < outcomes.size { is_solved(lineup, at, day, outcomes[at]) }
+}
+
+spec fn is_decided(lineup: Lineup, at: Int, day: Int, stays: Stays) -> Bool {
   every stock: Size {
     if lineup.lists(at, day, stock) {
-      stays.get(stock) is some(row) and keeps_best(lineup, at, day, stock, row)
+      stays.get(stock) is some(row) and keeps_best(lineup, at, Size(day), stock, row)
     }
   }
+}
+
+spec fn is_decided_from(lineup: Lineup, at: Int, first: Int, days: [Stays]) -> Bool {
+  0 <= at < lineup.outlooks.size
+    and days.size == lineup.outlooks[at].demand.size
+    and every day, stays in days { day < first or is_decided(lineup, at, day, stays) }
 }
 
 // Each rung has its best outcome, which is small enough to add to.
@@ -94,8 +103,22 @@ pub fn Strategy.find(take lineup: Lineup) -> Strategy {
   var outcomes = List.filled(lineup.outlooks.size, Outcomes())
   var stays = lineup.outlooks.map(outlook => List.filled(outlook.demand.size, Stays()))
   last_day = lineup.outlooks.last()?.demand.size else 0
+  proof dates_rise(lineup, lineup.outlooks.size - 1)
   for day in reverse 0..last_day + 1 {
+    invariant outcomes.size == stays.size == lineup.outlooks.size
+    invariant every i, days in stays { is_decided_from(lineup, i, day, days) }
+    invariant every i, solved in outcomes { is_solved(lineup, i, day, solved) }
+
     for at in reverse 0..lineup.outlooks.size {
+      invariant outcomes.size == stays.size == lineup.outlooks.size
+      invariant every i, days in stays {
+        is_decided_from(lineup, i, if i < at { day + 1 } else { day }, days)
+      }
+
+      invariant every i, solved in outcomes {
+        is_solved(lineup, i, if i < at { day + 1 } else { day }, solved)
+      }
+
       day_count = lineup.outlooks[at].demand.size
       if day == day_count {
         outcomes[at] = solve_expiry(lineup, at, outcomes)
@@ -110,11 +133,26 @@ pub fn Strategy.find(take lineup: Lineup) -> Strategy {
 
 // What outlasts the last day goes for salvage, whatever its price was, and the next lot takes over.
 fn solve_expiry(lineup: Lineup, at: Size, outcomes: [Outcomes]) -> Outcomes {
+  proved require at < lineup.outlooks.size
+    and has_solved(lineup, at + 1, lineup.outlooks[at].demand.size, outcomes)
+  claim never panics
+  claim is_solved(lineup, at, lineup.outlooks[at].demand.size, result)
+
   outlook = lineup.outlooks[at]
   day = outlook.demand.size
   var expired = Outcomes()
-  for stock in outlook.stocks[day] {
+  unsold = outlook.stocks[day]
+  for stock in unsold {
+    invariant every done in unsold {
+      _rest.has(done) or (expired.get(done) is some(row) and has_best(lineup, at, day, done, row))
+    }
+
+    proof worth_fits(lineup, at)
     rest = outcome_after(lineup, at + 1, Handover { day }, outcomes)
+    prove 0
+      <= outlook.salvage.units * stock
+      <= outlook.candidates[0].units * stock
+      <= outlook.candidates[0].units * outlook.quantity
     expired[stock] = List.filled(outlook.candidates.size, Outcome {
       ..rest,
       income: outlook.salvage * stock + rest.income,
@@ -125,51 +163,104 @@ fn solve_expiry(lineup: Lineup, at: Size, outcomes: [Outcomes]) -> Outcomes {
 }
 
 fn solve_day(lineup: Lineup, at: Size, day: Size, outcomes: [Outcomes]) -> (Outcomes, Stays) {
+  proved require at < lineup.outlooks.size and day < lineup.outlooks[at].demand.size
+  proved require has_solved(lineup, at, day + 1, outcomes)
+    and has_solved(lineup, at + 1, day, outcomes)
+  claim never panics
+  claim is_solved(lineup, at, day, result.0) and is_decided(lineup, at, day, result.1)
+
   var today = Outcomes(), all_stays = Stays()
   stocks = lineup.outlooks[at].stocks[day]
   for stock in stocks {
-    var best = List.filled_by(
-      lineup.outlooks[at].candidates.size,
-      rung => sell_at(lineup, at, day, stock, Size(rung), outcomes),
-    )
-
-    all_stays[stock] = if stock > lineup.outlooks[at].quantity {
-      compare_with_higher(edit best)
-    } else {
-      compare_with_lower(edit best)
+    invariant every done in stocks {
+      _rest.has(done) or (today.get(done) is some(row) and has_best(lineup, at, day, done, row))
     }
 
+    invariant every done in stocks {
+      _rest.has(done)
+        or (all_stays.get(done) is some(row) and keeps_best(lineup, at, day, done, row))
+    }
+
+    (best, stays) = solve_stock(lineup, at, day, stock, outcomes)
     today[stock] = best
+    all_stays[stock] = stays
   }
 
   (today, all_stays)
 }
 
-// Gives each rung the best outcome at or below it. Returns whether that's the rung's own. A tie
-// stays on the higher price, so that nothing is marked down sooner than it has to be.
-fn compare_with_lower(edit best: List<Outcome>) -> List<Bool> {
+fn solve_stock(
+  lineup: Lineup,
+  at: Size,
+  day: Size,
+  stock: Size,
+  outcomes: [Outcomes],
+) -> (List<Outcome>, List<Bool>) {
+  proved require lineup.lists(at, day, stock) and day < lineup.outlooks[at].demand.size
+  proved require has_solved(lineup, at, day + 1, outcomes)
+    and has_solved(lineup, at + 1, day, outcomes)
+  claim never panics
+  claim has_best(lineup, at, day, stock, result.0)
+  claim keeps_best(lineup, at, day, stock, result.1)
+
+  outlook = lineup.outlooks[at]
+  var best = List.filled_by(
+    outlook.candidates.size,
+    rung => sell_at(lineup, at, day, stock, Size(rung), outcomes),
+  )
+
+  // A tie goes to the higher price, so that nothing is marked down sooner than it has to be.
   var stays = List.filled(best.size, true)
-  for rung in reverse 0..best.size - 1 {
-    if best[rung + 1] > best[rung] {
-      best[rung] = best[rung + 1]
-      stays[rung] = false
+  if stock > outlook.quantity {
+    for rung in 1..best.size {
+      invariant best.size == stays.size == outlook.candidates.size
+      invariant every outcome in best { is_possible(lineup, at, stock, outcome) }
+      invariant every i in rung..best.size {
+        stays[i] and best[i].score() == best_at(lineup, at, day, stock, i)
+      }
+
+      invariant every i in 0..rung { best[i].score() == best_from(lineup, at, day, stock, i) }
+      invariant every i in 0..rung {
+        if stays[i] {
+          best[i].score() == best_at(lineup, at, day, stock, i)
+        } else {
+          i > 0 and best[i] == best[i - 1]
+        }
+      }
+
+      if best[rung - 1] >= best[rung] {
+        best[rung] = best[rung - 1]
+        stays[rung] = false
+      }
+    }
+  } else {
+    for rung in reverse 0..best.size - 1 {
+      invariant best.size == stays.size == outlook.candidates.size
+      invariant every outcome in best { is_possible(lineup, at, stock, outcome) }
+      invariant every i in 0..rung {
+        stays[i] and best[i].score() == best_at(lineup, at, day, stock, i)
+      }
+
+      invariant every i in rung..best.size {
+        best[i].score() == best_from(lineup, at, day, stock, i)
+      }
+
+      invariant every i in rung..best.size {
+        if stays[i] {
+          best[i].score() == best_at(lineup, at, day, stock, i)
+        } else {
+          i + 1 < best.size and best[i] == best[i + 1]
+        }
+      }
+
+      if best[rung + 1] > best[rung] {
+        best[rung] = best[rung + 1]
+        stays[rung] = false
+      }
     }
   }
 
-  stays
-}
-
-// The same, for the best outcome at or above each rung. Here a tie moves to the higher price.
-fn compare_with_higher(edit best: List<Outcome>) -> List<Bool> {
-  var stays = List.filled(best.size, true)
-  for rung in 1..best.size {
-    if best[rung - 1] >= best[rung] {
-      best[rung] = best[rung - 1]
-      stays[rung] = false
-    }
-  }
-
-  stays
+  (best, stays)
 }
 
 // Returns the best outcome of selling at exactly `rung` on `day`.
@@ -184,8 +275,8 @@ fn sell_at(
   proved require lineup.lists(at, day, stock)
     and day < lineup.outlooks[at].demand.size
     and rung < lineup.outlooks[at].candidates.size
-  proved require is_solved(lineup, at, day + 1, outcomes)
-    and is_solved(lineup, at + 1, day, outcomes)
+  proved require has_solved(lineup, at, day + 1, outcomes)
+    and has_solved(lineup, at + 1, day, outcomes)
   claim never panics
   claim result.score() == best_at(lineup, at, day, stock, rung)
   claim is_possible(lineup, at, stock, result)
@@ -194,23 +285,35 @@ fn sell_at(
   price = outlook.candidates[rung]
   left = left_after(outlook.quantity, stock, outlook.demand[day][rung])
   takings = price * (min(stock, outlook.quantity) - left)
+  spec top = outlook.candidates[0].units
+  spec own = min(stock, outlook.quantity)
+  proof worth_fits(lineup, at)
+  prove 0 <= takings.units <= top * (own - left)
+  prove top * own <= top * outlook.quantity
   if left == 0 {
     behind = outcome_after(lineup, at + 1, Handover { day, sold: stock, price }, outcomes)
     return Outcome { income: takings + behind.income, sold_out: behind.sold_out + 1 }
   }
 
+  prove lineup.lists(at, day + 1, left)
+  prove outcomes[at].get(left) is some(row) and has_best(lineup, at, day + 1, left, row)
   rest = (outcomes[at].get(left) else panic("every stock that's left was listed"))[rung]
+  prove is_possible(lineup, at, left, rest)
   Outcome { ..rest, income: takings + rest.income }
 }
 
 // Returns the best outcome from the moment that a lot goes on sale.
 fn outcome_after(lineup: Lineup, at: Size, handover: Handover, outcomes: [Outcomes]) -> Outcome {
-  proved require lineup.allows(at, handover) and is_solved(lineup, at, handover.day, outcomes)
+  proved require lineup.allows(at, handover) and has_solved(lineup, at, handover.day, outcomes)
   claim never panics
   claim result.score() == best_after(lineup, at, handover)
+  claim 0 <= result.income.units <= worth(lineup.outlooks[at..])
+    and result.sold_out <= lineup.outlooks.size - at
 
   if at == lineup.outlooks.size { return Outcome { income: 0.00, sold_out: 0 } }
   (stock, rung) = handover.start(lineup.outlooks[at])
+  proof worth_fits(lineup, at)
+  prove lineup.lists(at, handover.day, stock)
   (outcomes[at].get(stock) else panic("every handover was listed"))[rung]
 }
 

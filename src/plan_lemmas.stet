@@ -1,0 +1,472 @@
+// Lemmas for the claims in plan.stet.
+//
+// All that a lot needs to know of the ladders ahead of it is their handover. So the shelf's rules
+// are restated for one lot and its handover, and then followed down the queue.
+part of plan
+
+// These ladders hold the shelf until the handover's day, and sell just its units on that day.
+spec fn leave(ahead: [List<Step>], handover: Handover) -> Bool {
+  day = handover.day
+  (every earlier in 0..day { has_units_after(earlier, ahead) })
+    and not has_units_after(day, ahead)
+    and sold_on(day, ahead) == handover.sold
+    and costs_at_most(handover.price, day, ahead)
+    and (every steps in ahead {
+      steps.size <= if handover.sold == 0 { day } else { day + 1 }
+    })
+    and (handover.sold == 0
+      or any steps in ahead { day < steps.size and steps[day].price == handover.price })
+}
+
+spec fn sold_ahead(day: Int, handover: Handover) -> Int {
+  if day == handover.day { handover.sold } else { 0 }
+}
+
+spec fn is_step(day: Int, step: Step, handover: Handover, outlook: Outlook) -> Bool {
+  units = step.sold + step.left
+  ahead = sold_ahead(day, handover)
+  0 <= day < outlook.demand.size
+    and 0 < units <= outlook.quantity
+    and (day > handover.day or units == outlook.quantity)
+    and outlook.candidates.has(step.price)
+    and (ahead == 0 or step.price >= handover.price)
+    and step.sold
+      == if day < handover.day {
+        0
+      } else {
+        min(max(outlook.demand_at(day, step.price) - ahead, 0), units)
+      }
+}
+
+spec fn takes_turn(steps: [Step], handover: Handover, outlook: Outlook) -> Bool {
+  handover.fits(outlook)
+    and 0 < steps.size <= outlook.demand.size
+    and handover.day <= steps.size
+    and (steps.size == outlook.demand.size or steps[steps.size - 1].left == 0)
+    and never_rises(steps)
+    and accounts_for(outlook.quantity, steps)
+    and every day, step in steps { is_step(day, step, handover, outlook) }
+}
+
+spec fn stock_on(day: Int, steps: [Step], handover: Handover, outlook: Outlook) -> Size {
+  require handover.fits(outlook), handover.day <= day <= steps.size
+
+  if day == handover.day { handover.sold + outlook.quantity } else { steps[day - 1].left }
+}
+
+spec fn handover_after(steps: [Step], handover: Handover, outlook: Outlook) -> Handover {
+  require takes_turn(steps, handover, outlook)
+
+  day = Size(steps.size - 1)
+  if steps[day].left > 0 or day < handover.day { return Handover { day: outlook.demand.size } }
+  Handover { day, sold: stock_on(day, steps, handover, outlook), price: steps[day].price }
+}
+
+// The lot waits at its highest price, and then makes the best of the rest of the queue.
+spec fn is_best_turn(
+  lineup: Lineup,
+  at: Int,
+  steps: [Step],
+  handover: Handover,
+  next: Handover,
+) -> Bool {
+  opaque
+  0 <= at < lineup.outlooks.size
+    and takes_turn(steps, handover, lineup.outlooks[at])
+    and (every day in 0..handover.day { steps[day].price == lineup.outlooks[at].candidates[0] })
+    and next == handover_after(steps, handover, lineup.outlooks[at])
+    and lineup.allows(at + 1, next)
+    and best_after(lineup, at + 1, next).plus(score(lineup.outlooks[at].salvage, steps))
+      == best_after(lineup, at, handover)
+}
+
+proof fn rung_sells(outlook: Outlook, day: Int, rung: Int) {
+  require 0 <= day < outlook.demand.size, 0 <= rung < outlook.demand[day].size
+  claim outlook.demand_at(day, outlook.candidates[rung]) == outlook.demand[day][rung]
+}
+
+proof fn none_sold(day: Int, ahead: [List<Step>]) {
+  require every steps in ahead { steps.size <= day }
+  claim sold_on(day, ahead) == 0
+}
+
+proof fn nothing_taken(steps: [Step]) {
+  require every step in steps { step.sold == 0 }
+  claim takings(steps) == 0
+}
+
+proof fn first_is_highest(steps: [Step], day: Int) {
+  require never_rises(steps), 0 <= day < steps.size
+  claim steps[day].price <= steps[0].price
+
+  if day > 0 { first_is_highest(steps, day - 1) }
+}
+
+// Any ladder that keeps the rules only uses candidate prices, since today it's no dearer than any
+// behind.
+proof fn uses_candidates(ladders: [List<Step>], queue: Queue, lineup: Lineup, at: Int) {
+  require keeps_rules(ladders, queue, lineup), lineup.is_for(queue), 0 <= at < ladders.size
+  claim every step in ladders[at] { lineup.outlooks[at].candidates.has(step.price) }
+
+  steps = ladders[at]
+  prove is_ladder(steps, queue.lots[at], queue.endings)
+  prove every behind in at + 1..ladders.size { steps[0].price <= queue.lots[behind].price } by {
+    prove is_ladder(ladders[behind], queue.lots[behind], queue.endings)
+    prove shares_shelf(ladders[behind], ladders[..behind], lineup.outlooks[behind])
+    prove costs_at_most(ladders[behind][0].price, 0, ladders[..behind])
+    prove ladders[..behind][at] == steps
+  }
+
+  prove every day in 0..steps.size { steps[day].price <= steps[0].price } by {
+    first_is_highest(steps, day)
+  }
+
+  prove has_prices(lineup.outlooks[at].candidates, queue.lots, at, queue.endings)
+}
+
+proof fn keeps_step(
+  steps: [Step],
+  ahead: [List<Step>],
+  handover: Handover,
+  outlook: Outlook,
+  day: Int,
+) {
+  require leave(ahead, handover), shares_shelf(steps, ahead, outlook)
+  require accounts_for(outlook.quantity, steps), 0 <= day < steps.size
+  require every step in steps {
+    step.sold + step.left > 0 and outlook.candidates.has(step.price)
+  }
+
+  claim is_step(day, steps[day], handover, outlook)
+
+  if day > 0 { keeps_step(steps, ahead, handover, outlook, day - 1) }
+  if day > handover.day { none_sold(day, ahead) }
+  prove has_units_after(day, ahead) == (day < handover.day)
+  prove costs_at_most(steps[day].price, day, ahead)
+}
+
+proof fn turn_from_rules(steps: [Step], ahead: [List<Step>], handover: Handover, outlook: Outlook) {
+  require leave(ahead, handover), handover.fits(outlook), shares_shelf(steps, ahead, outlook)
+  require never_rises(steps), accounts_for(outlook.quantity, steps)
+  require every step in steps {
+    step.sold + step.left > 0 and outlook.candidates.has(step.price)
+  }
+
+  claim takes_turn(steps, handover, outlook)
+
+  prove every day, step in steps { is_step(day, step, handover, outlook) } by {
+    keeps_step(steps, ahead, handover, outlook, day)
+  }
+
+  prove is_step(steps.size - 1, steps[steps.size - 1], handover, outlook)
+}
+
+proof fn rules_from_turn(steps: [Step], ahead: [List<Step>], handover: Handover, outlook: Outlook) {
+  require leave(ahead, handover), takes_turn(steps, handover, outlook)
+  require every day in 0..handover.day { costs_at_most(steps[day].price, day, ahead) }
+  claim shares_shelf(steps, ahead, outlook)
+
+  prove every day in handover.day + 1..steps.size { sold_on(day, ahead) == 0 } by {
+    none_sold(day, ahead)
+  }
+
+  prove every day in 0..steps.size { has_units_after(day, ahead) == (day < handover.day) }
+  prove every day, step in steps { costs_at_most(step.price, day, ahead) } by {
+    prove is_step(day, step, handover, outlook)
+  }
+}
+
+proof fn hands_on(ladders: [List<Step>], at: Int, handover: Handover, outlook: Outlook) {
+  require 0 <= at < ladders.size, leave(ladders[..at], handover)
+  require takes_turn(ladders[at], handover, outlook)
+  claim leave(ladders[..at + 1], handover_after(ladders[at], handover, outlook))
+
+  steps = ladders[at]
+  ahead = ladders[..at]
+  all = ladders[..at + 1]
+  next = handover_after(steps, handover, outlook)
+  last = steps.size - 1
+  prove is_step(last, steps[last], handover, outlook)
+  prove all[at] == steps
+  prove every day in 0..next.day { has_units_after(day, all) } by {
+    prove day == last or is_step(day + 1, steps[day + 1], handover, outlook)
+    prove steps[day].left > 0
+  }
+
+  if steps[last].left > 0 {
+    prove handover.sold == 0 or handover.day < outlook.demand.size
+    prove every earlier in all { earlier.size <= next.day }
+    none_sold(next.day, all)
+  } else {
+    prove next.day == last and last >= handover.day
+    if last > handover.day { none_sold(last, ahead) }
+    prove sold_on(last, all) == sold_on(last, ahead) + steps[last].sold
+    prove sold_on(last, all) == next.sold and next.sold > 0
+    prove not has_units_after(last, all)
+    prove costs_at_most(next.price, last, all)
+    prove every earlier in all { earlier.size <= last + 1 }
+  }
+}
+
+// A day that begins with a listed stock leaves what the search expects.
+proof fn leaves_listed(steps: [Step], handover: Handover, outlook: Outlook, day: Int, rung: Int) {
+  require takes_turn(steps, handover, outlook), handover.day <= day < steps.size
+  require outlook.stocks[day].has(stock_on(day, steps, handover, outlook))
+  require 0 <= rung < outlook.candidates.size, outlook.candidates[rung] == steps[day].price
+
+  spec stock = stock_on(day, steps, handover, outlook)
+  claim stock == sold_ahead(day, handover) + steps[day].sold + steps[day].left
+  claim steps[day].left == left_after(outlook.quantity, stock, outlook.demand[day][rung])
+  claim steps[day].sold == min(stock, outlook.quantity) - steps[day].left
+  claim steps[day].left == 0 or outlook.stocks[day + 1].has(steps[day].left)
+
+  prove is_step(day, steps[day], handover, outlook)
+  rung_sells(outlook, day, rung)
+}
+
+proof fn stock_is_listed(steps: [Step], handover: Handover, outlook: Outlook, day: Int) {
+  require takes_turn(steps, handover, outlook), handover.day <= day < steps.size
+  claim outlook.stocks[day].has(stock_on(day, steps, handover, outlook))
+  claim stock_on(day, steps, handover, outlook)
+    == sold_ahead(day, handover) + steps[day].sold + steps[day].left
+
+  prove is_step(day, steps[day], handover, outlook)
+
+  if day > handover.day {
+    stock_is_listed(steps, handover, outlook, day - 1)
+    prove is_step(day - 1, steps[day - 1], handover, outlook)
+    if outlook.candidates.find(steps[day - 1].price) is some(rung) {
+      leaves_listed(steps, handover, outlook, day - 1, rung)
+    }
+  }
+}
+
+proof fn turn_is_covered(steps: [Step], ahead: [List<Step>], handover: Handover, outlook: Outlook) {
+  require leave(ahead, handover), takes_turn(steps, handover, outlook)
+  claim is_covered(steps, ahead, outlook)
+
+  prove every day in handover.day..steps.size {
+    outlook.candidates.has(steps[day].price) and any stock in outlook.stocks[day] {
+      stock == sold_on(day, ahead) + steps[day].sold + steps[day].left
+    }
+  } by {
+    stock_is_listed(steps, handover, outlook, day)
+    if day > handover.day { none_sold(day, ahead) }
+    prove is_step(day, steps[day], handover, outlook)
+  }
+}
+
+proof fn no_rung_beats_best(
+  lineup: Lineup,
+  at: Int,
+  day: Size,
+  stock: Size,
+  start: Int,
+  rung: Int,
+) {
+  require lineup.lists(at, day, stock), day < lineup.outlooks[at].demand.size
+  require if stock > lineup.outlooks[at].quantity {
+    0 <= rung <= start < lineup.outlooks[at].candidates.size
+  } else {
+    0 <= start <= rung < lineup.outlooks[at].candidates.size
+  }
+
+  decreases max(rung - start, start - rung)
+  claim not best_at(lineup, at, day, stock, rung).beats(best_from(lineup, at, day, stock, start))
+
+  if rung < start { no_rung_beats_best(lineup, at, day, stock, start - 1, rung) }
+  if rung > start { no_rung_beats_best(lineup, at, day, stock, start + 1, rung) }
+}
+
+proof fn next_is_ready(lineup: Lineup, at: Int, steps: [Step], handover: Handover) {
+  require 0 <= at < lineup.outlooks.size, takes_turn(steps, handover, lineup.outlooks[at])
+  claim lineup.allows(at + 1, handover_after(steps, handover, lineup.outlooks[at]))
+
+  outlook = lineup.outlooks[at]
+  last = steps.size - 1
+  prove is_step(last, steps[last], handover, outlook)
+  if last >= handover.day {
+    stock_is_listed(steps, handover, outlook, last)
+    if outlook.candidates.find(steps[last].price) is some(rung) {
+      leaves_listed(steps, handover, outlook, last, rung)
+      if steps[last].left == 0 {
+        lineup.sells_out(at, Size(last), stock_on(last, steps, handover, outlook), rung)
+      }
+    }
+  }
+
+  if steps[last].left > 0 { lineup.expires(at, steps[last].left) }
+}
+
+// From any day on, no steps do better than the search's best.
+proof fn no_steps_beat_best(
+  lineup: Lineup,
+  at: Int,
+  steps: [Step],
+  handover: Handover,
+  day: Size,
+  start: Int,
+) {
+  require 0 <= at < lineup.outlooks.size, takes_turn(steps, handover, lineup.outlooks[at])
+
+  spec outlook = lineup.outlooks[at]
+
+  require handover.day <= day <= steps.size, 0 <= start < outlook.candidates.size
+
+  spec stock = stock_on(day, steps, handover, outlook)
+  spec next = handover_after(steps, handover, outlook)
+
+  require lineup.lists(at, day, stock), lineup.allows(at + 1, next)
+  require day == steps.size
+    or if stock > outlook.quantity {
+      steps[day].price >= outlook.candidates[start]
+    } else {
+      steps[day].price <= outlook.candidates[start]
+    }
+
+  decreases steps.size - day
+
+  claim not best_after(lineup, at + 1, next)
+    .plus(score(outlook.salvage, steps))
+    .beats(best_from(lineup, at, day, stock, start).plus(Score { income: takings(steps[..day]) }))
+
+  if day == steps.size {
+    prove is_step(day - 1, steps[day - 1], handover, outlook)
+    prove stock == steps[day - 1].left and stock > 0
+    prove day == outlook.demand.size and next == Handover { day }
+    prove takings(steps[..day]) == takings(steps)
+  } else {
+    step = steps[day]
+    prove is_step(day, step, handover, outlook)
+    prove takings(steps[..day + 1]) == takings(steps[..day]) + step.price.units * step.sold
+    if outlook.candidates.find(step.price) is some(rung) {
+      leaves_listed(steps, handover, outlook, day, rung)
+      no_rung_beats_best(lineup, at, day, stock, start, rung)
+      prove day + 1 == steps.size or is_step(day + 1, steps[day + 1], handover, outlook)
+      if step.left > 0 {
+        no_steps_beat_best(lineup, at, steps, handover, day + 1, rung)
+        prove best_at(lineup, at, day, stock, rung)
+          == best_from(lineup, at, day + 1, step.left, rung)
+            .plus(Score { income: step.price.units * step.sold })
+      } else {
+        prove day + 1 == steps.size and next == Handover { day, sold: stock, price: step.price }
+        prove takings(steps[..day + 1]) == takings(steps)
+        prove best_at(lineup, at, day, stock, rung) == best_after(lineup, at + 1, next)
+          .plus(Score { income: step.price.units * step.sold, sold_out: 1 })
+      }
+    }
+  }
+}
+
+proof fn no_turn_beats_best(lineup: Lineup, at: Int, steps: [Step], handover: Handover) {
+  require 0 <= at < lineup.outlooks.size, takes_turn(steps, handover, lineup.outlooks[at])
+
+  spec outlook = lineup.outlooks[at]
+  spec next = handover_after(steps, handover, outlook)
+
+  require lineup.allows(at + 1, next)
+
+  claim not best_after(lineup, at + 1, next)
+    .plus(score(outlook.salvage, steps))
+    .beats(best_after(lineup, at, handover))
+
+  day = handover.day
+  prove every i in 0..day { steps[i].sold == 0 } by {
+    prove is_step(i, steps[i], handover, outlook)
+  }
+
+  nothing_taken(steps[..day])
+  prove day == steps.size or is_step(day, steps[day], handover, outlook)
+  no_steps_beat_best(lineup, at, steps, handover, day, handover.start(outlook).1)
+}
+
+proof fn none_beats_best(
+  others: [List<Step>],
+  queue: Queue,
+  lineup: Lineup,
+  at: Int,
+  handover: Handover,
+) {
+  require keeps_rules(others, queue, lineup), lineup.is_for(queue)
+  require lineup.allows(at, handover), leave(others[..at], handover)
+  decreases others.size - at
+  claim not total(others, lineup, at).beats(best_after(lineup, at, handover))
+  claim every i in at..others.size { is_covered(others[i], others[..i], lineup.outlooks[i]) }
+
+  if at < others.size {
+    steps = others[at]
+    outlook = lineup.outlooks[at]
+    prove is_ladder(steps, queue.lots[at], queue.endings)
+      and shares_shelf(steps, others[..at], outlook)
+    prove outlook.quantity == queue.lots[at].quantity
+    uses_candidates(others, queue, lineup, at)
+    turn_from_rules(steps, others[..at], handover, outlook)
+    turn_is_covered(steps, others[..at], handover, outlook)
+    next_is_ready(lineup, at, steps, handover)
+    no_turn_beats_best(lineup, at, steps, handover)
+    hands_on(others, at, handover, outlook)
+    none_beats_best(others, queue, lineup, at + 1, handover_after(steps, handover, outlook))
+  }
+}
+
+proof fn is_unbeaten(queue: Queue, lineup: Lineup) {
+  require lineup.is_for(queue)
+  claim every others: List<List<Step>> {
+    if keeps_rules(others, queue, lineup) {
+      not total(others, lineup, 0).beats(best_after(lineup, 0, Handover { day: 0 }))
+        and every at, steps in others { is_covered(steps, others[..at], lineup.outlooks[at]) }
+    }
+  } by {
+    none_beats_best(others, queue, lineup, 0, Handover { day: 0 })
+  }
+}
+
+proof fn turn_is_ladder(steps: [Step], handover: Handover, queue: Queue, lineup: Lineup, at: Int) {
+  require lineup.is_for(queue), 0 <= at < lineup.outlooks.size
+  require takes_turn(steps, handover, lineup.outlooks[at])
+  claim is_ladder(steps, queue.lots[at], queue.endings)
+
+  prove has_prices(lineup.outlooks[at].candidates, queue.lots, at, queue.endings)
+  prove every day, step in steps {
+    lineup.outlooks[at].candidates.has(step.price) and step.sold + step.left > 0
+  } by {
+    prove is_step(day, step, handover, lineup.outlooks[at])
+  }
+}
+
+spec fn are_best_turns(ladders: [List<Step>], handovers: [Handover], lineup: Lineup) -> Bool {
+  handovers.size == ladders.size + 1 and every at, steps in ladders {
+    is_best_turn(lineup, at, steps, handovers[at], handovers[at + 1])
+  }
+}
+
+// The best turns keep the shelf's rules, and get the search's best score.
+proof fn achieves_best(ladders: [List<Step>], handovers: [Handover], lineup: Lineup, at: Int) {
+  require are_best_turns(ladders, handovers, lineup), ladders.size == lineup.outlooks.size
+  require 0 <= at <= ladders.size,
+    lineup.allows(at, handovers[at]),
+    leave(ladders[..at], handovers[at])
+  require at == ladders.size or every steps in ladders[..at] {
+    every step in steps { step.price <= lineup.outlooks[at].candidates[0] }
+  }
+
+  decreases ladders.size - at
+  claim total(ladders, lineup, at) == best_after(lineup, at, handovers[at])
+  claim every i in at..ladders.size { shares_shelf(ladders[i], ladders[..i], lineup.outlooks[i]) }
+
+  if at < ladders.size {
+    steps = ladders[at]
+    outlook = lineup.outlooks[at]
+    prove is_best_turn(lineup, at, steps, handovers[at], handovers[at + 1])
+    prove takes_turn(steps, handovers[at], outlook)
+    prove handovers[at + 1] == handover_after(steps, handovers[at], outlook)
+    rules_from_turn(steps, ladders[..at], handovers[at], outlook)
+    hands_on(ladders, at, handovers[at], outlook)
+    prove every day, step in steps { step.price <= outlook.candidates[0] } by {
+      prove is_step(day, step, handovers[at], outlook)
+    }
+
+    prove at + 1 == ladders.size or outlook.candidates[0] <= lineup.outlooks[at + 1].candidates[0]
+    achieves_best(ladders, handovers, lineup, at + 1)
+  }
+}
