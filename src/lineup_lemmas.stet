@@ -76,8 +76,6 @@ proof fn lot_fits(queue: Queue, at: Int, ceiling: Money, candidates: [Money]) {
 
   prove lot.price.units * lot.quantity <= Int.max_value()
   prove has_price_up_to(ceiling, lot, queue.endings)
-  prove candidates.size > 0 and candidates.has(candidates[0])
-  prove candidates[0].units * lot.quantity <= lot.price.units * lot.quantity
 }
 
 proof fn starts_as_high(queue: Queue, at: Int, ahead: Outlook, candidates: [Money]) {
@@ -123,13 +121,9 @@ pub proof fn Lineup.sells_out(self, at: Int, day: Size, stock: Size, rung: Int) 
   require @lists(at, day, stock), day < @outlooks[at].demand.size
   require 0 <= rung < @outlooks[at].candidates.size, @outlooks[at].demand[day][rung] >= stock
   claim @allows(at + 1, Handover { day, sold: stock, price: @outlooks[at].candidates[rung] })
-
-  prove at + 1 == @outlooks.size or hands_over(@outlooks[at], @outlooks[at + 1])
 }
 
 pub proof fn Lineup.expires(self, at: Int, stock: Size) {
   require 0 <= at < @outlooks.size, @lists(at, @outlooks[at].demand.size, stock)
   claim @allows(at + 1, Handover { day: @outlooks[at].demand.size })
-
-  prove at + 1 == @outlooks.size or hands_over(@outlooks[at], @outlooks[at + 1])
 }

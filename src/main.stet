@@ -109,8 +109,7 @@ fn plan_queue(item: Str, queue: Queue, max_bytes: Int) -> Plan {
   proved require every lot in queue.lots { lot.item == item and lot.is_countable() }
   claim if succeeds { result.queue == queue }
 
-  // Unless it's too large to total or its planning was stopped, a queue is only refused by the
-  // planner.
+  // Unless it can't be totaled or its planning was stopped, a queue is only refused by the planner.
   claim (fails Uncountable) == not queue.is_countable()
   claim if fails and not (fails Stopped) and not (fails Uncountable) { Plan.find(queue) failed _ }
 
@@ -130,8 +129,7 @@ fn plan_shelf(item: Str, shelf: [Lot], endings: [Ending], today: time.Date) -> M
     if answer is :planned(ladder) { is_ladder_for(lot, ladder, endings, today) }
   }
 
-  // A lot's ladder is from its queue's plan. It's only skipped if it's left out, or there's no
-  // plan.
+  // A lot's ladder is from its queue's plan. It's only skipped if it's refused or that fails.
   claim before plan_queue(_, queue, _) { Queue.form(shelf, endings, today) returned (queue, _) }
   claim every lot, answer in result {
     if answer is :planned(ladder) {

@@ -65,8 +65,7 @@ pub spec fn fits(quantity: Size, salvage: Money, candidates: [Money]) -> Bool {
     and every price in candidates { 0 <= salvage <= price <= candidates[0] }
 }
 
-// Returns how many of a lot's `quantity` are left, once shoppers have had `demand` from the
-// `stock`.
+// Returns how many of a lot's `quantity` are left, once `demand` is taken from the `stock`.
 pub fn left_after(quantity: Size, stock: Size, demand: Size) -> Size {
   Size(min(max(stock - demand, 0), quantity))
 }

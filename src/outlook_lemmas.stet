@@ -46,13 +46,6 @@ proof fn one_more_day(
   require is_next(quantity, stocks[day], units, openings[day + 1], next)
 
   claim is_gathered(quantity, candidates, openings, demand + [units], stocks + [next])
-
-  prove every most: Size {
-    if is_at_most(most, openings) { is_at_most(most, stocks + [next]) }
-  } by {
-    prove is_at_most(most, stocks)
-    prove every stock in next { stock <= most }
-  }
 }
 
 // `next` has the `openings`, and what could be left of the `stocks`, and nothing larger.

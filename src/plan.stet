@@ -150,12 +150,10 @@ fn follow_queue(strategy: Strategy, queue: Queue) -> Plan {
   for at, lot in queue.lots {
     invariant ladders.size == at and handovers.size == at + 1
     invariant handovers[0] == Handover { day: 0 } and handovers[at] == handover
-    invariant lineup.allows(at, handover)
     invariant every i, ladder in ladders {
       ladder.lot == queue.lots[i] and ladder.endings == queue.endings
     }
 
-    invariant every i, ladder in ladders { is_ladder(ladder.steps, queue.lots[i], queue.endings) }
     invariant every i, ladder in ladders {
       is_best_turn(lineup, i, ladder.steps, handovers[i], handovers[i + 1])
     }
@@ -199,7 +197,6 @@ fn follow(
     Step { date, price: outlook.candidates[0], sold: 0, left: outlook.quantity }
   })
 
-  proof nothing_taken(steps)
   var (stock, rung) = handover.start(outlook)
   for day in handover.day..dates.size {
     invariant steps.size == day and rung < outlook.candidates.size and lineup.lists(at, day, stock)
@@ -215,8 +212,6 @@ fn follow(
       steps[i].price == outlook.candidates[0] and steps[i].left == outlook.quantity
     }
 
-    invariant every i, step in steps { step.date == dates[i] }
-    invariant every i, step in steps { is_step(i, step, handover, outlook) }
     invariant best_from(lineup, at, day, stock, rung).plus(Score { income: takings(steps) })
       == best_after(lineup, at, handover)
 
@@ -224,7 +219,6 @@ fn follow(
     price = outlook.candidates[rung]
     left = left_after(outlook.quantity, stock, outlook.demand[day][rung])
     step = Step { date: dates[day], price, sold: min(stock, outlook.quantity) - left, left }
-    proof rung_sells(outlook, day, rung)
     prove is_step(day, step, handover, outlook)
     spec earlier = takings(steps)
     steps.push(step)
@@ -248,7 +242,5 @@ fn follow(
   prove takes_turn(steps, handover, outlook)
   prove stock == steps[steps.size - 1].left and stock > 0
   prove next == handover_after(steps, handover, outlook)
-  prove best_after(lineup, at + 1, next).plus(score(outlook.salvage, steps))
-    == best_after(lineup, at, handover)
   (steps, next)
 }

@@ -80,69 +80,25 @@ spec fn is_best_turn(
       == best_after(lineup, at, handover)
 }
 
-proof fn rung_sells(outlook: Outlook, day: Int, rung: Int) {
-  require 0 <= day < outlook.demand.size, 0 <= rung < outlook.demand[day].size
-  claim outlook.demand_at(day, outlook.candidates[rung]) == outlook.demand[day][rung]
-}
-
 proof fn none_sold(day: Int, ahead: [List<Step>]) {
   require every steps in ahead { steps.size <= day }
   claim sold_on(day, ahead) == 0
 }
 
-proof fn nothing_taken(steps: [Step]) {
-  require every step in steps { step.sold == 0 }
-  claim takings(steps) == 0
-}
-
-proof fn first_is_highest(steps: [Step], day: Int) {
-  require never_rises(steps), 0 <= day < steps.size
-  claim steps[day].price <= steps[0].price
-
-  if day > 0 { first_is_highest(steps, day - 1) }
-}
-
-// Any ladder that keeps the rules only uses candidate prices, since today it's no dearer than any
-// behind.
+// A ladder that keeps the rules only uses candidates, since today it's no dearer than any behind.
 proof fn uses_candidates(ladders: [List<Step>], queue: Queue, lineup: Lineup, at: Int) {
   require keeps_rules(ladders, queue, lineup), lineup.is_for(queue), 0 <= at < ladders.size
   claim every step in ladders[at] { lineup.outlooks[at].candidates.has(step.price) }
 
   steps = ladders[at]
-  prove is_ladder(steps, queue.lots[at], queue.endings)
   prove every behind in at + 1..ladders.size { steps[0].price <= queue.lots[behind].price } by {
     prove is_ladder(ladders[behind], queue.lots[behind], queue.endings)
-    prove shares_shelf(ladders[behind], ladders[..behind], lineup.outlooks[behind])
     prove costs_at_most(ladders[behind][0].price, 0, ladders[..behind])
-    prove ladders[..behind][at] == steps
   }
 
-  prove every day in 0..steps.size { steps[day].price <= steps[0].price } by {
-    first_is_highest(steps, day)
-  }
+  prove every day in 0..steps.size { steps[day].price <= steps[0].price }
 
   prove has_prices(lineup.outlooks[at].candidates, queue.lots, at, queue.endings)
-}
-
-proof fn keeps_step(
-  steps: [Step],
-  ahead: [List<Step>],
-  handover: Handover,
-  outlook: Outlook,
-  day: Int,
-) {
-  require leave(ahead, handover), shares_shelf(steps, ahead, outlook)
-  require accounts_for(outlook.quantity, steps), 0 <= day < steps.size
-  require every step in steps {
-    step.sold + step.left > 0 and outlook.candidates.has(step.price)
-  }
-
-  claim is_step(day, steps[day], handover, outlook)
-
-  if day > 0 { keeps_step(steps, ahead, handover, outlook, day - 1) }
-  if day > handover.day { none_sold(day, ahead) }
-  prove has_units_after(day, ahead) == (day < handover.day)
-  prove costs_at_most(steps[day].price, day, ahead)
 }
 
 proof fn turn_from_rules(steps: [Step], ahead: [List<Step>], handover: Handover, outlook: Outlook) {
@@ -153,27 +109,12 @@ proof fn turn_from_rules(steps: [Step], ahead: [List<Step>], handover: Handover,
   }
 
   claim takes_turn(steps, handover, outlook)
-
-  prove every day, step in steps { is_step(day, step, handover, outlook) } by {
-    keeps_step(steps, ahead, handover, outlook, day)
-  }
-
-  prove is_step(steps.size - 1, steps[steps.size - 1], handover, outlook)
 }
 
 proof fn rules_from_turn(steps: [Step], ahead: [List<Step>], handover: Handover, outlook: Outlook) {
   require leave(ahead, handover), takes_turn(steps, handover, outlook)
   require every day in 0..handover.day { costs_at_most(steps[day].price, day, ahead) }
   claim shares_shelf(steps, ahead, outlook)
-
-  prove every day in handover.day + 1..steps.size { sold_on(day, ahead) == 0 } by {
-    none_sold(day, ahead)
-  }
-
-  prove every day in 0..steps.size { has_units_after(day, ahead) == (day < handover.day) }
-  prove every day, step in steps { costs_at_most(step.price, day, ahead) } by {
-    prove is_step(day, step, handover, outlook)
-  }
 }
 
 proof fn hands_on(ladders: [List<Step>], at: Int, handover: Handover, outlook: Outlook) {
@@ -182,30 +123,9 @@ proof fn hands_on(ladders: [List<Step>], at: Int, handover: Handover, outlook: O
   claim leave(ladders[..at + 1], handover_after(ladders[at], handover, outlook))
 
   steps = ladders[at]
-  ahead = ladders[..at]
   all = ladders[..at + 1]
   next = handover_after(steps, handover, outlook)
-  last = steps.size - 1
-  prove is_step(last, steps[last], handover, outlook)
-  prove all[at] == steps
-  prove every day in 0..next.day { has_units_after(day, all) } by {
-    prove day == last or is_step(day + 1, steps[day + 1], handover, outlook)
-    prove steps[day].left > 0
-  }
-
-  if steps[last].left > 0 {
-    prove handover.sold == 0 or handover.day < outlook.demand.size
-    prove every earlier in all { earlier.size <= next.day }
-    none_sold(next.day, all)
-  } else {
-    prove next.day == last and last >= handover.day
-    if last > handover.day { none_sold(last, ahead) }
-    prove sold_on(last, all) == sold_on(last, ahead) + steps[last].sold
-    prove sold_on(last, all) == next.sold and next.sold > 0
-    prove not has_units_after(last, all)
-    prove costs_at_most(next.price, last, all)
-    prove every earlier in all { earlier.size <= last + 1 }
-  }
+  prove every day in 0..next.day { has_units_after(day, all) }
 }
 
 // A day that begins with a listed stock leaves what the search expects.
@@ -219,9 +139,6 @@ proof fn leaves_listed(steps: [Step], handover: Handover, outlook: Outlook, day:
   claim steps[day].left == left_after(outlook.quantity, stock, outlook.demand[day][rung])
   claim steps[day].sold == min(stock, outlook.quantity) - steps[day].left
   claim steps[day].left == 0 or outlook.stocks[day + 1].has(steps[day].left)
-
-  prove is_step(day, steps[day], handover, outlook)
-  rung_sells(outlook, day, rung)
 }
 
 proof fn stock_is_listed(steps: [Step], handover: Handover, outlook: Outlook, day: Int) {
@@ -230,15 +147,7 @@ proof fn stock_is_listed(steps: [Step], handover: Handover, outlook: Outlook, da
   claim stock_on(day, steps, handover, outlook)
     == sold_ahead(day, handover) + steps[day].sold + steps[day].left
 
-  prove is_step(day, steps[day], handover, outlook)
-
-  if day > handover.day {
-    stock_is_listed(steps, handover, outlook, day - 1)
-    prove is_step(day - 1, steps[day - 1], handover, outlook)
-    if outlook.candidates.find(steps[day - 1].price) is some(rung) {
-      leaves_listed(steps, handover, outlook, day - 1, rung)
-    }
-  }
+  if day > handover.day { stock_is_listed(steps, handover, outlook, day - 1) }
 }
 
 proof fn turn_is_covered(steps: [Step], ahead: [List<Step>], handover: Handover, outlook: Outlook) {
@@ -252,7 +161,6 @@ proof fn turn_is_covered(steps: [Step], ahead: [List<Step>], handover: Handover,
   } by {
     stock_is_listed(steps, handover, outlook, day)
     if day > handover.day { none_sold(day, ahead) }
-    prove is_step(day, steps[day], handover, outlook)
   }
 }
 
@@ -284,14 +192,10 @@ proof fn next_is_ready(lineup: Lineup, at: Int, steps: [Step], handover: Handove
 
   outlook = lineup.outlooks[at]
   last = steps.size - 1
-  prove is_step(last, steps[last], handover, outlook)
   if last >= handover.day {
     stock_is_listed(steps, handover, outlook, last)
     if outlook.candidates.find(steps[last].price) is some(rung) {
       leaves_listed(steps, handover, outlook, last, rung)
-      if steps[last].left == 0 {
-        lineup.sells_out(at, Size(last), stock_on(last, steps, handover, outlook), rung)
-      }
     }
   }
 
@@ -330,15 +234,8 @@ proof fn no_steps_beat_best(
     .plus(score(outlook.salvage, steps))
     .beats(best_from(lineup, at, day, stock, start).plus(Score { income: takings(steps[..day]) }))
 
-  if day == steps.size {
-    prove is_step(day - 1, steps[day - 1], handover, outlook)
-    prove stock == steps[day - 1].left and stock > 0
-    prove day == outlook.demand.size and next == Handover { day }
-    prove takings(steps[..day]) == takings(steps)
-  } else {
+  if day < steps.size {
     step = steps[day]
-    prove is_step(day, step, handover, outlook)
-    prove takings(steps[..day + 1]) == takings(steps[..day]) + step.price.units * step.sold
     if outlook.candidates.find(step.price) is some(rung) {
       leaves_listed(steps, handover, outlook, day, rung)
       no_rung_beats_best(lineup, at, day, stock, start, rung)
@@ -348,11 +245,6 @@ proof fn no_steps_beat_best(
         prove best_at(lineup, at, day, stock, rung)
           == best_from(lineup, at, day + 1, step.left, rung)
             .plus(Score { income: step.price.units * step.sold })
-      } else {
-        prove day + 1 == steps.size and next == Handover { day, sold: stock, price: step.price }
-        prove takings(steps[..day + 1]) == takings(steps)
-        prove best_at(lineup, at, day, stock, rung) == best_after(lineup, at + 1, next)
-          .plus(Score { income: step.price.units * step.sold, sold_out: 1 })
       }
     }
   }
@@ -371,12 +263,8 @@ proof fn no_turn_beats_best(lineup: Lineup, at: Int, steps: [Step], handover: Ha
     .beats(best_after(lineup, at, handover))
 
   day = handover.day
-  prove every i in 0..day { steps[i].sold == 0 } by {
-    prove is_step(i, steps[i], handover, outlook)
-  }
+  prove every i in 0..day { steps[i].sold == 0 }
 
-  nothing_taken(steps[..day])
-  prove day == steps.size or is_step(day, steps[day], handover, outlook)
   no_steps_beat_best(lineup, at, steps, handover, day, handover.start(outlook).1)
 }
 
@@ -396,9 +284,6 @@ proof fn none_beats_best(
   if at < others.size {
     steps = others[at]
     outlook = lineup.outlooks[at]
-    prove is_ladder(steps, queue.lots[at], queue.endings)
-      and shares_shelf(steps, others[..at], outlook)
-    prove outlook.quantity == queue.lots[at].quantity
     uses_candidates(others, queue, lineup, at)
     turn_from_rules(steps, others[..at], handover, outlook)
     turn_is_covered(steps, others[..at], handover, outlook)
@@ -425,13 +310,6 @@ proof fn turn_is_ladder(steps: [Step], handover: Handover, queue: Queue, lineup:
   require lineup.is_for(queue), 0 <= at < lineup.outlooks.size
   require takes_turn(steps, handover, lineup.outlooks[at])
   claim is_ladder(steps, queue.lots[at], queue.endings)
-
-  prove has_prices(lineup.outlooks[at].candidates, queue.lots, at, queue.endings)
-  prove every day, step in steps {
-    lineup.outlooks[at].candidates.has(step.price) and step.sold + step.left > 0
-  } by {
-    prove is_step(day, step, handover, lineup.outlooks[at])
-  }
 }
 
 spec fn are_best_turns(ladders: [List<Step>], handovers: [Handover], lineup: Lineup) -> Bool {
@@ -458,15 +336,9 @@ proof fn achieves_best(ladders: [List<Step>], handovers: [Handover], lineup: Lin
     steps = ladders[at]
     outlook = lineup.outlooks[at]
     prove is_best_turn(lineup, at, steps, handovers[at], handovers[at + 1])
-    prove takes_turn(steps, handovers[at], outlook)
-    prove handovers[at + 1] == handover_after(steps, handovers[at], outlook)
     rules_from_turn(steps, ladders[..at], handovers[at], outlook)
     hands_on(ladders, at, handovers[at], outlook)
-    prove every day, step in steps { step.price <= outlook.candidates[0] } by {
-      prove is_step(day, step, handovers[at], outlook)
-    }
 
-    prove at + 1 == ladders.size or outlook.candidates[0] <= lineup.outlooks[at + 1].candidates[0]
     achieves_best(ladders, handovers, lineup, at + 1)
   }
 }

@@ -128,7 +128,6 @@ pub fn ceilings(lots: [Lot]) -> List<Money> {
 
   var lowest = lots.map(lot => Money(lot.price))
   for at in reverse 1..lots.size {
-    invariant lowest.size == lots.size
     invariant every i in 0..at - 1 { lowest[i] == lots[i].price }
     invariant every i in max(at - 1, 0)..lots.size { is_ceiling(lowest[i], lots, i) }
 
@@ -221,9 +220,6 @@ fn leave_out_undercut(sorted: [Lot], endings: [Ending], today: time.Date) -> (Qu
     }
 
     invariant every kept in lots { is_plannable(kept, endings, today) }
-    invariant every kept in lots {
-      every later in at..sorted.size { can_precede(kept, sorted[later], endings) }
-    }
 
     invariant every i, kept in lots {
       every j in i..lots.size { can_precede(kept, lots[j], endings) }

@@ -1,7 +1,6 @@
 // What it means for one plan to be better than another. This is all for proofs.
 //
-// A lot is named by `at`, its place in the queue. Its score includes those of all the lots behind
-// it.
+// A lot is named by `at`, its place in the queue. Its score includes those of the lots behind it.
 import ./lineup { Handover, Lineup }
 import ./outlook { left_after }
 

@@ -295,7 +295,6 @@ fn sell_at(
     return Outcome { income: takings + behind.income, sold_out: behind.sold_out + 1 }
   }
 
-  prove lineup.lists(at, day + 1, left)
   prove outcomes[at].get(left) is some(row) and has_best(lineup, at, day + 1, left, row)
   rest = (outcomes[at].get(left) else panic("every stock that's left was listed"))[rung]
   prove is_possible(lineup, at, left, rest)
