@@ -46,8 +46,8 @@ With `--shared-shelf`:
   matched by their exact names.
 - A lot with no permitted price gets no ladder, as when it's already priced below salvage, or is at
   1.20 with salvage of 1.10 and endings of 99 and 49.
-- A lot that's priced 10,000.00 or more above salvage gets no ladder, nor does one that takes over
-  1 GB to plan.
+- A lot that's priced 10,000.00 or more above salvage gets no ladder, nor does one whose queue
+  takes over 1 GB to plan.
 - An item's lots are too large to total if their value at current prices overflows 64 bits of cents,
   or they have over 2^56 units. That's found before the model is asked, so it's reported ahead of
   having no history.

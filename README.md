@@ -38,8 +38,8 @@ The forecasts have limits:
   was dearest in its busy weeks, it uses the default effect of price: 10% off sells about 16% more.
   An item whose history shows that a markdown helps only a little keeps its own fit.
 - Each day's forecast is in whole units, which is rough for items that sell about one a day or fewer.
-- Each lot is planned as if it were alone on the shelf. Lots of one item don't share its shoppers, so
-  together they're forecast to sell too much.
+- Without `--shared-shelf`, each lot is planned as if it were alone on the shelf. Lots of one item
+  don't share its shoppers, so together they're forecast to sell too much.
 
 5,000 lots with a year's history of 500 items take 3 to 4 seconds. A lot's time and memory grow with
 its units, days and permitted prices multiplied together: 100,000 units over 30 days at 30 prices
@@ -47,25 +47,66 @@ take about 2 seconds and 220 MB, depending on demand. A lot that would take over
 Nor does one whose sell-by date is more than 365 days away, or whose price is 10,000.00 or more above
 salvage. The run carries on.
 
+## Sharing the shelf
+`--shared-shelf` plans each item's lots together, for the best total return from its shoppers. **It
+assumes that stock is rotated,** so that a lot sells nothing until the older ones have sold out or
+passed their dates.
+
+    $ tmp/main example/deliveries.csv --history example/history.csv --endings 99,49,29 --today 2027-01-07 --shared-shelf
+    lot,item,date,price,sold,left,return
+    L-102,lettuce,2027-01-07,2.49,0,40,
+    L-102,lettuce,2027-01-08,2.29,5,35,
+    L-102,lettuce,2027-01-09,2.29,13,22,
+    L-102,lettuce,2027-01-10,2.29,12,10,
+    L-102,lettuce,2027-01-11,2.29,10,0,55.60
+    L-101,lettuce,2027-01-07,2.49,11,9,
+    L-101,lettuce,2027-01-08,2.29,9,0,30.00
+
+- **The queue.** An item's lots queue by sell-by date, then by lower current price, and then in input
+  order. They still print in input order. Above, L-102 waits for the older L-101, with 0 sold.
+- **Selling.** A lot may start on the day that the last one ahead sells out, and then gets its own
+  forecast less what they sold that day. If the one ahead has units left on its sell-by date, the
+  next starts the day after.
+- **Prices.** A lot is never dearer than one behind it on the same day, so a cheap fresh lot forces
+  the older ones down from the first day. One that can't go that low is reported and left out.
+- **Failures.** The 1 GB limit is for an item's lots together. If they're too large to plan or to
+  total, or a forecast for them fails, each lot in that queue is reported, and other items carry on.
+
+5,000 lots of 500 items, dated within a week, take about as long as they do without the option.
+
 ## What's proved
+Without `--shared-shelf`, each lot is planned as a queue of one.
+
 For every ladder that's planned, whatever the model forecasts:
 - No price is above the lot's current price, or the day before's.
 - No price is below salvage or is zero, and every price has a permitted ending.
 - Rounding goes down to the nearest permitted price, or holds the previous one rather than cross
-  salvage. The candidates are exactly the permitted prices from the current price down to salvage.
+  salvage. The candidates are exactly the permitted prices from the current price down to salvage,
+  apart from those above the current price of a lot behind it.
 - It starts today, has each day once and in order, and ends only on the sell-by date or when sold out.
-- A day sells what Python forecast for that item, day and price, or all that remains if that's less.
-  That's never negative, and every unit is sold or left.
+- A day sells nothing if a lot ahead still has units that evening. Otherwise it sells what Python
+  forecast for that item, day and price, less what the lots ahead sold, or all that remains if that's
+  less. That's never negative, and every unit is sold or left.
 - Its return is its takings, plus salvage for what's left, less the lot's cost.
-- It's the best ladder on those forecasts. No prices that keep these rules would return more, and
-  none that return as much would sell out where it doesn't.
+
+For every queue that's planned:
+- Its lots are in order of date, and for equal dates of price.
+- No lot is dearer than one behind it on the same day.
+- No shopper is counted twice. On a day when a lot sells, it and those ahead sell no more than its
+  own forecast between them.
+- It's the best plan on those forecasts. No ladders that keep these rules would return more in total,
+  and none that return as much would sell out more lots. For any such ladders, Python was told of
+  enough stock that its limit on a forecast took no sale from them.
 
 For every lot that's been read:
+- It's planned with all its item's lots that aren't refused if `--shared-shelf` is given, and
+  otherwise with no other.
 - It's said to have no units, to be past its date, to be dated over 365 days ahead, to be priced too
-  far above salvage or to have no permitted price just when that's the first of those that's true. It's
-  said to have no history only if Python said so. Any other lot gets a ladder, unless one of its
-  forecasts fails or it runs out of memory.
-- If it's dated over 365 days ahead, the planner refuses it without asking for a forecast.
+  far above salvage, to have no permitted price or to be unable to go as low as a fresher lot just
+  when that's the first of those that's true. It's said to have no history only if Python said so.
+  Any other lot gets a ladder, unless its queue is too large to total, runs out of memory or has a
+  forecast that fails.
+- If it's refused for its units, date or price, it's in no queue, so no forecast is made for it.
 - Python is never asked about more than a million prices at once.
 - The search and the return can't panic or overflow.
 - Once the model is loaded, each lot is either printed or reported, once, and the exit code is 1 just
@@ -77,19 +118,25 @@ handed over to be written as CSV. They say nothing about Python's code, or about
 
 ## What's checked at run time
 - Each answer from Python must have one forecast for each price, between zero and the units that it
-  was told remain. Otherwise the lot gets no ladder.
-- A lot's planning is stopped at 1 GB, or at any panic, and the lot is reported. That limit doesn't
-  cover Python's own memory.
+  was told remain. Otherwise no lot in that queue gets a ladder.
+- A queue's planning is stopped at 1 GB, or at any panic, and its lots are reported. That limit
+  doesn't cover Python's own memory.
 
 ## What's only tested
 - That a crash changes no ladder, by killing the real Python process during the first load, during
   a reload, and between and during forecasts. A kill as Python first starts, before it's given
   anything, still ends the run with 2.
-- That a lot which is reported changes no other lot's ladder.
+- That a lot which is refused changes no other lot's ladder, and that a queue which fails changes no
+  other item's.
+- That a queue has each of its lots just once, with equal dates and prices in input order, and that
+  lots print in input order.
+- That a lot which is alone in its queue gets the same ladder with and without `--shared-shelf`.
 - That a report gives the reason that was found, in the right words, and that the reason is right
   when the model fails or a lot is too large.
 - That any tie that's left goes to the ladder that keeps a higher price for longer. The whole ladder is
   compared with trying every one, for generated endings and shelf prices, and up to 100 candidates.
+  In a queue, such a tie goes to the front lot first, and the whole plan is compared with trying
+  every one, for up to five lots.
 - The model's fit, on noisy histories that are drawn from a known demand and on seasonal ones, and
   that a higher price is never forecast to sell more. The model hasn't been tried on a real store's
   sales, and its forecasts are rough at prices and ages far from those in the history.
