@@ -1,7 +1,13 @@
 # Notes
 
 ## Open questions about the spec
-None.
+- **What should happen to a lot that can't keep the promise of `--last-day-off`?** 30% off 1.99 is
+  1.39, which is below a salvage value of 1.40. The ticket doesn't say, so rules 1 to 3 and 9 come
+  first. Such a lot is planned to sell out before its date if it can. If it can't, it still gets a
+  ladder, whose last day is as low as those rules allow, and a warning that leaves the exit code
+  alone. Should it get no ladder instead, or exit with 1?
+- **Should such a lot leave a shared shelf?** For now it stays, so rule 9 can hold a lot of the same
+  date that's behind it above its own promised price. That one gets a warning too.
 
 ## Rules that must always hold
 1. A price never goes up, from today's shelf price or from the day before.
@@ -11,7 +17,7 @@ None.
 4. A day's forecast is never negative, and never more than the units that remain.
 5. No ladder that keeps rules 1 to 3 would return more than the one that's printed, counting salvage
    for what's left. None that returns as much would sell out where it doesn't. With `--shared-shelf`,
-   rule 11 takes this one's place.
+   rule 11 takes this one's place. With `--last-day-off`, rule 16 does.
 6. An occasional crash of the model doesn't lose or change a ladder. A lot that gets no ladder is
    always reported.
 7. A higher price is never forecast to sell more.
@@ -24,14 +30,24 @@ With `--shared-shelf`:
 10. No shopper is counted twice. A lot sells nothing while one ahead has units left that evening.
     After that, it sells its own forecast less what the lots ahead sold that day, if it has that many.
 11. No ladders that keep these rules would return more for an item than those that are printed. None
-    that return as much would sell out more lots.
+    that return as much would sell out more lots. With `--last-day-off`, rule 16 takes this one's place.
 12. An item with just one lot in its queue gets the same ladder as without the option.
 13. A lot that's refused for its units, date or price isn't in the queue, and affects no other lot.
 
+With `--last-day-off`:
+
+14. A lot that has a row on its sell-by date is then at least that much below its price in the lots
+    file, even if it's still waiting its turn. That's so whenever any ladders could keep both this
+    promise and the rules above.
+15. Otherwise, as few lots as possible break the promise. Each that does has the lowest price on that
+    day that the rules above allow, and is named on standard error.
+16. Of the ladders that keep all these rules, none would return more than those that are printed, and
+    none that return as much would sell out more lots.
+
 ## Other rules
 - The first day may already be a markdown, and the sell-by date is a selling day.
-- Of ladders that tie under rule 5, the one that keeps a higher price for longer wins. Under rule
-  11, that goes for the front lot first, then the second, and so on.
+- Of ladders that tie under rule 5, 11 or 16, the one that keeps a higher price for longer wins. In a
+  queue, that goes for the front lot first, then the second, and so on.
 - Cost is already spent, so it changes the return that's shown but never a price.
 - Each day's forecast is rounded to whole units, and no fraction is carried to the next day.
 - The model is asked once for each day that a lot could be on sale, and is told the most units that
