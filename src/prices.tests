@@ -34,3 +34,15 @@ test "endings are read from a list" {
   expect Endings.read("99, 05,0")?.cents == [99, 5, 0]
   expect Endings.read(each("", "99,", "100", "-1", ".99")) is none
 }
+
+test "exactly the promised discount is enough, and a fraction of a cent less isn't" {
+  expect promised_price(2.98, 50) == 1.49
+  expect promised_price(2.97, 50) == 1.48
+  expect promised_price(1.99, 1) == 1.97
+  expect promised_price(0.99, 99) == 0.00
+  expect promised_price(1.99, 0) == 1.99
+}
+
+test "the highest price can be discounted without overflow" {
+  expect promised_price(Money.units(Int.max_value()), 50).units == Int.max_value() / 2
+}
