@@ -14,14 +14,24 @@ pub type Lineup { pub readonly outlooks: List<Outlook> }
   claim every at in 1..@outlooks.size { hands_over(@outlooks[at - 1], @outlooks[at]) }
   claim worth(@outlooks) <= Int.max_value() and @outlooks.size <= u32.max_value()
 
-// A lot goes on sale on `day`, after those ahead have `sold` units that day, the last at `price`.
+// A lot goes on sale on `day`, after those ahead have `sold` units that day. `price` is the last
+// that the one ahead had, which was on the day before if they sold none.
 pub data Handover { day: Size, sold: Size = 0, price: Money = 0.00 }
 
-// Returns the stock that the lot then has, and the rung that its choices start from.
+// Returns the stock that the lot then has, and the rung that its choices start from. If its turn
+// comes too late, that's the rung that it waits at on its sell-by date.
 pub fn Handover.start(self, outlook: Outlook) -> (Size, Size) {
   proved require @fits(outlook)
 
-  (@sold + outlook.quantity, if @sold == 0 { 0 } else { outlook.lowest_rung(@price) })
+  rung = if @sold > 0 {
+    outlook.lowest_rung(@price)
+  } else if @day == outlook.demand.size {
+    min(outlook.highest_rung(@day - 1), outlook.lowest_rung(@price))
+  } else {
+    0
+  }
+
+  (@sold + outlook.quantity, rung)
 }
 
 pub spec fn Handover.fits(self, outlook: Outlook) -> Bool {
@@ -141,7 +151,8 @@ fn gather_lot<E>(
   stocks = openings(lot_ahead, lot.quantity, day_count)
   spec units = Size(queue.lots[..at + 1].sum(each => each.quantity))
   prove is_at_most(units, stocks)
-  outlook = Outlook.gather(lot.quantity, lot.salvage, candidates, stocks, forecast)
+  promised = prices.promised_price(lot.price, queue.last_day_off)
+  outlook = Outlook.gather(lot.quantity, lot.salvage, candidates, promised, stocks, forecast)
   proof if lot_ahead is some(ahead) { still_opens(ahead, lot.quantity, stocks, outlook.stocks) }
   prove is_at_most(units, outlook.stocks)
   prove is_outlook_of(queue, at, outlook)

@@ -16,6 +16,8 @@ pub type Outlook {
   pub readonly quantity: Size,
   pub readonly salvage: Money,
   pub readonly candidates: List<Money>,
+  // The most that the lot is promised to cost on its sell-by date. It may be below every candidate.
+  pub readonly promised: Money,
   // For each day, the units that would sell at each rung, if the stock lasted. There are none for a
   // day when the lot can't be on sale.
   pub readonly demand: List<List<Size>>,
@@ -49,6 +51,14 @@ pub fn Outlook.lowest_rung(self, price: Money) -> Size {
   claim every rung, candidate in @candidates { (rung <= result) == (candidate >= price) }
 
   Size(@candidates.partition_point(candidate => candidate >= price) - 1)
+}
+
+// Returns the highest rung that a lot is free to have on `day`. On its sell-by date, that's the
+// first to keep the promise, or the last if none does. Only a dearer lot ahead can hold it above
+// that.
+pub fn Outlook.highest_rung(self, day: Size) -> Size {
+  if day + 1 < @demand.size { return 0 }
+  Size(min(@candidates.partition_point(candidate => candidate > @promised), @candidates.size - 1))
 }
 
 pub spec fn is_falling(candidates: [Money]) -> Bool {
@@ -97,6 +107,7 @@ pub fn Outlook.gather<E>(
   quantity: Size,
   salvage: Money,
   candidates: [Money],
+  promised: Money,
   openings: [Set<Size>],
   forecast: fn([Money], Size, Size) -> List<Size> fails E,
 ) -> Outlook {
@@ -148,7 +159,7 @@ pub fn Outlook.gather<E>(
   }
 
   proof all_days(quantity, candidates, openings, demand, stocks)
-  Outlook { quantity, salvage, candidates, demand, stocks }
+  Outlook { quantity, salvage, candidates, promised, demand, stocks }
 }
 
 // A claim can't ask about the calls of a parameter, so they all go through here.

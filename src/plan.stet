@@ -175,8 +175,9 @@ fn follow_queue(strategy: Strategy, queue: Queue) -> Plan {
   Plan { ladders, queue: proof_only(queue), lineup: proof_only(strategy.lineup) }
 }
 
-// A lot waits at its highest price until the handover, and then takes the strategy's choice on each
-// of its `dates` until nothing is left. Returns its steps, and how it hands over to the next lot.
+// A lot waits at its highest price until the handover, unless its sell-by date comes first, and
+// then takes the strategy's choice on each of its `dates` until nothing is left. Returns its steps,
+// and how it hands over to the next lot.
 fn follow(
   strategy: Strategy,
   at: Size,
@@ -198,6 +199,7 @@ fn follow(
   })
 
   var (stock, rung) = handover.start(outlook)
+  if handover.day == dates.size { steps[dates.size - 1].price = outlook.candidates[rung] }
   for day in handover.day..dates.size {
     invariant steps.size == day and rung < outlook.candidates.size and lineup.lists(at, day, stock)
     invariant stock == stock_on(day, steps, handover, outlook)
@@ -237,7 +239,7 @@ fn follow(
     stock = left
   }
 
-  next = Handover { day: dates.size }
+  next = Handover { day: dates.size, price: outlook.candidates[rung] }
   proof lineup.expires(at, stock)
   prove takes_turn(steps, handover, outlook)
   prove stock == steps[steps.size - 1].left and stock > 0

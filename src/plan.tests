@@ -20,7 +20,18 @@ fn Trial.with_row(self, at: Int, row: Row) -> Trial {
   next
 }
 
-fn next_rows(trial: Trial, lots: [Lot], at: Int, day: Int, demand: Demand) -> List<Trial> {
+fn is_off(percent: Int, cents: Int, lot: Lot) -> Bool {
+  100 * (lot.price.units - cents) >= percent * lot.price.units
+}
+
+fn next_rows(
+  trial: Trial,
+  lots: [Lot],
+  at: Int,
+  day: Int,
+  demand: Demand,
+  off: Int,
+) -> List<Trial> {
   lot = lots[at]
   days_left = time.days_between(january(1), lot.sell_by) - day
   if days_left < 0 or trial.left[at] == 0 { return [trial] }
@@ -33,10 +44,12 @@ fn next_rows(trial: Trial, lots: [Lot], at: Int, day: Int, demand: Demand) -> Li
     if trial.left[ahead] > 0 { is_waiting = true }
   }
 
+  lowest = permitted.filter(cents => cents >= max(lot.salvage.units, dearest_ahead)).min()
   var trials = List<Trial>()
   for index, cents in permitted {
     if cents > (trial.rows[at].last()?.cents else lot.price.units) { continue }
     if cents < lot.salvage.units or cents < dearest_ahead { continue }
+    if days_left == 0 and not is_off(off, cents, lot) and cents != lowest { continue }
     wanted = if is_waiting { 0 } else { max(demand[days_left][index] - sold_ahead, 0) }
     trials.push(trial.with_row(at, Row { cents, sold: min(wanted, trial.left[at]) }))
   }
@@ -53,19 +66,30 @@ fn Trial.income(self, lots: [Lot]) -> Int {
   cents
 }
 
-fn best_trial(lots: [Lot], demand: Demand) -> Trial {
+fn Trial.broken_promises(self, lots: [Lot], off: Int) -> Int {
+  var count = 0
+  for at, lot in lots {
+    last_day = @rows[at].get(time.days_between(january(1), lot.sell_by)) else continue
+    if not is_off(off, last_day.cents, lot) { count += 1 }
+  }
+
+  count
+}
+
+fn best_trial(lots: [Lot], demand: Demand, off: Int) -> Trial {
   var trials: List<Trial> = [
     Trial { rows: lots.map(_ => List<Row>()), left: lots.map(lot => Int(lot.quantity)) },
   ]
 
   for day in 0..demand.size {
     for at in 0..lots.size {
-      trials = trials.flat_map(trial => next_rows(trial, lots, at, day, demand))
+      trials = trials.flat_map(trial => next_rows(trial, lots, at, day, demand, off))
     }
   }
 
   trials.max_by(trial => {
     (
+      -trial.broken_promises(lots, off),
       trial.income(lots),
       trial.left.count(left => left == 0),
       trial.rows.map(rows => rows.map(row => row.cents)),
@@ -75,7 +99,7 @@ fn best_trial(lots: [Lot], demand: Demand) -> Trial {
 
 // The demand may rise with the price or jump from day to day. Its small numbers, and salvage values
 // that equal a price, make many ties.
-fn expect_best(lot_count: Int, days: Int, seed: u64) {
+fn expect_best(lot_count: Int, days: Int, seed: u64, off: prices.PercentOff = 0) {
   var rng = random.new(seed)
   shelf = List.filled_by(lot_count, number => Lot {
     id: "K{number}",
@@ -89,12 +113,12 @@ fn expect_best(lot_count: Int, days: Int, seed: u64) {
 
   slope = rng.below(4)
   demand = List.filled_by(days, _ => List.filled_by(4, index => Size(rng.below(4) + slope * index)))
-  (queue, _) = Queue.form(shelf, [99, 49], january(1))
+  (queue, _) = Queue.form(shelf, [99, 49], january(1), off)
   plan = Plan.find(queue, (candidates, days_left, remaining) => {
     candidates.map(price => min(demand[days_left][(199 - price.units) / 50], remaining))
   })
 
-  best = best_trial(queue.lots, demand)
+  best = best_trial(queue.lots, demand, off)
   expect plan.ladders.map(ladder => {
     ladder.steps.map(step => Row { cents: step.price.units, sold: step.sold })
   }) == best.rows
@@ -110,6 +134,20 @@ test "a queue's plan is the best of all plans" (seed: u64) {
 
 test "so is each of a thousand small ones" {
   for seed in 0..1000 { expect_best(lot_count: 3, days: 2, u64(seed)) }
+}
+
+// The larger discounts are often below salvage, or below the price of a lot ahead.
+test "with a promise, it's the best of the plans that break it least" (
+  seed: u64,
+  off: prices.PercentOff,
+) {
+  (lot_count, days) = each((1, 6), (2, 4), (3, 3), (5, 2))
+  expect_best(lot_count, days, seed, off)
+}
+
+test "so is each of a thousand small ones with a promise" {
+  off: prices.PercentOff = each(10, 30, 55)
+  for seed in 0..1000 { expect_best(lot_count: 3, days: 2, u64(seed), off) }
 }
 
 test "a queue with no lots has no ladders" {

@@ -3,7 +3,7 @@ must only panic explicitly
 
 import time
 import ./lots { Lot }
-import ./prices { Ending, Money, is_permitted }
+import ./prices { Ending, Money, PercentOff, is_permitted }
 
 const max_days_away = 365
 
@@ -25,6 +25,7 @@ pub type Queue {
   pub readonly lots: List<Lot>,
   pub readonly endings: List<Ending>,
   pub readonly today: time.Date,
+  pub readonly last_day_off: PercentOff,
 }
   claim every lot in @lots { is_plannable(lot, @endings, @today) }
   claim is_rotated(@lots)
@@ -142,6 +143,7 @@ pub fn Queue.form(
   shelf: [Lot],
   endings: [Ending],
   today: time.Date,
+  last_day_off: PercentOff = 0,
 ) -> (Queue, Map<Lot, Unplannable>) {
   claim result.0.endings == endings and result.0.today == today
   claim every lot: Lot {
@@ -181,7 +183,7 @@ pub fn Queue.form(
     is_undercut(lot, plannable, endings, today) == is_undercut(lot, shelf, endings, today)
   }
 
-  (queue, undercut) = leave_out_undercut(plannable, endings, today)
+  (queue, undercut) = leave_out_undercut(plannable, endings, today, last_day_off)
   spec before = refused
   for at, lot in undercut {
     invariant every other: Lot {
@@ -195,7 +197,12 @@ pub fn Queue.form(
 }
 
 // A lot that's undercut is dearer than its ceiling, so leaving it out changes no other's.
-fn leave_out_undercut(sorted: [Lot], endings: [Ending], today: time.Date) -> (Queue, List<Lot>) {
+fn leave_out_undercut(
+  sorted: [Lot],
+  endings: [Ending],
+  today: time.Date,
+  last_day_off: PercentOff,
+) -> (Queue, List<Lot>) {
   proved require is_rotated(sorted) and every lot in sorted { is_plannable(lot, endings, today) }
   claim result.0.endings == endings and result.0.today == today
   claim every lot: Lot {
@@ -233,7 +240,7 @@ fn leave_out_undercut(sorted: [Lot], endings: [Ending], today: time.Date) -> (Qu
     }
   }
 
-  (Queue { lots, endings, today }, undercut)
+  (Queue { lots, endings, today, last_day_off }, undercut)
 }
 
 spec fn can_precede(lot: Lot, behind: Lot, endings: [Ending]) -> Bool {

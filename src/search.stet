@@ -8,10 +8,10 @@ import ./outlook { left_after }
 import ./prices { Money }
 import ./scores { Score, best_after, best_at, best_from }
 
-// What the rest of a plan achieves. Outcomes compare by their fields in order, so the money, which
-// includes salvage for any units that are left, comes before how many lots sell out. These take
-// much of a search's memory, so that count is narrow.
-type Outcome { income: Money, sold_out: u32 }
+// What the rest of a plan achieves. Outcomes compare by their fields in order: how many lots keep
+// the promise, then the money, which includes salvage for any units that are left, and then how
+// many lots sell out. These take much of a search's memory, so the counts are narrow.
+type Outcome { kept: u32, income: Money, sold_out: u32 }
 
 Outcome is Ordered
 
@@ -131,7 +131,8 @@ pub fn Strategy.find(take lineup: Lineup) -> Strategy {
   Strategy { lineup, stays }
 }
 
-// What outlasts the last day goes for salvage, whatever its price was, and the next lot takes over.
+// What outlasts the last day goes for salvage, and the next lot takes over. A rung here is the one
+// that the lot had on that last day.
 fn solve_expiry(lineup: Lineup, at: Size, outcomes: [Outcomes]) -> Outcomes {
   proved require at < lineup.outlooks.size
     and has_solved(lineup, at + 1, lineup.outlooks[at].demand.size, outcomes)
@@ -142,21 +143,25 @@ fn solve_expiry(lineup: Lineup, at: Size, outcomes: [Outcomes]) -> Outcomes {
   day = outlook.demand.size
   var expired = Outcomes()
   unsold = outlook.stocks[day]
+  if unsold.is_empty() { return expired }
+
+  rests = outlook.candidates.map(price => {
+    rest = outcome_after(lineup, at + 1, Handover { day, price }, outcomes)
+    Outcome { ..rest, kept: if price <= outlook.promised { rest.kept + 1 } else { rest.kept } }
+  })
+
   for stock in unsold {
     invariant every done in unsold {
       _rest.has(done) or (expired.get(done) is some(row) and has_best(lineup, at, day, done, row))
     }
 
     proof worth_fits(lineup, at)
-    rest = outcome_after(lineup, at + 1, Handover { day }, outcomes)
     prove 0
       <= outlook.salvage.units * stock
       <= outlook.candidates[0].units * stock
       <= outlook.candidates[0].units * outlook.quantity
-    expired[stock] = List.filled(outlook.candidates.size, Outcome {
-      ..rest,
-      income: outlook.salvage * stock + rest.income,
-    })
+    expired[stock] =
+      rests.map(rest => Outcome { ..rest, income: outlook.salvage * stock + rest.income })
   }
 
   expired
@@ -211,6 +216,7 @@ fn solve_stock(
 
   // A tie goes to the higher price, so that nothing is marked down sooner than it has to be.
   var stays = List.filled(best.size, true)
+  highest = outlook.highest_rung(day)
   if stock > outlook.quantity {
     for rung in 1..best.size {
       invariant best.size == stays.size == outlook.candidates.size
@@ -228,7 +234,7 @@ fn solve_stock(
         }
       }
 
-      if best[rung - 1] >= best[rung] {
+      if rung > highest and best[rung - 1] >= best[rung] {
         best[rung] = best[rung - 1]
         stays[rung] = false
       }
@@ -253,7 +259,7 @@ fn solve_stock(
         }
       }
 
-      if best[rung + 1] > best[rung] {
+      if rung < highest or best[rung + 1] > best[rung] {
         best[rung] = best[rung + 1]
         stays[rung] = false
       }
@@ -292,7 +298,12 @@ fn sell_at(
   prove top * own <= top * outlook.quantity
   if left == 0 {
     behind = outcome_after(lineup, at + 1, Handover { day, sold: stock, price }, outcomes)
-    return Outcome { income: takings + behind.income, sold_out: behind.sold_out + 1 }
+    is_kept = day + 1 < outlook.demand.size or price <= outlook.promised
+    return Outcome {
+      kept: if is_kept { behind.kept + 1 } else { behind.kept },
+      income: takings + behind.income,
+      sold_out: behind.sold_out + 1,
+    }
   }
 
   prove outcomes[at].get(left) is some(row) and has_best(lineup, at, day + 1, left, row)
@@ -309,7 +320,7 @@ fn outcome_after(lineup: Lineup, at: Size, handover: Handover, outcomes: [Outcom
   claim 0 <= result.income.units <= worth(lineup.outlooks[at..])
     and result.sold_out <= lineup.outlooks.size - at
 
-  if at == lineup.outlooks.size { return Outcome { income: 0.00, sold_out: 0 } }
+  if at == lineup.outlooks.size { return Outcome { kept: 0, income: 0.00, sold_out: 0 } }
   (stock, rung) = handover.start(lineup.outlooks[at])
   proof worth_fits(lineup, at)
   prove lineup.lists(at, handover.day, stock)
