@@ -1,4 +1,5 @@
 // markdown LOTS --history FILE --endings 99,49,29 [--today DATE] [--shared-shelf]
+//   [--last-day-off PERCENT]
 //
 // Prints a daily ladder of prices for each lot.
 import cli
@@ -13,21 +14,28 @@ import ./ladder { Ladder }
 import ./lots { Lot }
 import ./outlook
 import ./plan { Plan }
-import ./prices { Ending, Endings }
+import ./prices { Ending, Endings, PercentOff }
 import ./queue { Queue }
 import ./report
 
 // Steps down produce prices as their sell-by dates approach.
 data Options {
-  lots: cli.File,      // CSV with lot, item, quantity, cost, salvage, price and sell_by
-  history: cli.File,   // past daily sales, as CSV with item, price, days_left and sold
-  endings: Endings,    // the cents that a price may end in, such as 99,49,29
-  today: time.Date?,   // the ladders' first day, if it isn't today
-  shared_shelf: Bool,  // plan each item's lots together, and sell the oldest first
+  lots: cli.File,          // CSV with lot, item, quantity, cost, salvage, price and sell_by
+  history: cli.File,       // past daily sales, as CSV with item, price, days_left and sold
+  endings: Endings,        // the cents that a price may end in, such as 99,49,29
+  today: time.Date?,       // the ladders' first day, if it isn't today
+  shared_shelf: Bool,      // plan each item's lots together, and sell the oldest first
+  last_day_off: Percent?,  // price each lot at least this much lower on its sell-by date
 }
 
+type Percent = Int where 1 <= it <= 99
+
 Options is cli.Cli {
-  lots as "LOTS", history as "--history FILE", endings as "--endings LIST", today as "--today DATE"
+  lots as "LOTS",
+  history as "--history FILE",
+  endings as "--endings LIST",
+  today as "--today DATE",
+  last_day_off as "--last-day-off PERCENT"
 }
 
 const some_lots_skipped: u8 = 1
@@ -122,7 +130,13 @@ fn plan_queue(item: Str, queue: Queue, max_bytes: Int) -> Plan {
 }
 
 // Returns an answer for each of the lots that share a shelf.
-fn plan_shelf(item: Str, shelf: [Lot], endings: [Ending], today: time.Date) -> Map<Lot, Answer> {
+fn plan_shelf(
+  item: Str,
+  shelf: [Lot],
+  endings: [Ending],
+  today: time.Date,
+  off: PercentOff,
+) -> Map<Lot, Answer> {
   proved require every lot in shelf { lot.item == item and lot.is_countable() }
   claim every lot in shelf { result.has(lot) }
   claim every lot, answer in result {
@@ -130,16 +144,19 @@ fn plan_shelf(item: Str, shelf: [Lot], endings: [Ending], today: time.Date) -> M
   }
 
   // A lot's ladder is from its queue's plan. It's only skipped if it's refused or that fails.
-  claim before plan_queue(_, queue, _) { Queue.form(shelf, endings, today) returned (queue, _) }
+  claim before plan_queue(_, queue, _) {
+    Queue.form(shelf, endings, today, off) returned (queue, _)
+  }
+
   claim every lot, answer in result {
     if answer is :planned(ladder) {
       any plan_queue(_, _, _) returned plan { plan.ladders.has(ladder) }
     } else {
-      Queue.form(shelf, endings, today).1.has(lot) or plan_queue failed _
+      Queue.form(shelf, endings, today, off).1.has(lot) or plan_queue failed _
     }
   }
 
-  (queue, refused) = Queue.form(shelf, endings, today)
+  (queue, refused) = Queue.form(shelf, endings, today, off)
   var answers = Map<Lot, Answer>()
   for lot, reason in refused {
     invariant every done, _ in refused { _rest.has(done) or answers.has(done) }
@@ -197,7 +214,7 @@ spec fn was_answered(lot: Lot) -> Bool {
 
 spec fn was_given(lot: Lot, answer: Answer, endings: [Ending], today: time.Date) -> Bool {
   (if answer is :planned(ladder) { is_ladder_for(lot, ladder, endings, today) })
-    and any plan_shelf(_, _, store_endings, day) returned answers {
+    and any plan_shelf(_, _, store_endings, day, _) returned answers {
       store_endings == endings and day == today and answers.get(lot) == answer
     }
 }
@@ -208,6 +225,7 @@ fn take_answer(
   shelf: [Lot],
   endings: [Ending],
   today: time.Date,
+  off: PercentOff,
   edit waiting: Map<Lot, Answer>,
 ) -> Answer {
   proved require shelf.has(lot)
@@ -218,7 +236,7 @@ fn take_answer(
   }
 
   if not waiting.has(lot) {
-    for planned, answer in plan_shelf(lot.item, shelf, endings, today) {
+    for planned, answer in plan_shelf(lot.item, shelf, endings, today, off) {
       invariant every other, given in waiting {
         (old waiting).get(other) == given or was_given(other, given, endings, today)
       }
@@ -230,7 +248,13 @@ fn take_answer(
   waiting.swap_remove(lot) else panic("a shelf has an answer for each of its lots")
 }
 
-fn print_ladders(department: [Lot], endings: [Ending], today: time.Date, is_shared: Bool) -> u8 {
+fn print_ladders(
+  department: [Lot],
+  endings: [Ending],
+  today: time.Date,
+  off: PercentOff,
+  is_shared: Bool,
+) -> u8 {
   proved require every lot in department { lot.is_countable() }
 
   // No lot is passed over in silence or answered twice, and the exit code says if any was skipped.
@@ -252,7 +276,7 @@ fn print_ladders(department: [Lot], endings: [Ending], today: time.Date, is_shar
   }
 
   // A shelf has all of an item's lots if it's shared, and otherwise just one.
-  claim before plan_shelf(item, shelf, _, _) {
+  claim before plan_shelf(item, shelf, _, _, _) {
     if is_shared { shelf == department.filter(lot => lot.item == item) } else { shelf.size == 1 }
   }
 
@@ -271,7 +295,7 @@ fn print_ladders(department: [Lot], endings: [Ending], today: time.Date, is_shar
     invariant every other, answer in waiting { was_given(other, answer, endings, today) }
 
     shelf = if is_shared { by_item[lot.item][..] } else { department[at..at + 1] }
-    match take_answer(lot, shelf, endings, today, edit waiting) {
+    match take_answer(lot, shelf, endings, today, off, edit waiting) {
       :planned(ladder) => print_ladder(ladder)
       :skipped(reason) => exit_code = report_skipped(lot, reason)
     }
@@ -282,9 +306,10 @@ fn print_ladders(department: [Lot], endings: [Ending], today: time.Date, is_shar
 
 fn run(options: Options) -> u8 {
   // All the lots that were read are planned, with the options that were given.
-  claim before print_ladders(department, endings, today, is_shared) {
+  claim before print_ladders(department, endings, today, off, is_shared) {
     (any lots.parse(_) returned parsed { parsed == department })
       and endings == options.endings.cents
+      and off == (options.last_day_off else 0)
       and is_shared == options.shared_shelf
       and if options.today is some(given) { today == given } else { local_date returned today }
   }
@@ -296,7 +321,13 @@ fn run(options: Options) -> u8 {
   history = read_input(options.history, text => demand.parse_history(text))
   with forecasts.Loaded = forecasts.Cache(history) {
     forecasts.load() catch e { fail Fatal { exit_code: could_not_start, message: "{e}" } }
-    print_ladders(department, options.endings.cents, today, options.shared_shelf)
+    print_ladders(
+      department,
+      options.endings.cents,
+      today,
+      options.last_day_off else 0,
+      options.shared_shelf,
+    )
   }
 }
 

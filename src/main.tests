@@ -560,3 +560,159 @@ test "a lot that's alone in its queue gets the same ladder as without the option
     expect run_command("{arguments} --shared-shelf") == alone
   })
 }
+
+// With --last-day-off.
+fn expect_promised(options: Str, rows: Str, ladders: Str) {
+  with_lots_and_history(rows, history_header + "kale,1.99,3,10\n", () => {
+    expect run_command("{arguments} {options}") == CommandResult { stdout: report.header + ladders }
+  })
+}
+
+test "a lot that would hold its price is marked down on its sell-by date" with scenarios {
+  rows = """
+    A,kale,30,0.50,0.10,1.99,2027-01-09
+
+    """
+
+  ladders = """
+    A,kale,2027-01-07,1.99,10,20,
+    A,kale,2027-01-08,1.99,10,10,
+    A,kale,2027-01-09,1.29,10,0,37.70
+
+    """
+
+  expect_promised("--last-day-off 30", rows, ladders)
+}
+
+test "a lot that sells out early needs no markdown, and one that's dated today gets it today"
+    with scenarios {
+  rows = """
+    A,kale,20,0.50,0.10,1.99,2027-01-09
+    B,kale,8,0.50,0.10,1.99,2027-01-07
+
+    """
+
+  ladders = """
+    A,kale,2027-01-07,1.99,10,10,
+    A,kale,2027-01-08,1.99,10,0,29.80
+    B,kale,2027-01-07,1.29,8,0,6.32
+
+    """
+
+  expect_promised("--last-day-off 30", rows, ladders)
+}
+
+test "an earlier price is cut to sell out before a deep markdown" with scenarios {
+  rows = """
+    A,kale,25,0.50,0.10,1.99,2027-01-09
+
+    """
+
+  ladders = """
+    A,kale,2027-01-07,1.99,10,15,
+    A,kale,2027-01-08,1.49,15,0,29.75
+
+    """
+
+  expect_promised("--last-day-off 80", rows, ladders)
+}
+
+test "of equal returns under the promise, the ladder that keeps a higher price for longer wins"
+    with scenarios {
+  rows = """
+    A,kale,25,0.50,0.10,1.99,2027-01-09
+
+    """
+
+  ladders = """
+    A,kale,2027-01-07,1.99,10,15,
+    A,kale,2027-01-08,1.99,10,5,
+    A,kale,2027-01-09,0.49,5,0,29.75
+
+    """
+
+  expect_promised("--last-day-off 70", rows, ladders)
+}
+
+test "exactly that much off the current price is enough, and a fraction of a cent less isn't"
+    with scenarios {
+  rows = """
+    A,kale,5,0.50,0.10,2.98,2027-01-07
+    B,kale,5,0.50,0.10,2.97,2027-01-07
+
+    """
+
+  ladders = """
+    A,kale,2027-01-07,1.49,5,0,4.95
+    B,kale,2027-01-07,1.29,5,0,3.95
+
+    """
+
+  expect_promised("--last-day-off 50", rows, ladders)
+}
+
+test "each lot on a shared shelf keeps the promise on its own sell-by date" with scenarios {
+  rows = """
+    A,kale,20,0.50,0.10,1.99,2027-01-08
+    B,kale,20,0.50,0.10,1.99,2027-01-10
+
+    """
+
+  ladders = """
+    A,kale,2027-01-07,1.99,10,10,
+    A,kale,2027-01-08,1.29,10,0,22.80
+    B,kale,2027-01-07,1.99,0,20,
+    B,kale,2027-01-08,1.99,0,20,
+    B,kale,2027-01-09,1.99,10,10,
+    B,kale,2027-01-10,1.29,10,0,22.80
+
+    """
+
+  expect_promised("--shared-shelf --last-day-off 30", rows, ladders)
+}
+
+test "a lot keeps the promise even if it's still waiting its turn" with scenarios {
+  rows = """
+    A,kale,40,0.20,0.10,1.99,2027-01-08
+    B,kale,6,0.10,0.10,2.49,2027-01-08
+
+    """
+
+  ladders = """
+    A,kale,2027-01-07,1.49,15,25,
+    A,kale,2027-01-08,1.29,17,8,37.08
+    B,kale,2027-01-07,2.49,0,6,
+    B,kale,2027-01-08,1.49,0,6,0.00
+
+    """
+
+  expect_promised("--shared-shelf --last-day-off 30", rows, ladders)
+}
+
+test "a discount that isn't a whole number from 1 to 99 stops the run" with scenarios {
+  (percent, problem) = each(
+    ("100", "must be 1 to 99"),
+    ("0", "must be 1 to 99"),
+    ("-30", "must be 1 to 99"),
+    ("30.5", "has to be an integer"),
+    ("30%", "has to be an integer"),
+    ("99999999999999999999", "is out of range"),
+  )
+
+  with_lots(kale, () => {
+    expect run_command("{arguments} --last-day-off {percent}")
+      == CommandResult { exit_code: 2, stderr: "markdown: --last-day-off {problem} (see --help)\n" }
+  })
+}
+
+test "the discount may be 1 or 99" with scenarios {
+  (percent, row) = each((1, "29.49,1,0,29.49"), (99, "0.29,1,0,0.29"))
+  with_lots_and_history(
+    "A,kale,1,0.00,0.00,29.99,2027-01-07\n",
+    history_header + "kale,29.99,0,10\n",
+    () => {
+      expect run_command("{arguments} --last-day-off {percent}")
+        == CommandResult { stdout: "{report.header}A,kale,2027-01-07,{row}\n" }
+    },
+  )
+}
