@@ -5,7 +5,7 @@ part ladder_lemmas
 
 import time
 import ./lots { Lot }
-import ./prices { Ending, Money, is_permitted }
+import ./prices { Ending, Money, PercentOff, is_off_by, is_permitted }
 import ./queue { is_allowed }
 import ./scores { Score }
 
@@ -15,6 +15,7 @@ pub data Step { date: time.Date, price: Money, sold: Size, left: Size }
 pub type Ladder {
   pub readonly lot: Lot,
   pub readonly endings: List<Ending>,
+  pub readonly last_day_off: PercentOff,
   pub readonly steps: List<Step>,
 }
   // A price never goes up.
@@ -62,10 +63,25 @@ pub spec fn score(salvage: Money, steps: [Step]) -> Score {
   Score { income: takings(steps) + salvage.units * left, sold_out: if left == 0 { 1 } else { 0 } }
 }
 
-pub fn Ladder.new(lot: Lot, endings: [Ending], take steps: List<Step>) -> Ladder {
+pub fn Ladder.new(
+  lot: Lot,
+  endings: [Ending],
+  last_day_off: PercentOff,
+  take steps: List<Step>,
+) -> Ladder {
   proved require lot.is_countable() and is_ladder(steps, lot, endings)
 
-  Ladder { lot, endings, steps }
+  Ladder { lot, endings, last_day_off, steps }
+}
+
+// A lot that's gone before its sell-by date needs no markdown.
+pub fn Ladder.keeps_promise(self) -> Bool {
+  claim result == every step in @steps {
+    if step.date == @lot.sell_by { is_off_by(@last_day_off, step.price, @lot.price) }
+  }
+
+  promised = prices.promised_price(@lot.price, @last_day_off)
+  @steps.all(step => step.date != @lot.sell_by or step.price <= promised)
 }
 
 // The takings, plus salvage for what's left, less what the whole lot cost.

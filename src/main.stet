@@ -198,6 +198,14 @@ fn print_ladder(ladder: Ladder) {
   }
 
   print(report.rows(ladder))
+  if not ladder.keeps_promise() { warn_of_broken_promise(ladder) }
+}
+
+// The lot still has its ladder, so this doesn't change the exit code.
+fn warn_of_broken_promise(ladder: Ladder) {
+  Log.line(
+    "markdown: lot {ladder.lot.id} can't be {ladder.last_day_off}% off on its sell-by date, so it's as low as the store's rules allow"
+  )
 }
 
 fn report_skipped(lot: Lot, reason: LogLine) -> u8 {

@@ -562,9 +562,10 @@ test "a lot that's alone in its queue gets the same ladder as without the option
 }
 
 // With --last-day-off.
-fn expect_promised(options: Str, rows: Str, ladders: Str) {
+fn expect_promised(options: Str, rows: Str, ladders: Str, stderr: Str = "") {
   with_lots_and_history(rows, history_header + "kale,1.99,3,10\n", () => {
-    expect run_command("{arguments} {options}") == CommandResult { stdout: report.header + ladders }
+    expect run_command("{arguments} {options}")
+      == CommandResult { stdout: report.header + ladders, stderr }
   })
 }
 
@@ -715,4 +716,105 @@ test "the discount may be 1 or 99" with scenarios {
         == CommandResult { stdout: "{report.header}A,kale,2027-01-07,{row}\n" }
     },
   )
+}
+
+fn not_30_off(id: Str) -> Text {
+  "markdown: lot {id} can't be 30% off on its sell-by date, so it's as low as the store's rules allow\n"
+}
+
+// The promise allows 1.39. That's above B's salvage, but has no permitted ending.
+test "salvage outranks the promise, and a lot that can't keep it is named" with scenarios {
+  rows = """
+    A,kale,8,0.50,1.40,1.99,2027-01-07
+    B,kale,8,0.50,1.30,1.99,2027-01-07
+    C,kale,8,0.50,1.29,1.99,2027-01-07
+    D,kale,40,0.50,1.40,1.99,2027-01-08
+
+    """
+
+  ladders = """
+    A,kale,2027-01-07,1.49,8,0,7.92
+    B,kale,2027-01-07,1.49,8,0,7.92
+    C,kale,2027-01-07,1.29,8,0,6.32
+    D,kale,2027-01-07,1.99,10,30,
+    D,kale,2027-01-08,1.49,15,15,43.25
+
+    """
+
+  expect_promised(
+    "--last-day-off 30",
+    rows,
+    ladders,
+    not_30_off("A") + not_30_off("B") + not_30_off("D"),
+  )
+}
+
+test "a lot isn't given away to keep the promise" with scenarios {
+  rows = """
+    A,kale,8,0.10,0.00,0.29,2027-01-07
+
+    """
+
+  ladders = """
+    A,kale,2027-01-07,0.29,8,0,1.52
+
+    """
+
+  expect_promised("--last-day-off 30", rows, ladders, not_30_off("A"))
+}
+
+test "a lot that can't go low enough sells out early if it can, though that returns less"
+    with scenarios {
+  rows = """
+    A,kale,15,0.50,1.40,1.99,2027-01-08
+
+    """
+
+  ladders = """
+    A,kale,2027-01-07,1.49,15,0,14.85
+
+    """
+
+  expect_promised("--last-day-off 30", rows, ladders)
+}
+
+test "a lot isn't made cheaper than one ahead to keep the promise, and both are named"
+    with scenarios {
+  rows = """
+    A,kale,40,0.50,1.40,1.99,2027-01-07
+    B,kale,6,0.10,0.10,1.99,2027-01-07
+    C,kale,6,0.10,0.10,2.49,2027-01-07
+
+    """
+
+  ladders = """
+    A,kale,2027-01-07,1.49,15,25,37.35
+    B,kale,2027-01-07,1.49,0,6,0.00
+    C,kale,2027-01-07,1.49,0,6,0.00
+
+    """
+
+  expect_promised(
+    "--shared-shelf --last-day-off 30",
+    rows,
+    ladders,
+    not_30_off("A") + not_30_off("B"),
+  )
+}
+
+test "a lot that can't go low enough holds up no other once it has sold out" with scenarios {
+  rows = """
+    A,kale,10,0.50,1.40,1.99,2027-01-08
+    B,kale,6,0.10,0.10,1.99,2027-01-08
+
+    """
+
+  ladders = """
+    A,kale,2027-01-07,1.99,10,0,14.90
+    B,kale,2027-01-07,1.99,0,6,
+    B,kale,2027-01-08,1.29,6,0,7.14
+
+    """
+
+  expect_promised("--shared-shelf --last-day-off 30", rows, ladders)
 }

@@ -164,7 +164,7 @@ fn follow_queue(strategy: Strategy, queue: Queue) -> Plan {
 
     (steps, next) = follow(strategy, at, queue.today.through(lot.sell_by), handover)
     proof turn_is_ladder(steps, handover, queue, lineup, at)
-    ladders.push(Ladder(lot, queue.endings, steps))
+    ladders.push(Ladder(lot, queue.endings, queue.last_day_off, steps))
     handover = next
     spec handovers = handovers + [next]
   }

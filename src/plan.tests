@@ -123,6 +123,8 @@ fn expect_best(lot_count: Int, days: Int, seed: u64, off: prices.PercentOff = 0)
     ladder.steps.map(step => Row { cents: step.price.units, sold: step.sold })
   }) == best.rows
 
+  expect plan.ladders.count(ladder => not ladder.keeps_promise())
+    == best.broken_promises(queue.lots, off)
   expect plan.ladders.sum(ladder => ladder.expected_return().units + 80 * ladder.lot.quantity)
     == best.income(queue.lots)
 }
