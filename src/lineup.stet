@@ -6,7 +6,7 @@ part lineup_lemmas
 import time
 import ./lots { Lot }
 import ./outlook { Outlook, forecast_failed, is_at_most, is_falling, is_from_model }
-import ./prices { Ending, Money }
+import ./prices { Ending, Money, is_off_by }
 import ./queue { Queue, ceilings, has_price_up_to, is_allowed, is_ceiling, is_plannable }
 
 pub type Lineup { pub readonly outlooks: List<Outlook> }
@@ -60,7 +60,18 @@ pub spec fn worth(outlooks: [Outlook]) -> Int {
 
 // The lot `behind` lasts as long, starts as high, and is ready for any way that `ahead` could end.
 pub spec fn hands_over(ahead: Outlook, behind: Outlook) -> Bool {
-  ahead.candidates[0] <= behind.candidates[0] and opens_after(ahead, behind.quantity, behind.stocks)
+  ahead.candidates[0] <= behind.candidates[0]
+    and opens_after(ahead, behind.quantity, behind.stocks)
+    and leaves_room(ahead, behind)
+}
+
+// A lot that keeps the promise never stops one of the same date from keeping it.
+pub spec fn leaves_room(ahead: Outlook, behind: Outlook) -> Bool {
+  opaque
+  ahead.demand.size != behind.demand.size
+    or (ahead.promised <= behind.promised and every price in ahead.candidates {
+      price < behind.salvage or behind.candidates.has(price)
+    })
 }
 
 pub spec fn opens_after(ahead: Outlook, quantity: Size, stocks: [Set<Size>]) -> Bool {
@@ -78,15 +89,21 @@ pub spec fn opens_after(ahead: Outlook, quantity: Size, stocks: [Set<Size>]) -> 
 // These are the queue's lots, with every day that each has left and every price that it may have.
 pub spec fn Lineup.is_for(self, queue: Queue) -> Bool {
   @outlooks.size == queue.lots.size and every at, outlook in @outlooks {
-    describes(outlook, queue.lots[at], queue.today)
+    describes(outlook, queue.lots[at], queue)
       and has_prices(outlook.candidates, queue.lots, at, queue.endings)
   }
 }
 
-pub spec fn describes(outlook: Outlook, lot: Lot, today: time.Date) -> Bool {
+pub spec fn describes(outlook: Outlook, lot: Lot, queue: Queue) -> Bool {
   outlook.quantity == lot.quantity
     and outlook.salvage == lot.salvage
-    and outlook.demand.size == time.days_between(today, lot.sell_by) + 1
+    and outlook.demand.size == time.days_between(queue.today, lot.sell_by) + 1
+    and is_promised(outlook.promised, lot, queue.last_day_off)
+}
+
+pub spec fn is_promised(promised: Money, lot: Lot, percent: prices.PercentOff) -> Bool {
+  opaque
+  every price: Money { (price <= promised) == is_off_by(percent, price, lot.price) }
 }
 
 pub spec fn has_prices(candidates: [Money], lots: [Lot], at: Int, endings: [Ending]) -> Bool {
@@ -152,10 +169,12 @@ fn gather_lot<E>(
   spec units = Size(queue.lots[..at + 1].sum(each => each.quantity))
   prove is_at_most(units, stocks)
   promised = prices.promised_price(lot.price, queue.last_day_off)
+  prove is_promised(promised, lot, queue.last_day_off)
   outlook = Outlook.gather(lot.quantity, lot.salvage, candidates, promised, stocks, forecast)
   proof if lot_ahead is some(ahead) { still_opens(ahead, lot.quantity, stocks, outlook.stocks) }
   prove is_at_most(units, outlook.stocks)
   prove is_outlook_of(queue, at, outlook)
+  proof if lot_ahead is some(ahead) { promises_as_high(queue, at, ahead, outlook) }
   outlook
 }
 

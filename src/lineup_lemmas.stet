@@ -3,7 +3,7 @@ part of lineup
 
 spec fn is_outlook_of(queue: Queue, at: Int, outlook: Outlook) -> Bool {
   has_prices(outlook.candidates, queue.lots, at, queue.endings)
-    and describes(outlook, queue.lots[at], queue.today)
+    and describes(outlook, queue.lots[at], queue)
     and is_at_most(queue.lots[..at + 1].sum(lot => lot.quantity), outlook.stocks)
 }
 
@@ -88,6 +88,26 @@ proof fn starts_as_high(queue: Queue, at: Int, ahead: Outlook, candidates: [Mone
   prove ahead.candidates[0] <= candidates[0] or candidates.has(ahead.candidates[0])
 }
 
+proof fn promises_as_high(queue: Queue, at: Int, ahead: Outlook, behind: Outlook) {
+  require is_outlook_of(queue, at - 1, ahead), is_outlook_of(queue, at, behind)
+  claim leaves_room(ahead, behind)
+
+  if ahead.demand.size == behind.demand.size {
+    prove queue.lots[at - 1].sell_by == queue.lots[at].sell_by
+    prove queue.lots[at - 1].price <= queue.lots[at].price
+    stays_off(queue.last_day_off, ahead.promised, queue.lots[at - 1].price, queue.lots[at].price)
+    prove is_off_by(queue.last_day_off, ahead.promised, queue.lots[at - 1].price)
+    prove ahead.promised <= behind.promised
+  }
+}
+
+proof fn stays_off(percent: prices.PercentOff, price: Money, current: Money, higher: Money) {
+  require current <= higher
+  claim if is_off_by(percent, price, current) { is_off_by(percent, price, higher) }
+
+  prove (higher.units - current.units) * percent <= (higher.units - current.units) * 100
+}
+
 proof fn still_opens(ahead: Outlook, quantity: Size, stocks: [Set<Size>], more: [Set<Size>]) {
   require opens_after(ahead, quantity, stocks), more.size == stocks.size
   require every day, listed in stocks {
@@ -123,7 +143,8 @@ pub proof fn Lineup.sells_out(self, at: Int, day: Size, stock: Size, rung: Int) 
   claim @allows(at + 1, Handover { day, sold: stock, price: @outlooks[at].candidates[rung] })
 }
 
-pub proof fn Lineup.expires(self, at: Int, stock: Size) {
+pub proof fn Lineup.expires(self, at: Int, stock: Size, price: Money) {
   require 0 <= at < @outlooks.size, @lists(at, @outlooks[at].demand.size, stock)
-  claim @allows(at + 1, Handover { day: @outlooks[at].demand.size })
+  require price <= @outlooks[at].candidates[0]
+  claim @allows(at + 1, Handover { day: @outlooks[at].demand.size, price })
 }

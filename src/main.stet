@@ -140,7 +140,7 @@ fn plan_shelf(
   proved require every lot in shelf { lot.item == item and lot.is_countable() }
   claim every lot in shelf { result.has(lot) }
   claim every lot, answer in result {
-    if answer is :planned(ladder) { is_ladder_for(lot, ladder, endings, today) }
+    if answer is :planned(ladder) { is_ladder_for(lot, ladder, endings, today, off) }
   }
 
   // A lot's ladder is from its queue's plan. It's only skipped if it's refused or that fails.
@@ -185,10 +185,18 @@ fn plan_shelf(
   answers
 }
 
-// It's this lot's ladder, which keeps this store's endings and starts today.
-spec fn is_ladder_for(lot: Lot, ladder: Ladder, endings: [Ending], today: time.Date) -> Bool {
+// It's this lot's ladder, which keeps this store's endings, is planned for its promise and starts
+// today.
+spec fn is_ladder_for(
+  lot: Lot,
+  ladder: Ladder,
+  endings: [Ending],
+  today: time.Date,
+  off: PercentOff,
+) -> Bool {
   ladder.lot == lot
     and ladder.endings == endings
+    and ladder.last_day_off == off
     and time.days_between(today, ladder.steps[0].date) == 0
 }
 
@@ -197,12 +205,18 @@ fn print_ladder(ladder: Ladder) {
     any io.write_stdout(text) returned _ { text == report.rows(ladder).bytes }
   }
 
+  claim if succeeds {
+    (warn_of_broken_promise called) == not ladder.keeps_promise()
+  }
+
   print(report.rows(ladder))
   if not ladder.keeps_promise() { warn_of_broken_promise(ladder) }
 }
 
 // The lot still has its ladder, so this doesn't change the exit code.
 fn warn_of_broken_promise(ladder: Ladder) {
+  claim Log.line called
+
   Log.line(
     "markdown: lot {ladder.lot.id} can't be {ladder.last_day_off}% off on its sell-by date, so it's as low as the store's rules allow"
   )
@@ -220,10 +234,16 @@ spec fn was_answered(lot: Lot) -> Bool {
     or (any report_skipped(skipped, _) returned _ { skipped == lot })
 }
 
-spec fn was_given(lot: Lot, answer: Answer, endings: [Ending], today: time.Date) -> Bool {
-  (if answer is :planned(ladder) { is_ladder_for(lot, ladder, endings, today) })
-    and any plan_shelf(_, _, store_endings, day, _) returned answers {
-      store_endings == endings and day == today and answers.get(lot) == answer
+spec fn was_given(
+  lot: Lot,
+  answer: Answer,
+  endings: [Ending],
+  today: time.Date,
+  off: PercentOff,
+) -> Bool {
+  (if answer is :planned(ladder) { is_ladder_for(lot, ladder, endings, today, off) })
+    and any plan_shelf(_, _, store_endings, day, percent) returned answers {
+      store_endings == endings and day == today and percent == off and answers.get(lot) == answer
     }
 }
 
@@ -238,15 +258,15 @@ fn take_answer(
 ) -> Answer {
   proved require shelf.has(lot)
     and every other in shelf { other.item == lot.item and other.is_countable() }
-  claim (old waiting).get(lot) == result or was_given(lot, result, endings, today)
+  claim (old waiting).get(lot) == result or was_given(lot, result, endings, today, off)
   claim every other, answer in waiting {
-    (old waiting).get(other) == answer or was_given(other, answer, endings, today)
+    (old waiting).get(other) == answer or was_given(other, answer, endings, today, off)
   }
 
   if not waiting.has(lot) {
     for planned, answer in plan_shelf(lot.item, shelf, endings, today, off) {
       invariant every other, given in waiting {
-        (old waiting).get(other) == given or was_given(other, given, endings, today)
+        (old waiting).get(other) == given or was_given(other, given, endings, today, off)
       }
 
       waiting[planned] = answer
@@ -278,9 +298,11 @@ fn print_ladders(
     result == if report_skipped called { some_lots_skipped } else { 0 }
   }
 
-  // What's printed keeps this store's endings, and starts today.
+  // What's printed keeps this store's endings, is planned for its promise and starts today.
   claim before print_ladder(ladder) {
-    ladder.endings == endings and time.days_between(today, ladder.steps[0].date) == 0
+    ladder.endings == endings
+      and ladder.last_day_off == off
+      and time.days_between(today, ladder.steps[0].date) == 0
   }
 
   // A shelf has all of an item's lots if it's shared, and otherwise just one.
@@ -289,8 +311,8 @@ fn print_ladders(
   }
 
   // Each lot gets the answer from its shelf, and only lost output ends the run early.
-  claim before print_ladder(ladder) { was_given(ladder.lot, :planned(ladder), endings, today) }
-  claim before report_skipped(lot, reason) { was_given(lot, :skipped(reason), endings, today) }
+  claim before print_ladder(ladder) { was_given(ladder.lot, :planned(ladder), endings, today, off) }
+  claim before report_skipped(lot, reason) { was_given(lot, :skipped(reason), endings, today, off) }
   claim if fails { print failed _ }
 
   print(report.header)
@@ -300,7 +322,7 @@ fn print_ladders(
   for at, lot in department {
     invariant every done in department[..at] { was_answered(done) }
     invariant exit_code == if report_skipped called { some_lots_skipped } else { 0 }
-    invariant every other, answer in waiting { was_given(other, answer, endings, today) }
+    invariant every other, answer in waiting { was_given(other, answer, endings, today, off) }
 
     shelf = if is_shared { by_item[lot.item][..] } else { department[at..at + 1] }
     match take_answer(lot, shelf, endings, today, off, edit waiting) {

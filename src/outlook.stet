@@ -57,6 +57,12 @@ pub fn Outlook.lowest_rung(self, price: Money) -> Size {
 // first to keep the promise, or the last if none does. Only a dearer lot ahead can hold it above
 // that.
 pub fn Outlook.highest_rung(self, day: Size) -> Size {
+  claim result < @candidates.size
+  claim every rung, candidate in @candidates {
+    (rung < result)
+      == (day + 1 >= @demand.size and candidate > @promised and rung + 1 < @candidates.size)
+  }
+
   if day + 1 < @demand.size { return 0 }
   Size(min(@candidates.partition_point(candidate => candidate > @promised), @candidates.size - 1))
 }
@@ -119,6 +125,7 @@ pub fn Outlook.gather<E>(
     result.quantity == quantity and result.salvage == salvage and result.candidates == candidates
   }
 
+  claim if succeeds { result.promised == promised }
   claim fails == forecast_failed()
 
   // It covers every day and every opening, and no stock is larger than an opening's.

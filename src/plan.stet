@@ -5,10 +5,10 @@ part plan_lemmas
 
 import time
 import ./ladder { Ladder, Step, accounts_for, is_ladder, never_rises, score, takings }
-import ./lineup { Handover, Lineup, has_prices }
+import ./lineup { Handover, Lineup, describes, has_prices, leaves_room }
 import ./outlook { Outlook, forecast_failed, is_from_model, left_after }
-import ./prices { Money }
-import ./queue { Queue }
+import ./prices { Money, is_off_by }
+import ./queue { Queue, is_allowed }
 import ./scores { Score, best_after, best_at, best_from }
 import ./search { Strategy }
 
@@ -20,7 +20,9 @@ pub type Plan {
 }
   claim @lineup.is_for(@queue) and @ladders.size == @queue.lots.size
   claim every at, ladder in @ladders {
-    ladder.lot == @queue.lots[at] and ladder.endings == @queue.endings
+    ladder.lot == @queue.lots[at]
+      and ladder.endings == @queue.endings
+      and ladder.last_day_off == @queue.last_day_off
   }
 
   // Each ladder starts today, and has each day once, in order.
@@ -49,10 +51,17 @@ pub type Plan {
     }
   }
 
-  // No other ladders that keep the rules would bring in more, and none that bring in as much would
-  // sell out more lots.
+  // If any ladders that keep the rules would keep the promise, these do.
   claim every others: List<List<Step>> {
-    if keeps_rules(others, @queue, @lineup) {
+    if keeps_rules(others, @queue, @lineup) and keeps_promise(others, @queue) {
+      every ladder in @ladders { ladder.keeps_promise() }
+    }
+  }
+
+  // No other ladders that keep the rules and the promise would bring in more, and none that bring
+  // in as much would sell out more lots.
+  claim every others: List<List<Step>> {
+    if keeps_rules(others, @queue, @lineup) and keeps_promise(others, @queue) {
       ours = total(steps_of(@ladders), @lineup, 0)
       theirs = total(others, @lineup, 0)
       theirs.income <= ours.income
@@ -60,9 +69,29 @@ pub type Plan {
     }
   }
 
-  // That's a fair comparison, since the model was asked about all that they could sell.
+  // A lot that breaks the promise couldn't be any cheaper on its sell-by date.
+  claim every at, ladder in @ladders {
+    day = ladder.steps.size - 1
+    ladder.keeps_promise() or every price: Money {
+      if is_allowed(price, ladder.lot, ladder.endings)
+          and costs_at_most(price, day, steps_of(@ladders)[..at]) {
+        ladder.steps[day].price <= price
+      }
+    }
+  }
+
+  // No other such ladders would break it for fewer lots, or do better while breaking it for as
+  // many.
   claim every others: List<List<Step>> {
-    if keeps_rules(others, @queue, @lineup) {
+    if keeps_rules(others, @queue, @lineup) and are_marked_down(others, @lineup) {
+      not total(others, @lineup, 0).beats(total(steps_of(@ladders), @lineup, 0))
+    }
+  }
+
+  // Those are fair comparisons, since the model was asked about all that they could sell.
+  claim every others: List<List<Step>> {
+    if keeps_rules(others, @queue, @lineup)
+        and (keeps_promise(others, @queue) or are_marked_down(others, @lineup)) {
       every at, steps in others { is_covered(steps, others[..at], @lineup.outlooks[at]) }
     }
   }
@@ -88,6 +117,38 @@ spec fn shares_shelf(steps: [Step], ahead: [List<Step>], outlook: Outlook) -> Bo
         and step.sold
           == if has_units_after(day, ahead) { 0 } else { min(demand, step.sold + step.left) }
     }
+}
+
+// Either nothing is promised, or each lot that has a row on its sell-by date is then that much off.
+spec fn keeps_promise(ladders: [List<Step>], queue: Queue) -> Bool {
+  opaque
+  ladders.size == queue.lots.size
+    and (queue.last_day_off == 0 or every at, steps in ladders {
+      lot = queue.lots[at]
+      every day, step in steps {
+        if day == time.days_between(queue.today, lot.sell_by) {
+          is_off_by(queue.last_day_off, step.price, lot.price)
+        }
+      }
+    })
+}
+
+spec fn are_marked_down(ladders: [List<Step>], lineup: Lineup) -> Bool {
+  ladders.size == lineup.outlooks.size
+    and every at, steps in ladders { is_marked_down(steps, ladders[..at], lineup.outlooks[at]) }
+}
+
+// The lot keeps the promise, or else ends on its lowest price that's no cheaper than one `ahead`.
+spec fn is_marked_down(steps: [Step], ahead: [List<Step>], outlook: Outlook) -> Bool {
+  opaque
+  day = outlook.demand.size - 1
+  is_kept(steps, outlook) or every price in outlook.candidates {
+    if costs_at_most(price, day, ahead) { steps[day].price <= price }
+  }
+}
+
+spec fn is_kept(steps: [Step], outlook: Outlook) -> Bool {
+  steps.size < outlook.demand.size or steps[outlook.demand.size - 1].price <= outlook.promised
 }
 
 spec fn sold_on(day: Int, ladders: [List<Step>]) -> Int {
@@ -121,7 +182,11 @@ spec fn total(ladders: [List<Step>], lineup: Lineup, at: Int) -> Score {
   decreases max(ladders.size - at, 0)
 
   if at >= ladders.size { return Score { income: 0 } }
-  total(ladders, lineup, at + 1).plus(score(lineup.outlooks[at].salvage, ladders[at]))
+  total(ladders, lineup, at + 1).plus(lot_score(ladders[at], lineup.outlooks[at]))
+}
+
+spec fn lot_score(steps: [Step], outlook: Outlook) -> Score {
+  Score { ..score(outlook.salvage, steps), kept: if is_kept(steps, outlook) { 1 } else { 0 } }
 }
 
 // `forecast(candidates, days_left, remaining)` gives the units that would sell in a day at each
@@ -151,7 +216,9 @@ fn follow_queue(strategy: Strategy, queue: Queue) -> Plan {
     invariant ladders.size == at and handovers.size == at + 1
     invariant handovers[0] == Handover { day: 0 } and handovers[at] == handover
     invariant every i, ladder in ladders {
-      ladder.lot == queue.lots[i] and ladder.endings == queue.endings
+      ladder.lot == queue.lots[i]
+        and ladder.endings == queue.endings
+        and ladder.last_day_off == queue.last_day_off
     }
 
     invariant every i, ladder in ladders {
@@ -171,7 +238,27 @@ fn follow_queue(strategy: Strategy, queue: Queue) -> Plan {
 
   proof achieves_best(steps_of(ladders), handovers, lineup, 0)
   prove keeps_rules(steps_of(ladders), queue, lineup)
+  prove are_marked_down(steps_of(ladders), lineup)
   proof is_unbeaten(queue, lineup)
+  proof promise_is_first(steps_of(ladders), queue, lineup)
+  prove every at, ladder in ladders {
+    ladder.keeps_promise() == is_kept(ladder.steps, lineup.outlooks[at])
+  } by {
+    dates_agree(ladder, lineup.outlooks[at], queue)
+  }
+
+  prove every at, ladder in ladders {
+    day = ladder.steps.size - 1
+    is_kept(ladder.steps, lineup.outlooks[at]) or every price: Money {
+      if is_allowed(price, ladder.lot, ladder.endings)
+          and costs_at_most(price, day, steps_of(ladders)[..at]) {
+        ladder.steps[day].price <= price
+      }
+    }
+  } by {
+    is_lowest(steps_of(ladders), queue, lineup, at)
+  }
+
   Plan { ladders, queue: proof_only(queue), lineup: proof_only(strategy.lineup) }
 }
 
@@ -203,6 +290,10 @@ fn follow(
   for day in handover.day..dates.size {
     invariant steps.size == day and rung < outlook.candidates.size and lineup.lists(at, day, stock)
     invariant stock == stock_on(day, steps, handover, outlook)
+    invariant if day == dates.size {
+      steps[day - 1].price == outlook.candidates[rung] and ends_low(steps, handover, outlook)
+    }
+
     invariant if day == handover.day {
       rung == handover.start(outlook).1
     } else {
@@ -211,7 +302,8 @@ fn follow(
 
     invariant never_rises(steps) and accounts_for(outlook.quantity, steps)
     invariant every i in 0..handover.day {
-      steps[i].price == outlook.candidates[0] and steps[i].left == outlook.quantity
+      (i + 1 == dates.size or steps[i].price == outlook.candidates[0])
+        and steps[i].left == outlook.quantity
     }
 
     invariant best_from(lineup, at, day, stock, rung).plus(Score { income: takings(steps) })
@@ -226,12 +318,13 @@ fn follow(
     steps.push(step)
     prove takings(steps) == earlier + price.units * step.sold
     prove never_rises(steps) and accounts_for(outlook.quantity, steps)
+    prove ends_low(steps, handover, outlook)
     if left == 0 {
       next = Handover { day, sold: stock, price }
       proof lineup.sells_out(at, day, stock, rung)
       prove takes_turn(steps, handover, outlook)
       prove next == handover_after(steps, handover, outlook)
-      prove best_after(lineup, at + 1, next).plus(score(outlook.salvage, steps))
+      prove best_after(lineup, at + 1, next).plus(lot_score(steps, outlook))
         == best_after(lineup, at, handover)
       return (steps, next)
     }
@@ -240,7 +333,7 @@ fn follow(
   }
 
   next = Handover { day: dates.size, price: outlook.candidates[rung] }
-  proof lineup.expires(at, stock)
+  proof lineup.expires(at, stock, outlook.candidates[rung])
   prove takes_turn(steps, handover, outlook)
   prove stock == steps[steps.size - 1].left and stock > 0
   prove next == handover_after(steps, handover, outlook)

@@ -16,6 +16,31 @@ spec fn leave(ahead: [List<Step>], handover: Handover) -> Bool {
     })
     and (handover.sold == 0
       or any steps in ahead { day < steps.size and steps[day].price == handover.price })
+    and (handover.sold > 0 or day == 0 or is_dearest(handover.price, day - 1, ahead))
+}
+
+spec fn is_dearest(price: Money, day: Int, ladders: [List<Step>]) -> Bool {
+  costs_at_most(price, day, ladders)
+    and any steps in ladders { 0 <= day < steps.size and steps[day].price == price }
+}
+
+// The price of the dearest lot ahead on this one's sell-by date, or zero if they've all gone by
+// then.
+spec fn last_day_floor(handover: Handover, outlook: Outlook) -> Money {
+  day = if handover.sold > 0 { handover.day } else { handover.day - 1 }
+  if day == outlook.demand.size - 1 { handover.price } else { 0.00 }
+}
+
+// On its sell-by date, the lot is no cheaper than one ahead, and is marked down as far as it has to
+// be.
+spec fn ends_low(steps: [Step], handover: Handover, outlook: Outlook) -> Bool {
+  opaque
+  day = outlook.demand.size - 1
+  floor = last_day_floor(handover, outlook)
+  steps.size <= day
+    or (steps[day].price >= floor
+      and (steps[day].price <= outlook.promised
+        or every price in outlook.candidates { price < floor or steps[day].price <= price }))
 }
 
 spec fn sold_ahead(day: Int, handover: Handover) -> Int {
@@ -45,6 +70,7 @@ spec fn takes_turn(steps: [Step], handover: Handover, outlook: Outlook) -> Bool 
     and (steps.size == outlook.demand.size or steps[steps.size - 1].left == 0)
     and never_rises(steps)
     and accounts_for(outlook.quantity, steps)
+    and ends_low(steps, handover, outlook)
     and every day, step in steps { is_step(day, step, handover, outlook) }
 }
 
@@ -58,7 +84,10 @@ spec fn handover_after(steps: [Step], handover: Handover, outlook: Outlook) -> H
   require takes_turn(steps, handover, outlook)
 
   day = Size(steps.size - 1)
-  if steps[day].left > 0 or day < handover.day { return Handover { day: outlook.demand.size } }
+  if steps[day].left > 0 or day < handover.day {
+    return Handover { day: outlook.demand.size, price: steps[day].price }
+  }
+
   Handover { day, sold: stock_on(day, steps, handover, outlook), price: steps[day].price }
 }
 
@@ -73,10 +102,12 @@ spec fn is_best_turn(
   opaque
   0 <= at < lineup.outlooks.size
     and takes_turn(steps, handover, lineup.outlooks[at])
-    and (every day in 0..handover.day { steps[day].price == lineup.outlooks[at].candidates[0] })
+    and (every day in 0..min(handover.day, lineup.outlooks[at].demand.size - 1) {
+      steps[day].price == lineup.outlooks[at].candidates[0]
+    })
     and next == handover_after(steps, handover, lineup.outlooks[at])
     and lineup.allows(at + 1, next)
-    and best_after(lineup, at + 1, next).plus(score(lineup.outlooks[at].salvage, steps))
+    and best_after(lineup, at + 1, next).plus(lot_score(steps, lineup.outlooks[at]))
       == best_after(lineup, at, handover)
 }
 
@@ -101,20 +132,41 @@ proof fn uses_candidates(ladders: [List<Step>], queue: Queue, lineup: Lineup, at
   prove has_prices(lineup.outlooks[at].candidates, queue.lots, at, queue.endings)
 }
 
+proof fn floor_is_dearest(ahead: [List<Step>], handover: Handover, outlook: Outlook) {
+  require leave(ahead, handover), handover.fits(outlook)
+  claim every price: Money {
+    if price >= 0 {
+      costs_at_most(price, outlook.demand.size - 1, ahead)
+        == (price >= last_day_floor(handover, outlook))
+    }
+  }
+}
+
 proof fn turn_from_rules(steps: [Step], ahead: [List<Step>], handover: Handover, outlook: Outlook) {
   require leave(ahead, handover), handover.fits(outlook), shares_shelf(steps, ahead, outlook)
-  require never_rises(steps), accounts_for(outlook.quantity, steps)
+  require never_rises(steps),
+    accounts_for(outlook.quantity, steps),
+    is_marked_down(steps, ahead, outlook)
   require every step in steps {
     step.sold + step.left > 0 and outlook.candidates.has(step.price)
   }
 
   claim takes_turn(steps, handover, outlook)
+
+  floor_is_dearest(ahead, handover, outlook)
+  prove ends_low(steps, handover, outlook)
 }
 
 proof fn rules_from_turn(steps: [Step], ahead: [List<Step>], handover: Handover, outlook: Outlook) {
   require leave(ahead, handover), takes_turn(steps, handover, outlook)
-  require every day in 0..handover.day { costs_at_most(steps[day].price, day, ahead) }
+  require every day in 0..min(handover.day, outlook.demand.size - 1) {
+    costs_at_most(steps[day].price, day, ahead)
+  }
+
   claim shares_shelf(steps, ahead, outlook)
+  claim is_marked_down(steps, ahead, outlook)
+
+  floor_is_dearest(ahead, handover, outlook)
 }
 
 proof fn hands_on(ladders: [List<Step>], at: Int, handover: Handover, outlook: Outlook) {
@@ -126,6 +178,12 @@ proof fn hands_on(ladders: [List<Step>], at: Int, handover: Handover, outlook: O
   all = ladders[..at + 1]
   next = handover_after(steps, handover, outlook)
   prove every day in 0..next.day { has_units_after(day, all) }
+  floor_is_dearest(ladders[..at], handover, outlook)
+  if next.sold == 0 {
+    prove steps.size == outlook.demand.size and next.price >= last_day_floor(handover, outlook)
+    prove costs_at_most(next.price, next.day - 1, ladders[..at])
+    prove is_dearest(next.price, next.day - 1, all)
+  }
 }
 
 // A day that begins with a listed stock leaves what the search expects.
@@ -179,6 +237,8 @@ proof fn no_rung_beats_best(
     0 <= start <= rung < lineup.outlooks[at].candidates.size
   }
 
+  require rung >= lineup.outlooks[at].highest_rung(day)
+    or (stock > lineup.outlooks[at].quantity and rung == start)
   decreases max(rung - start, start - rung)
   claim not best_at(lineup, at, day, stock, rung).beats(best_from(lineup, at, day, stock, start))
 
@@ -199,7 +259,53 @@ proof fn next_is_ready(lineup: Lineup, at: Int, steps: [Step], handover: Handove
     }
   }
 
-  if steps[last].left > 0 { lineup.expires(at, steps[last].left) }
+  if steps[last].left > 0 { lineup.expires(at, steps[last].left, steps[last].price) }
+}
+
+// A lot is only above its highest rung if it couldn't be lower without undercutting the one ahead.
+proof fn is_low_enough(steps: [Step], handover: Handover, outlook: Outlook, day: Size, rung: Int) {
+  require handover.fits(outlook),
+    ends_low(steps, handover, outlook),
+    day < steps.size <= outlook.demand.size
+  require 0 <= rung < outlook.candidates.size, outlook.candidates[rung] == steps[day].price
+  claim rung >= outlook.highest_rung(day)
+    or (last_day_floor(handover, outlook) > 0
+      and day + 1 == outlook.demand.size
+      and rung == outlook.lowest_rung(handover.price))
+
+  if rung < outlook.highest_rung(day) {
+    prove outlook.candidates[rung + 1] < last_day_floor(handover, outlook)
+  }
+}
+
+// Of the prices that keep the promise, it makes no difference which one a lot is left unsold at.
+proof fn any_kept_will_do(lineup: Lineup, at: Int, stock: Size, rung: Int, other: Int) {
+  require 0 <= at < lineup.outlooks.size
+
+  spec outlook = lineup.outlooks[at]
+  spec day = outlook.demand.size
+
+  require lineup.lists(at, day, stock), 0 <= rung <= other < outlook.candidates.size
+  require outlook.candidates[rung] <= outlook.promised
+
+  claim best_from(lineup, at, day, stock, rung) == best_from(lineup, at, day, stock, other)
+
+  first = Handover { day, price: outlook.candidates[rung] }
+  second = Handover { day, price: outlook.candidates[other] }
+  lineup.expires(at, stock, first.price)
+  lineup.expires(at, stock, second.price)
+  if at + 1 < lineup.outlooks.size {
+    behind = lineup.outlooks[at + 1]
+    prove leaves_room(outlook, behind)
+    if behind.demand.size == day {
+      prove behind.highest_rung(day - 1) <= behind.lowest_rung(first.price)
+      prove behind.highest_rung(day - 1) <= behind.lowest_rung(second.price)
+    }
+
+    prove first.start(behind) == second.start(behind)
+  }
+
+  prove best_after(lineup, at + 1, first) == best_after(lineup, at + 1, second)
 }
 
 // From any day on, no steps do better than the search's best.
@@ -221,6 +327,8 @@ proof fn no_steps_beat_best(
   spec next = handover_after(steps, handover, outlook)
 
   require lineup.lists(at, day, stock), lineup.allows(at + 1, next)
+  require if day == steps.size { steps[day - 1].price == outlook.candidates[start] }
+  require day == steps.size or stock <= outlook.quantity or start == handover.start(outlook).1
   require day == steps.size
     or if stock > outlook.quantity {
       steps[day].price >= outlook.candidates[start]
@@ -231,13 +339,14 @@ proof fn no_steps_beat_best(
   decreases steps.size - day
 
   claim not best_after(lineup, at + 1, next)
-    .plus(score(outlook.salvage, steps))
+    .plus(lot_score(steps, outlook))
     .beats(best_from(lineup, at, day, stock, start).plus(Score { income: takings(steps[..day]) }))
 
   if day < steps.size {
     step = steps[day]
     if outlook.candidates.find(step.price) is some(rung) {
       leaves_listed(steps, handover, outlook, day, rung)
+      is_low_enough(steps, handover, outlook, day, rung)
       no_rung_beats_best(lineup, at, day, stock, start, rung)
       prove day + 1 == steps.size or is_step(day + 1, steps[day + 1], handover, outlook)
       if step.left > 0 {
@@ -259,13 +368,24 @@ proof fn no_turn_beats_best(lineup: Lineup, at: Int, steps: [Step], handover: Ha
   require lineup.allows(at + 1, next)
 
   claim not best_after(lineup, at + 1, next)
-    .plus(score(outlook.salvage, steps))
+    .plus(lot_score(steps, outlook))
     .beats(best_after(lineup, at, handover))
 
   day = handover.day
   prove every i in 0..day { steps[i].sold == 0 }
 
-  no_steps_beat_best(lineup, at, steps, handover, day, handover.start(outlook).1)
+  start = handover.start(outlook).1
+  if day < outlook.demand.size {
+    no_steps_beat_best(lineup, at, steps, handover, day, start)
+  } else {
+    prove is_step(day - 1, steps[day - 1], handover, outlook)
+    if outlook.candidates.find(steps[day - 1].price) is some(rung) {
+      is_low_enough(steps, handover, outlook, day - 1, rung)
+      prove start <= rung <= outlook.lowest_rung(handover.price)
+      no_steps_beat_best(lineup, at, steps, handover, day, rung)
+      if start < rung { any_kept_will_do(lineup, at, outlook.quantity, start, rung) }
+    }
+  }
 }
 
 proof fn none_beats_best(
@@ -275,7 +395,7 @@ proof fn none_beats_best(
   at: Int,
   handover: Handover,
 ) {
-  require keeps_rules(others, queue, lineup), lineup.is_for(queue)
+  require keeps_rules(others, queue, lineup), are_marked_down(others, lineup), lineup.is_for(queue)
   require lineup.allows(at, handover), leave(others[..at], handover)
   decreases others.size - at
   claim not total(others, lineup, at).beats(best_after(lineup, at, handover))
@@ -297,7 +417,7 @@ proof fn none_beats_best(
 proof fn is_unbeaten(queue: Queue, lineup: Lineup) {
   require lineup.is_for(queue)
   claim every others: List<List<Step>> {
-    if keeps_rules(others, queue, lineup) {
+    if keeps_rules(others, queue, lineup) and are_marked_down(others, lineup) {
       not total(others, lineup, 0).beats(best_after(lineup, 0, Handover { day: 0 }))
         and every at, steps in others { is_covered(steps, others[..at], lineup.outlooks[at]) }
     }
@@ -331,6 +451,7 @@ proof fn achieves_best(ladders: [List<Step>], handovers: [Handover], lineup: Lin
   decreases ladders.size - at
   claim total(ladders, lineup, at) == best_after(lineup, at, handovers[at])
   claim every i in at..ladders.size { shares_shelf(ladders[i], ladders[..i], lineup.outlooks[i]) }
+  claim every i in at..ladders.size { is_marked_down(ladders[i], ladders[..i], lineup.outlooks[i]) }
 
   if at < ladders.size {
     steps = ladders[at]
@@ -341,4 +462,84 @@ proof fn achieves_best(ladders: [List<Step>], handovers: [Handover], lineup: Lin
 
     achieves_best(ladders, handovers, lineup, at + 1)
   }
+}
+
+spec fn are_kept(ladders: [List<Step>], lineup: Lineup, from: Int) -> Bool {
+  0 <= from
+    and ladders.size == lineup.outlooks.size
+    and every at in from..ladders.size { is_kept(ladders[at], lineup.outlooks[at]) }
+}
+
+proof fn counts_kept(ladders: [List<Step>], lineup: Lineup, at: Int) {
+  require 0 <= at <= ladders.size == lineup.outlooks.size
+  decreases ladders.size - at
+  claim total(ladders, lineup, at).kept <= ladders.size - at
+  claim (total(ladders, lineup, at).kept == ladders.size - at) == are_kept(ladders, lineup, at)
+
+  if at < ladders.size { counts_kept(ladders, lineup, at + 1) }
+}
+
+proof fn promise_is_kept(ladders: [List<Step>], queue: Queue, lineup: Lineup) {
+  require keeps_rules(ladders, queue, lineup), keeps_promise(ladders, queue), lineup.is_for(queue)
+  claim are_kept(ladders, lineup, 0) and are_marked_down(ladders, lineup)
+
+  prove every at, steps in ladders { is_kept(steps, lineup.outlooks[at]) } by {
+    outlook = lineup.outlooks[at]
+    prove describes(outlook, queue.lots[at], queue)
+    if steps.size >= outlook.demand.size {
+      prove is_ladder(steps, queue.lots[at], queue.endings)
+      prove is_off_by(
+        queue.last_day_off,
+        steps[outlook.demand.size - 1].price,
+        queue.lots[at].price,
+      )
+    }
+  }
+}
+
+// Ladders that keep the promise have the highest count, so any that they don't beat keep it too.
+proof fn promise_is_first(ours: [List<Step>], queue: Queue, lineup: Lineup) {
+  require lineup.is_for(queue), ours.size == lineup.outlooks.size
+  claim total(ours, lineup, 0).kept <= ours.size
+  claim (total(ours, lineup, 0).kept == ours.size) == are_kept(ours, lineup, 0)
+  claim every others: List<List<Step>> {
+    if keeps_rules(others, queue, lineup) and keeps_promise(others, queue) {
+      are_marked_down(others, lineup) and total(others, lineup, 0).kept == ours.size
+    }
+  } by {
+    promise_is_kept(others, queue, lineup)
+    counts_kept(others, lineup, 0)
+  }
+
+  counts_kept(ours, lineup, 0)
+}
+
+proof fn dates_agree(ladder: Ladder, outlook: Outlook, queue: Queue) {
+  require describes(outlook, ladder.lot, queue), ladder.last_day_off == queue.last_day_off
+  require every day, step in ladder.steps { time.days_between(queue.today, step.date) == day }
+  claim ladder.keeps_promise() == is_kept(ladder.steps, outlook)
+
+  prove every day, step in ladder.steps {
+    (step.date == ladder.lot.sell_by) == (day + 1 == outlook.demand.size)
+  }
+}
+
+proof fn is_lowest(ladders: [List<Step>], queue: Queue, lineup: Lineup, at: Int) {
+  require keeps_rules(ladders, queue, lineup),
+    are_marked_down(ladders, lineup),
+    lineup.is_for(queue)
+  require 0 <= at < ladders.size
+
+  spec day = ladders[at].size - 1
+  claim is_kept(ladders[at], lineup.outlooks[at]) or every price: Money {
+    if is_allowed(price, queue.lots[at], queue.endings)
+        and costs_at_most(price, day, ladders[..at]) {
+      ladders[at][day].price <= price
+    }
+  }
+
+  uses_candidates(ladders, queue, lineup, at)
+  prove is_marked_down(ladders[at], ladders[..at], lineup.outlooks[at])
+  prove has_prices(lineup.outlooks[at].candidates, queue.lots, at, queue.endings)
+  prove lineup.outlooks[at].candidates.has(ladders[at][day].price)
 }

@@ -146,6 +146,7 @@ pub fn Queue.form(
   last_day_off: PercentOff = 0,
 ) -> (Queue, Map<Lot, Unplannable>) {
   claim result.0.endings == endings and result.0.today == today
+  claim result.0.last_day_off == last_day_off
   claim every lot: Lot {
     result.0.lots.has(lot) == (shelf.has(lot) and not result.1.has(lot))
   }
@@ -205,6 +206,7 @@ fn leave_out_undercut(
 ) -> (Queue, List<Lot>) {
   proved require is_rotated(sorted) and every lot in sorted { is_plannable(lot, endings, today) }
   claim result.0.endings == endings and result.0.today == today
+  claim result.0.last_day_off == last_day_off
   claim every lot: Lot {
     result.0.lots.has(lot) == (sorted.has(lot) and not is_undercut(lot, sorted, endings, today))
   }

@@ -4,16 +4,22 @@
 import ./lineup { Handover, Lineup }
 import ./outlook { left_after }
 
-// What the rest of a plan achieves. The income is in cents, and includes any salvage.
-pub spec data Score { income: Int, sold_out: Int = 0 }
+// What the rest of a plan achieves. `kept` counts the lots that keep the promise. The income is in
+// cents, and includes any salvage.
+pub spec data Score { kept: Int = 0, income: Int, sold_out: Int = 0 }
 
-// The money comes first, and how many lots sell out only settles a tie.
+// The promise comes first, then the money, and how many lots sell out only settles a tie.
 pub spec fn Score.beats(self, other: Score) -> Bool {
+  if @kept != other.kept { return @kept > other.kept }
   if @income == other.income { @sold_out > other.sold_out } else { @income > other.income }
 }
 
 pub spec fn Score.plus(self, other: Score) -> Score {
-  Score { income: @income + other.income, sold_out: @sold_out + other.sold_out }
+  Score {
+    kept: @kept + other.kept,
+    income: @income + other.income,
+    sold_out: @sold_out + other.sold_out,
+  }
 }
 
 // The best score from the moment that a lot goes on sale. The search works this out.
@@ -27,7 +33,8 @@ pub spec fn best_after(lineup: Lineup, at: Int, handover: Handover) -> Score {
 }
 
 // The best score from the morning of `day`, at `rung` or below. A lot that takes over in mid-day
-// mustn't be cheaper than the one ahead, so it's at `rung` or above.
+// mustn't be cheaper than the one ahead, so it's at `rung` or above. After its sell-by date,
+// `rung` is the one that it ended on.
 pub spec fn best_from(lineup: Lineup, at: Int, day: Size, stock: Size, rung: Int) -> Score {
   require lineup.lists(at, day, stock), 0 <= rung < lineup.outlooks[at].candidates.size
   decreases (
@@ -43,15 +50,18 @@ pub spec fn best_from(lineup: Lineup, at: Int, day: Size, stock: Size, rung: Int
 
   outlook = lineup.outlooks[at]
   if day == outlook.demand.size {
-    return best_after(lineup, at + 1, Handover { day })
-      .plus(Score { income: outlook.salvage.units * stock })
+    price = outlook.candidates[rung]
+    kept = if price <= outlook.promised { 1 } else { 0 }
+    return best_after(lineup, at + 1, Handover { day, price })
+      .plus(Score { kept, income: outlook.salvage.units * stock })
   }
 
   here = best_at(lineup, at, day, stock, rung)
   next = if stock > outlook.quantity { rung - 1 } else { rung + 1 }
-  if next < 0 or next == outlook.candidates.size { return here }
+  highest = outlook.highest_rung(day)
+  if (next < rung and next < highest) or next == outlook.candidates.size { return here }
   other = best_from(lineup, at, day, stock, next)
-  if other.beats(here) { other } else { here }
+  if rung < highest or other.beats(here) { other } else { here }
 }
 
 // The same, if `day` has to sell at exactly `rung`.
@@ -68,6 +78,7 @@ pub spec fn best_at(lineup: Lineup, at: Int, day: Size, stock: Size, rung: Int) 
     return best_from(lineup, at, day + 1, left, rung).plus(Score { income: takings })
   }
 
+  kept = if day + 1 < outlook.demand.size or price <= outlook.promised { 1 } else { 0 }
   best_after(lineup, at + 1, Handover { day, sold: stock, price })
-    .plus(Score { income: takings, sold_out: 1 })
+    .plus(Score { kept, income: takings, sold_out: 1 })
 }

@@ -15,7 +15,9 @@ type Outcome { kept: u32, income: Money, sold_out: u32 }
 
 Outcome is Ordered
 
-spec fn Outcome.score(self) -> Score { Score { income: @income.units, sold_out: @sold_out } }
+spec fn Outcome.score(self) -> Score {
+  Score { kept: @kept, income: @income.units, sold_out: @sold_out }
+}
 
 // For each stock that a lot could begin a day with, the best outcome from each rung.
 type Outcomes = Map<Size, List<Outcome>>
@@ -74,10 +76,12 @@ spec fn is_possible(lineup: Lineup, at: Int, stock: Size, outcome: Outcome) -> B
   outlook = lineup.outlooks[at]
   most =
     outlook.candidates[0].units * min(stock, outlook.quantity) + worth(lineup.outlooks[at + 1..])
-  0 <= outcome.income.units <= most and outcome.sold_out <= lineup.outlooks.size - at
+  0 <= outcome.income.units <= most
+    and max(outcome.kept, outcome.sold_out) <= lineup.outlooks.size - at
 }
 
-// Each rung's choice keeps the best score, and the last rung's is to stay.
+// Each rung's choice keeps the best score and is no higher than it may be. The last rung's is to
+// stay.
 spec fn keeps_best(lineup: Lineup, at: Int, day: Size, stock: Size, row: [Bool]) -> Bool {
   opaque
   lineup.lists(at, day, stock)
@@ -86,10 +90,13 @@ spec fn keeps_best(lineup: Lineup, at: Int, day: Size, stock: Size, row: [Bool])
     and every rung, is_staying in row {
       best = best_from(lineup, at, day, stock, rung)
       next = if stock > lineup.outlooks[at].quantity { rung - 1 } else { rung + 1 }
+      highest = lineup.outlooks[at].highest_rung(day)
       if is_staying {
-        best == best_at(lineup, at, day, stock, rung)
+        (next < rung or rung >= highest) and best == best_at(lineup, at, day, stock, rung)
       } else {
-        0 <= next < row.size and best == best_from(lineup, at, day, stock, next)
+        (next > rung or next >= highest)
+          and 0 <= next < row.size
+          and best == best_from(lineup, at, day, stock, next)
       }
     }
 }
@@ -149,6 +156,15 @@ fn solve_expiry(lineup: Lineup, at: Size, outcomes: [Outcomes]) -> Outcomes {
     rest = outcome_after(lineup, at + 1, Handover { day, price }, outcomes)
     Outcome { ..rest, kept: if price <= outlook.promised { rest.kept + 1 } else { rest.kept } }
   })
+
+  prove every rung, rest in rests {
+    rest.score().plus(Score {
+      income: 0,
+      kept: if outlook.candidates[rung] <= outlook.promised { -1 } else { 0 },
+    }) == best_after(lineup, at + 1, Handover { day, price: outlook.candidates[rung] })
+      and 0 <= rest.income.units <= worth(lineup.outlooks[at + 1..])
+      and max(rest.kept, rest.sold_out) <= lineup.outlooks.size - at
+  }
 
   for stock in unsold {
     invariant every done in unsold {
@@ -230,7 +246,7 @@ fn solve_stock(
         if stays[i] {
           best[i].score() == best_at(lineup, at, day, stock, i)
         } else {
-          i > 0 and best[i] == best[i - 1]
+          i > highest and best[i] == best[i - 1]
         }
       }
 
@@ -253,7 +269,7 @@ fn solve_stock(
 
       invariant every i in rung..best.size {
         if stays[i] {
-          best[i].score() == best_at(lineup, at, day, stock, i)
+          i >= highest and best[i].score() == best_at(lineup, at, day, stock, i)
         } else {
           i + 1 < best.size and best[i] == best[i + 1]
         }
@@ -318,7 +334,7 @@ fn outcome_after(lineup: Lineup, at: Size, handover: Handover, outcomes: [Outcom
   claim never panics
   claim result.score() == best_after(lineup, at, handover)
   claim 0 <= result.income.units <= worth(lineup.outlooks[at..])
-    and result.sold_out <= lineup.outlooks.size - at
+    and max(result.kept, result.sold_out) <= lineup.outlooks.size - at
 
   if at == lineup.outlooks.size { return Outcome { kept: 0, income: 0.00, sold_out: 0 } }
   (stock, rung) = handover.start(lineup.outlooks[at])
@@ -335,6 +351,8 @@ pub fn Strategy.choose(self, at: Size, day: Size, stock: Size, start: Size) -> S
   claim terminates
   claim result < @lineup.outlooks[at].candidates.size
   claim if stock > @lineup.outlooks[at].quantity { result <= start } else { start <= result }
+  claim result >= @lineup.outlooks[at].highest_rung(day)
+    or (stock > @lineup.outlooks[at].quantity and result == start)
   claim best_at(@lineup, at, day, stock, result) == best_from(@lineup, at, day, stock, start)
 
   stays = @stays[at][day].get(stock) else panic("every stock that's left was solved")
@@ -342,9 +360,12 @@ pub fn Strategy.choose(self, at: Size, day: Size, stock: Size, start: Size) -> S
   var rung = start
   while not stays[rung] {
     invariant rung < stays.size and if is_taking_over { rung <= start } else { start <= rung }
+    invariant not is_taking_over or rung == start or rung >= @lineup.outlooks[at].highest_rung(day)
     invariant best_from(@lineup, at, day, stock, rung) == best_from(@lineup, at, day, stock, start)
     decreases if is_taking_over { rung } else { stays.size - rung }
 
+    prove keeps_best(@lineup, at, day, stock, stays)
+    prove not is_taking_over or rung > @lineup.outlooks[at].highest_rung(day)
     rung = if is_taking_over { rung - 1 } else { rung + 1 }
   }
 
