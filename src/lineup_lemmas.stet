@@ -94,18 +94,8 @@ proof fn promises_as_high(queue: Queue, at: Int, ahead: Outlook, behind: Outlook
 
   if ahead.demand.size == behind.demand.size {
     prove queue.lots[at - 1].sell_by == queue.lots[at].sell_by
-    prove queue.lots[at - 1].price <= queue.lots[at].price
-    stays_off(queue.last_day_off, ahead.promised, queue.lots[at - 1].price, queue.lots[at].price)
     prove is_off_by(queue.last_day_off, ahead.promised, queue.lots[at - 1].price)
-    prove ahead.promised <= behind.promised
   }
-}
-
-proof fn stays_off(percent: prices.PercentOff, price: Money, current: Money, higher: Money) {
-  require current <= higher
-  claim if is_off_by(percent, price, current) { is_off_by(percent, price, higher) }
-
-  prove (higher.units - current.units) * percent <= (higher.units - current.units) * 100
 }
 
 proof fn still_opens(ahead: Outlook, quantity: Size, stocks: [Set<Size>], more: [Set<Size>]) {

@@ -300,6 +300,7 @@ fn follow(
       steps[day - 1].price == outlook.candidates[rung] and stock <= outlook.quantity
     }
 
+    // Until its turn, it sells nothing, and only its sell-by date can bring its price down.
     invariant never_rises(steps) and accounts_for(outlook.quantity, steps)
     invariant every i in 0..handover.day {
       (i + 1 == dates.size or steps[i].price == outlook.candidates[0])
@@ -318,14 +319,9 @@ fn follow(
     steps.push(step)
     prove takings(steps) == earlier + price.units * step.sold
     prove never_rises(steps) and accounts_for(outlook.quantity, steps)
-    prove ends_low(steps, handover, outlook)
     if left == 0 {
       next = Handover { day, sold: stock, price }
       proof lineup.sells_out(at, day, stock, rung)
-      prove takes_turn(steps, handover, outlook)
-      prove next == handover_after(steps, handover, outlook)
-      prove best_after(lineup, at + 1, next).plus(lot_score(steps, outlook))
-        == best_after(lineup, at, handover)
       return (steps, next)
     }
 
@@ -334,8 +330,5 @@ fn follow(
 
   next = Handover { day: dates.size, price: outlook.candidates[rung] }
   proof lineup.expires(at, stock, outlook.candidates[rung])
-  prove takes_turn(steps, handover, outlook)
-  prove stock == steps[steps.size - 1].left and stock > 0
-  prove next == handover_after(steps, handover, outlook)
   (steps, next)
 }

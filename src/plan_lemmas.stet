@@ -111,11 +111,6 @@ spec fn is_best_turn(
       == best_after(lineup, at, handover)
 }
 
-proof fn none_sold(day: Int, ahead: [List<Step>]) {
-  require every steps in ahead { steps.size <= day }
-  claim sold_on(day, ahead) == 0
-}
-
 // A ladder that keeps the rules only uses candidates, since today it's no dearer than any behind.
 proof fn uses_candidates(ladders: [List<Step>], queue: Queue, lineup: Lineup, at: Int) {
   require keeps_rules(ladders, queue, lineup), lineup.is_for(queue), 0 <= at < ladders.size
@@ -123,23 +118,12 @@ proof fn uses_candidates(ladders: [List<Step>], queue: Queue, lineup: Lineup, at
 
   steps = ladders[at]
   prove every behind in at + 1..ladders.size { steps[0].price <= queue.lots[behind].price } by {
-    prove is_ladder(ladders[behind], queue.lots[behind], queue.endings)
     prove costs_at_most(ladders[behind][0].price, 0, ladders[..behind])
   }
 
   prove every day in 0..steps.size { steps[day].price <= steps[0].price }
 
   prove has_prices(lineup.outlooks[at].candidates, queue.lots, at, queue.endings)
-}
-
-proof fn floor_is_dearest(ahead: [List<Step>], handover: Handover, outlook: Outlook) {
-  require leave(ahead, handover), handover.fits(outlook)
-  claim every price: Money {
-    if price >= 0 {
-      costs_at_most(price, outlook.demand.size - 1, ahead)
-        == (price >= last_day_floor(handover, outlook))
-    }
-  }
 }
 
 proof fn turn_from_rules(steps: [Step], ahead: [List<Step>], handover: Handover, outlook: Outlook) {
@@ -153,7 +137,6 @@ proof fn turn_from_rules(steps: [Step], ahead: [List<Step>], handover: Handover,
 
   claim takes_turn(steps, handover, outlook)
 
-  floor_is_dearest(ahead, handover, outlook)
   prove ends_low(steps, handover, outlook)
 }
 
@@ -165,8 +148,6 @@ proof fn rules_from_turn(steps: [Step], ahead: [List<Step>], handover: Handover,
 
   claim shares_shelf(steps, ahead, outlook)
   claim is_marked_down(steps, ahead, outlook)
-
-  floor_is_dearest(ahead, handover, outlook)
 }
 
 proof fn hands_on(ladders: [List<Step>], at: Int, handover: Handover, outlook: Outlook) {
@@ -178,12 +159,6 @@ proof fn hands_on(ladders: [List<Step>], at: Int, handover: Handover, outlook: O
   all = ladders[..at + 1]
   next = handover_after(steps, handover, outlook)
   prove every day in 0..next.day { has_units_after(day, all) }
-  floor_is_dearest(ladders[..at], handover, outlook)
-  if next.sold == 0 {
-    prove steps.size == outlook.demand.size and next.price >= last_day_floor(handover, outlook)
-    prove costs_at_most(next.price, next.day - 1, ladders[..at])
-    prove is_dearest(next.price, next.day - 1, all)
-  }
 }
 
 // A day that begins with a listed stock leaves what the search expects.
@@ -218,7 +193,6 @@ proof fn turn_is_covered(steps: [Step], ahead: [List<Step>], handover: Handover,
     }
   } by {
     stock_is_listed(steps, handover, outlook, day)
-    if day > handover.day { none_sold(day, ahead) }
   }
 }
 
@@ -272,10 +246,6 @@ proof fn is_low_enough(steps: [Step], handover: Handover, outlook: Outlook, day:
     or (last_day_floor(handover, outlook) > 0
       and day + 1 == outlook.demand.size
       and rung == outlook.lowest_rung(handover.price))
-
-  if rung < outlook.highest_rung(day) {
-    prove outlook.candidates[rung + 1] < last_day_floor(handover, outlook)
-  }
 }
 
 // Of the prices that keep the promise, it makes no difference which one a lot is left unsold at.
@@ -293,7 +263,6 @@ proof fn any_kept_will_do(lineup: Lineup, at: Int, stock: Size, rung: Int, other
   first = Handover { day, price: outlook.candidates[rung] }
   second = Handover { day, price: outlook.candidates[other] }
   lineup.expires(at, stock, first.price)
-  lineup.expires(at, stock, second.price)
   if at + 1 < lineup.outlooks.size {
     behind = lineup.outlooks[at + 1]
     prove leaves_room(outlook, behind)
@@ -301,11 +270,7 @@ proof fn any_kept_will_do(lineup: Lineup, at: Int, stock: Size, rung: Int, other
       prove behind.highest_rung(day - 1) <= behind.lowest_rung(first.price)
       prove behind.highest_rung(day - 1) <= behind.lowest_rung(second.price)
     }
-
-    prove first.start(behind) == second.start(behind)
   }
-
-  prove best_after(lineup, at + 1, first) == best_after(lineup, at + 1, second)
 }
 
 // From any day on, no steps do better than the search's best.
@@ -381,7 +346,6 @@ proof fn no_turn_beats_best(lineup: Lineup, at: Int, steps: [Step], handover: Ha
     prove is_step(day - 1, steps[day - 1], handover, outlook)
     if outlook.candidates.find(steps[day - 1].price) is some(rung) {
       is_low_enough(steps, handover, outlook, day - 1, rung)
-      prove start <= rung <= outlook.lowest_rung(handover.price)
       no_steps_beat_best(lineup, at, steps, handover, day, rung)
       if start < rung { any_kept_will_do(lineup, at, outlook.quantity, start, rung) }
     }
@@ -487,7 +451,6 @@ proof fn promise_is_kept(ladders: [List<Step>], queue: Queue, lineup: Lineup) {
     outlook = lineup.outlooks[at]
     prove describes(outlook, queue.lots[at], queue)
     if steps.size >= outlook.demand.size {
-      prove is_ladder(steps, queue.lots[at], queue.endings)
       prove is_off_by(
         queue.last_day_off,
         steps[outlook.demand.size - 1].price,
@@ -518,10 +481,6 @@ proof fn dates_agree(ladder: Ladder, outlook: Outlook, queue: Queue) {
   require describes(outlook, ladder.lot, queue), ladder.last_day_off == queue.last_day_off
   require every day, step in ladder.steps { time.days_between(queue.today, step.date) == day }
   claim ladder.keeps_promise() == is_kept(ladder.steps, outlook)
-
-  prove every day, step in ladder.steps {
-    (step.date == ladder.lot.sell_by) == (day + 1 == outlook.demand.size)
-  }
 }
 
 proof fn is_lowest(ladders: [List<Step>], queue: Queue, lineup: Lineup, at: Int) {
@@ -539,7 +498,5 @@ proof fn is_lowest(ladders: [List<Step>], queue: Queue, lineup: Lineup, at: Int)
   }
 
   uses_candidates(ladders, queue, lineup, at)
-  prove is_marked_down(ladders[at], ladders[..at], lineup.outlooks[at])
-  prove has_prices(lineup.outlooks[at].candidates, queue.lots, at, queue.endings)
   prove lineup.outlooks[at].candidates.has(ladders[at][day].price)
 }

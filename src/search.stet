@@ -112,6 +112,7 @@ pub fn Strategy.find(take lineup: Lineup) -> Strategy {
   last_day = lineup.outlooks.last()?.demand.size else 0
   proof dates_rise(lineup, lineup.outlooks.size - 1)
   for day in reverse 0..last_day + 1 {
+    // Every later day is solved, for every lot.
     invariant outcomes.size == stays.size == lineup.outlooks.size
     invariant every i, days in stays { is_decided_from(lineup, i, day, days) }
     invariant every i, solved in outcomes { is_solved(lineup, i, day, solved) }
@@ -369,5 +370,8 @@ pub fn Strategy.choose(self, at: Size, day: Size, stock: Size, start: Size) -> S
     rung = if is_taking_over { rung - 1 } else { rung + 1 }
   }
 
+  // A lot that's free to go lower never stays above its highest rung.
+  prove keeps_best(@lineup, at, day, stock, stays) and stays[rung]
+  prove is_taking_over or rung >= @lineup.outlooks[at].highest_rung(day)
   rung
 }
