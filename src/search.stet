@@ -4,25 +4,12 @@
 // stock that morning and the rung. So the search solves the days from last to first, and each day's
 // lots from the back of the queue to the front, for each stock that their outlooks list.
 import ./lineup { Handover, Lineup, dates_rise, worth, worth_fits }
+import ./outcomes { Outcome, Outcomes }
 import ./outlook { left_after }
-import ./prices { Money }
 import ./scores { Score, best_after, best_at, best_from }
 
-// What the rest of a plan achieves. Outcomes compare by their fields in order: how many lots keep
-// the promise, then the money, which includes salvage for any units that are left, and then how
-// many lots sell out. These take much of a search's memory, so the counts are narrow.
-type Outcome { kept: u32, income: Money, sold_out: u32 }
-
-Outcome is Ordered
-
-spec fn Outcome.score(self) -> Score {
-  Score { kept: @kept, income: @income.units, sold_out: @sold_out }
-}
-
-// For each stock that a lot could begin a day with, the best outcome from each rung.
-type Outcomes = Map<Size, List<Outcome>>
-
-// For each of those stocks, whether it's best to stay on each rung rather than move to the next.
+// For each stock that a lot could begin a day with, whether it's best to stay on each rung rather
+// than move to the next.
 type Stays = Map<Size, List<Bool>>
 
 // `stays` has each day of each lot.
@@ -34,7 +21,7 @@ pub type Strategy { pub readonly lineup: Lineup, stays: List<List<Stays>> }
 spec fn is_solved(lineup: Lineup, at: Int, day: Int, outcomes: Outcomes) -> Bool {
   every stock: Size {
     if lineup.lists(at, day, stock) {
-      outcomes.get(stock) is some(row) and has_best(lineup, at, Size(day), stock, row)
+      outcomes.rows.get(stock) is some(row) and has_best(lineup, at, Size(day), stock, row)
     }
   }
 }
@@ -107,7 +94,7 @@ pub fn Strategy.find(take lineup: Lineup) -> Strategy {
   claim identical(result.lineup, lineup)
 
   // Each lot's outcomes are for the earliest of its days that's solved so far.
-  var outcomes = List.filled(lineup.outlooks.size, Outcomes())
+  var outcomes = List.filled(lineup.outlooks.size, Outcomes(lot_count: 0))
   var stays = lineup.outlooks.map(outlook => List.filled(outlook.demand.size, Stays()))
   last_day = lineup.outlooks.last()?.demand.size else 0
   proof dates_rise(lineup, lineup.outlooks.size - 1)
@@ -149,7 +136,7 @@ fn solve_expiry(lineup: Lineup, at: Size, outcomes: [Outcomes]) -> Outcomes {
 
   outlook = lineup.outlooks[at]
   day = outlook.demand.size
-  var expired = Outcomes()
+  var expired = Outcomes(lot_count: u32(lineup.outlooks.size - at))
   unsold = outlook.stocks[day]
   if unsold.is_empty() { return expired }
 
@@ -169,7 +156,8 @@ fn solve_expiry(lineup: Lineup, at: Size, outcomes: [Outcomes]) -> Outcomes {
 
   for stock in unsold {
     invariant every done in unsold {
-      _rest.has(done) or (expired.get(done) is some(row) and has_best(lineup, at, day, done, row))
+      _rest.has(done)
+        or (expired.rows.get(done) is some(row) and has_best(lineup, at, day, done, row))
     }
 
     proof worth_fits(lineup, at)
@@ -177,8 +165,10 @@ fn solve_expiry(lineup: Lineup, at: Size, outcomes: [Outcomes]) -> Outcomes {
       <= outlook.salvage.units * stock
       <= outlook.candidates[0].units * stock
       <= outlook.candidates[0].units * outlook.quantity
-    expired[stock] =
-      rests.map(rest => Outcome { ..rest, income: outlook.salvage * stock + rest.income })
+    expired.put(stock, rests.map(rest => Outcome {
+      ..rest,
+      income: outlook.salvage * stock + rest.income,
+    }))
   }
 
   expired
@@ -191,20 +181,22 @@ fn solve_day(lineup: Lineup, at: Size, day: Size, outcomes: [Outcomes]) -> (Outc
   claim never panics
   claim is_solved(lineup, at, day, result.0) and is_decided(lineup, at, day, result.1)
 
-  var today = Outcomes(), all_stays = Stays()
-  stocks = lineup.outlooks[at].stocks[day]
-  for stock in stocks {
-    invariant every done in stocks {
-      _rest.has(done) or (today.get(done) is some(row) and has_best(lineup, at, day, done, row))
+  var today = Outcomes(lot_count: u32(lineup.outlooks.size - at)), all_stays = Stays()
+
+  // Stocks that are close read the same rows of the next day, so this order makes good use of
+  // caches.
+  stocks = lineup.outlooks[at].stocks[day].keys().sorted()
+  for index, stock in stocks {
+    invariant every done in stocks[..index] {
+      today.rows.get(done) is some(row) and has_best(lineup, at, day, done, row)
     }
 
-    invariant every done in stocks {
-      _rest.has(done)
-        or (all_stays.get(done) is some(row) and keeps_best(lineup, at, day, done, row))
+    invariant every done in stocks[..index] {
+      all_stays.get(done) is some(row) and keeps_best(lineup, at, day, done, row)
     }
 
     (best, stays) = solve_stock(lineup, at, day, stock, outcomes)
-    today[stock] = best
+    today.put(stock, best)
     all_stays[stock] = stays
   }
 
@@ -323,8 +315,8 @@ fn sell_at(
     }
   }
 
-  prove outcomes[at].get(left) is some(row) and has_best(lineup, at, day + 1, left, row)
-  rest = (outcomes[at].get(left) else panic("every stock that's left was listed"))[rung]
+  prove outcomes[at].rows.get(left) is some(row) and has_best(lineup, at, day + 1, left, row)
+  rest = outcomes[at].get(left, rung)
   prove is_possible(lineup, at, left, rest)
   Outcome { ..rest, income: takings + rest.income }
 }
@@ -341,7 +333,7 @@ fn outcome_after(lineup: Lineup, at: Size, handover: Handover, outcomes: [Outcom
   (stock, rung) = handover.start(lineup.outlooks[at])
   proof worth_fits(lineup, at)
   prove lineup.lists(at, handover.day, stock)
-  (outcomes[at].get(stock) else panic("every handover was listed"))[rung]
+  outcomes[at].get(stock, rung)
 }
 
 // Returns the rung that a lot sells at on `day`, given the one that its choices start from.
