@@ -74,6 +74,38 @@ passed their dates.
 
 5,000 lots of 500 items, dated within a week, take about as long as they do without the option.
 
+## Promising a markdown on the last day
+`--last-day-off PERCENT`, a whole number from 1 to 99, prices each lot at least that much lower on
+its sell-by date. **The discount counts from the price in the lots file, even if that's already a
+markdown.** So if you enter yesterday's markdown as today's price, the discount comes on top of it.
+
+    $ tmp/main example/lots.csv --history example/history.csv --endings 99,49,29 --today 2027-01-07 --last-day-off 30
+    lot,item,date,price,sold,left,return
+    L-101,lettuce,2027-01-07,2.29,14,46,
+    L-101,lettuce,2027-01-08,2.29,13,33,
+    L-101,lettuce,2027-01-09,1.99,16,17,
+    L-101,lettuce,2027-01-10,1.49,17,0,65.00
+    B-207,berries,2027-01-07,4.29,14,31,
+    B-207,berries,2027-01-08,3.99,15,16,
+    B-207,berries,2027-01-09,3.49,16,0,76.75
+    R-330,bread,2027-01-07,3.29,15,65,
+    R-330,bread,2027-01-08,2.29,20,45,63.40
+
+- **The price.** Exactly that much off is enough, and a fraction of a cent less isn't. Above, 30% off
+  the lettuce's 2.49 allows 1.74, and the next permitted price down is 1.49.
+- **The earlier days** are planned for it too. A lot that sells out before its date needs no markdown,
+  so an earlier price may be cut to get there.
+- **With `--shared-shelf`,** each lot is marked down on its own date, even if it's still waiting.
+- **Some lots can't keep the promise,** since nothing is priced below salvage, without a permitted
+  ending, or below a lot that's ahead of it on a shared shelf. Such a lot is planned to sell out
+  before its date if it can, even for a lower return. Otherwise its last day is as low as those rules
+  allow, and it's named on standard error. **That doesn't change the exit code,** so read the warnings
+  before you advertise:
+
+      markdown: lot R-330 can't be 65% off on its sell-by date, so it's as low as the store's rules allow
+
+A department takes about as long as it does without the option.
+
 ## What's proved
 Without `--shared-shelf`, each lot is planned as a queue of one.
 
@@ -94,9 +126,15 @@ For every queue that's planned:
 - No lot is dearer than one behind it on the same day.
 - No shopper is counted twice. On a day when a lot sells, it and those ahead sell no more than its
   own forecast between them.
-- It's the best plan on those forecasts. No ladders that keep these rules would return more in total,
-  and none that return as much would sell out more lots. For any such ladders, Python was told of
-  enough stock that its limit on a forecast took no sale from them.
+- It's the best plan on those forecasts. No ladders that keep these rules, and the promise of
+  `--last-day-off` if it's given, would return more in total, and none that return as much would sell
+  out more lots. For any such ladders, Python was told of enough stock that its limit on a forecast
+  took no sale from them.
+- If any ladders that keep these rules would keep that promise for every lot, this plan does.
+- A lot that breaks the promise has the lowest permitted price on its sell-by date that isn't below
+  salvage or a lot ahead. No other ladders that do likewise would break it for fewer lots, or return
+  more while breaking it for as many.
+- A ladder that's printed is followed by a warning just when it breaks the promise.
 
 For every lot that's been read:
 - It's planned with all its item's lots that aren't refused if `--shared-shelf` is given, and
@@ -113,7 +151,7 @@ For every lot that's been read:
   when one was reported. That holds for a run that reaches its end, and lost output is the only
   error that the program stops for.
 
-The proofs start from the lots, endings and date as they were read, and stop at the ladder that's
+The proofs start from the lots, endings, date and discount as they were read, and stop at the ladder that's
 handed over to be written as CSV. They say nothing about Python's code, or about how long a run takes.
 
 ## What's checked at run time
@@ -132,11 +170,11 @@ handed over to be written as CSV. They say nothing about Python's code, or about
   lots print in input order.
 - That a lot which is alone in its queue gets the same ladder with and without `--shared-shelf`.
 - That a report gives the reason that was found, in the right words, and that the reason is right
-  when the model fails or a lot is too large.
+  when the model fails or a lot is too large. That a warning names the right lot and discount.
 - That any tie that's left goes to the ladder that keeps a higher price for longer. The whole ladder is
   compared with trying every one, for generated endings and shelf prices, and up to 100 candidates.
   In a queue, such a tie goes to the front lot first, and the whole plan is compared with trying
-  every one, for up to five lots.
+  every one, for up to five lots, with and without a promise.
 - The model's fit, on noisy histories that are drawn from a known demand and on seasonal ones, and
   that a higher price is never forecast to sell more. The model hasn't been tried on a real store's
   sales, and its forecasts are rough at prices and ages far from those in the history.
