@@ -30,7 +30,7 @@ With `--shared-shelf`:
 10. No shopper is counted twice. A lot sells nothing while one ahead has units left that evening.
     After that, it sells its own forecast less what the lots ahead sold that day, if it has that many.
 11. No ladders that keep these rules would return more for an item than those that are printed. None
-    that return as much would sell out more lots. With `--last-day-off`, rule 16 takes this one's place.
+    that return as much would sell out more lots. With `--last-day-off`, rule 16 replaces this.
 12. An item with just one lot in its queue gets the same ladder as without the option.
 13. A lot that's refused for its units, date or price isn't in the queue, and affects no other lot.
 
