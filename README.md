@@ -107,13 +107,19 @@ markdown.** So if you enter yesterday's markdown as today's price, the discount 
 A department takes about as long as it does without the option.
 
 ## What's proved
-Without `--shared-shelf`, each lot is planned as a queue of one.
+The proofs start from the lots, endings, date and discount as they were read, and stop at the ladder
+that's handed over to be written as CSV. They say nothing about how long a run takes, or about
+Python's code. **So the sales, the best return and the promise are proved for the model's forecasts,
+and not for what will really sell.** A lot that's forecast to sell out before its date counts as
+keeping the promise, and gets no warning.
+
+A *queue* is the lots that are planned together. Without `--shared-shelf`, that's a single lot.
 
 For every ladder that's planned, whatever the model forecasts:
 - No price is above the lot's current price, or the day before's.
 - No price is below salvage or is zero, and every price has a permitted ending.
 - Rounding goes down to the nearest permitted price, or holds the previous one rather than cross
-  salvage. The candidates are exactly the permitted prices from the current price down to salvage,
+  salvage. The plan chooses among all the permitted prices from the current price down to salvage,
   apart from those above the current price of a lot behind it.
 - It starts today, has each day once and in order, and ends only on the sell-by date or when sold out.
 - A day sells nothing if a lot ahead still has units that evening. Otherwise it sells what Python
@@ -126,33 +132,32 @@ For every queue that's planned:
 - No lot is dearer than one behind it on the same day.
 - No shopper is counted twice. On a day when a lot sells, it and those ahead sell no more than its
   own forecast between them.
-- It's the best plan on those forecasts. No ladders that keep these rules, and the promise of
-  `--last-day-off` if it's given, would return more in total, and none that return as much would sell
-  out more lots. For any such ladders, Python was told of enough stock that its limit on a forecast
-  took no sale from them.
-- If any ladders that keep these rules would keep that promise for every lot, this plan does.
-- A lot that breaks the promise has the lowest permitted price on its sell-by date that isn't below
-  salvage or a lot ahead. No other ladders that do likewise would break it for fewer lots, or return
-  more while breaking it for as many.
-- A ladder that's printed is followed by a warning just when it breaks the promise.
+- It's the best plan. No ladders that keep these rules would return more in total, and none that
+  return as much would sell out more lots. Python's forecasts stop at the stock that it's told of, but
+  it's always told of enough to judge those other ladders fairly.
+
+With `--last-day-off`, the promise comes before the return:
+- If these rules let every lot in a queue keep the promise, every lot does. The plan is then the best
+  of those that keep it.
+- Otherwise, each lot that breaks it is as cheap on its sell-by date as salvage, the endings and the
+  lots ahead allow. Of all such plans, this one breaks it for the fewest lots, and then returns the
+  most.
+- A ladder that's printed gets a warning just when it breaks the promise.
 
 For every lot that's been read:
-- It's planned with all its item's lots that aren't refused if `--shared-shelf` is given, and
-  otherwise with no other.
-- It's said to have no units, to be past its date, to be dated over 365 days ahead, to be priced too
-  far above salvage, to have no permitted price or to be unable to go as low as a fresher lot just
-  when that's the first of those that's true. It's said to have no history only if Python said so.
-  Any other lot gets a ladder, unless its queue is too large to total, runs out of memory or has a
-  forecast that fails.
-- If it's refused for its units, date or price, it's in no queue, so no forecast is made for it.
+- It's refused if it has no units, is past its date, is dated over 365 days ahead, is priced too far
+  above salvage, has no permitted price or can't go as low as a fresher lot on a shared shelf. It's
+  then in no queue, so no forecast is made for it. The first of those reasons that's true is the one
+  that's found, but that the report gives it is only tested.
+- With `--shared-shelf`, it's planned with all its item's lots that aren't refused.
+- If it isn't refused, it gets a ladder, unless its queue is too large to total, has a forecast that
+  fails or is stopped at run time, as described below. An item is only taken to have no history if
+  Python said so.
 - Python is never asked about more than a million prices at once.
 - The search and the return can't panic or overflow.
-- Once the model is loaded, each lot is either printed or reported, once, and the exit code is 1 just
-  when one was reported. That holds for a run that reaches its end, and lost output is the only
-  error that the program stops for.
-
-The proofs start from the lots, endings, date and discount as they were read, and stop at the ladder that's
-handed over to be written as CSV. They say nothing about Python's code, or about how long a run takes.
+- In a run that reaches its end, each lot is either printed or reported, once, and the exit code is 1
+  just when one got no ladder. Once the model is loaded, lost output is the only error that the
+  program stops for, though it could still be killed or panic.
 
 ## What's checked at run time
 - Each answer from Python must have one forecast for each price, between zero and the units that it
