@@ -65,3 +65,58 @@ example/history.csv.
   of 30.00 to -8.20, with no warning.
 - **Should a lot that's too large be given up sooner?** A million units at 9.99 over 60 days, with ten
   endings and demand to match, held up the run for 75 seconds before it reached 1 GB and was reported.
+
+## 2027-01-07, a second look, at 52bf288
+No new bug was found. The code is as it was at 4bf9165, so the two above are still open. The options
+and the way that a lot is written are as above.
+
+### What was tried
+- Planning 2,000 lots of 400 items, and then again on each of the next 7 days from the stock and price
+  that their ladders had reached. Each new ladder was the rest of the old one, with and without
+  `--shared-shelf`. Shuffling the rows changed nothing, where no lots of an item had the same date.
+- Signals to the program itself and to its whole group, in mid-run. Each that ended it left a true
+  start of the output, a failing status and no Python behind. Pausing it changed no ladder.
+- Both outputs in one pipe, pipes that don't block, and a reader that stalls for 30 seconds. No row or
+  warning was lost or torn.
+- An empty or misleading environment, Python files in the current folder, closed standard streams, a
+  link on the PATH, one core, and 40 runs at once.
+- What spreadsheets save: blank rows and columns, CR line ends, Latin-1, times in dates, extra decimal
+  places, and columns named `id` or ` price`. Each was read rightly or refused with the reason.
+- Up to 100,000 lots of one item on a shelf, 12 queues in one run that each reach 1 GB, and 100 endings.
+  A history of 15 million rows took 45 seconds and 4 GB, and a million rows of one item took 13 seconds.
+- The limits of the forecasts that README.md and NOTES.md name, which gave the first four cases below.
+
+### For the owner to decide
+Each of these keeps the rules as they're written, but could hurt a user. All but the last are silent.
+- **Should a forecast far above anything in the history be capped or reported?** Produce is often
+  cheapest in its busy season, and the model credits all those sales to the price. With 270 rows of
+  `berries,3.99,1,20` and 90 of `berries,3.79,1,60`, the lot `A,berries,1000,2.00,0.50,3.99,2027-01-07`
+  is cut to 2.99 and "sells out" in one day, for +990.00. At 1.99 it would "sell" 100,000. This is like
+  bug 1 but for price, so try it when that's mended. README.md only describes items that are dearest
+  in season.
+- **Should a long history that shows no effect of price be thrown away?** Take 180 rows of
+  `herbs,2.49,1,20`, and 180 at 2.99, of which 16 sold 21 and the rest 20.
+  `A,herbs,100,1.00,0.10,2.99,2027-01-08` rightly stays at 2.99. If 17 sold 21, that one unit in 7,217
+  brings in the default effect, and the lot drops to 1.99 on both days, to "sell" 30 a day. If it
+  really sells 20, the markdown loses 40.00.
+- **Should an item that has sold nothing be left at full price?** With the one row `figs,3.49,2,0`,
+  `A,figs,20,1.00,0.10,3.49,2027-01-09` is forecast to sell none at any price, so it's never marked
+  down and all goes for salvage. If that day sold 1, it's cut to 2.49 at once.
+- **Should fractions of a unit be carried to the next day?** With 180 rows of `squash,4.99,5,1` and 120
+  of `squash,4.99,5,0`, 0.6 a day is rounded to 1. So `A,squash,10,2.00,0.50,4.99,2027-01-17` "sells
+  out" at full price on the 16th, when 4 would be left. Even `--last-day-off 30` plans no markdown.
+- **Should the order of two rows decide the return?** With `--shared-shelf` and example/history.csv,
+  `A,lettuce,40,0.90,1.80,2.49,2027-01-08` and then `B,lettuce,40,0.90,0.00,2.49,2027-01-08` return
+  13.11, and all of B is thrown away. With B's row first they return 59.60. Neither is older, so
+  rotation doesn't call for either order.
+- **Should a cell with a line break in it be reported?** In a file that's edited by hand, with an unused
+  `note` column last, a ditto mark (`"`) on each of two rows makes the second row part of the first's
+  note. That's valid CSV, so the second lot is neither printed nor reported, and the exit code is 0.
+- **Should `--endings 9` be refused?** It's read as 09, and not as any price that ends in 9. So with
+  example/history.csv, `A,lettuce,5,0.90,0.25,2.49,2027-01-08` is cut to 2.09, though it would sell
+  out at 2.49.
+- **Should a shared shelf cope with a lot for each case?** With the history `apples,4.99,3,3000` and the
+  ten endings from 09 to 99, take 600 lots of 20 to 40 units, each like
+  `1,apples,21,2.50,0.50,4.99,2027-01-13`. They reach 1 GB, so none gets a ladder, and each report says
+  to check its price, quantity and date. As one lot, 18,000 units take 13 MB. README.md's guide to size
+  leaves out the number of lots.
