@@ -818,3 +818,40 @@ test "a lot that can't go low enough holds up no other once it has sold out" wit
 
   expect_promised("--shared-shelf --last-day-off 30", rows, ladders)
 }
+
+// A year of busy weekends, which never saw a lot in its last week.
+fn weekly_kale_history() -> Text {
+  week = ["13,20", "12,20", "11,20", "10,20", "9,20", "8,30", "7,30"]
+  history_header + week.map(day => "kale,2.49,{day}\n").join("").repeat(52)
+}
+
+test "a lot that's older than any in the history is still marked down" with scenarios {
+  with_lots_and_history("A,kale,300,0.90,0.25,2.49,2027-01-07\n", weekly_kale_history(), () => {
+    expect run_command(arguments) == CommandResult {
+      stdout: report.header + `"A","kale","2027-01-07","1.99","38","262","-128.88"` + "\n",
+    }
+  })
+}
+
+test "lots that are older than any in the history share a shelf and keep the promise"
+    with scenarios {
+  rows = """
+    A,kale,70,0.90,0.25,2.49,2027-01-08
+    B,kale,100,0.90,0.25,2.49,2027-01-09
+
+    """
+
+  ladders = """
+    A,kale,2027-01-07,1.99,38,32,
+    A,kale,2027-01-08,1.49,32,0,60.30
+    B,kale,2027-01-07,2.49,0,100,
+    B,kale,2027-01-08,1.49,19,81,
+    B,kale,2027-01-09,1.49,51,30,21.80
+
+    """
+
+  with_lots_and_history(rows, weekly_kale_history(), () => {
+    expect run_command("{arguments} --shared-shelf --last-day-off 30")
+      == CommandResult { stdout: report.header + ladders }
+  })
+}
