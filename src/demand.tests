@@ -182,10 +182,32 @@ type Age = Int where 0 <= it <= 14
 type Sold = Int where 0 <= it <= 500
 type Days = List<(Cents, Age, Sold)> where it.size > 0
 
+fn history_of(days: Days) -> List<Sale> {
+  days.map(((cents, age, sold)) => kale(Price(Money.units(cents)), age, sold))
+}
+
 test "whatever the history, a higher price never sells more" (days: Days, days_left: Age) {
-  model = load(days.map(((cents, age, sold)) => kale(Price(Money.units(cents)), age, sold)))
+  model = load(history_of(days))
   rising: List<Money> = [0.29, 0.99, 2.49, 4.99, 9.99, 19.99]
   expect rising.map(price => daily_demand(model, price, days_left)).reversed().is_sorted()
+}
+
+test "beyond the history's ages, a forecast is that of the nearest age in it" (
+  days: Days,
+  cents: Cents,
+) {
+  history = history_of(days)
+  model = load(history)
+  price = Money.units(cents)
+  ages = history.map(sale => sale.days_left).sorted()
+  (fewest, most) = (ages[0], ages[ages.size - 1])
+  for older in 0..fewest {
+    expect daily_demand(model, price, Size(older)) == daily_demand(model, price, fewest)
+  }
+
+  for fresher in [most + 1, most + 7, 365] {
+    expect daily_demand(model, price, Size(fresher)) == daily_demand(model, price, most)
+  }
 }
 
 test "the history is read from CSV" {
