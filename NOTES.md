@@ -44,6 +44,10 @@ With `--last-day-off`:
 16. Of the ladders that keep all these rules, none would return more than those that are printed, and
     none that return as much would sell out more lots.
 
+Of the input, with or without those options:
+
+17. Beyond the ages in an item's history, its forecast doesn't change with age.
+
 ## Other rules
 - The first day may already be a markdown, and the sell-by date is a selling day.
 - Of ladders that tie under rule 5, 11 or 16, the one that keeps a higher price for longer wins. In a

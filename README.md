@@ -37,6 +37,8 @@ The forecasts have limits:
 - The model knows nothing of seasons. Wherever its fit would rise with the price, as for an item that
   was dearest in its busy weeks, it uses the default effect of price: 10% off sells about 16% more.
   An item whose history shows that a markdown helps only a little keeps its own fit.
+- A day with fewer days left than any in the item's history is forecast as if it had the fewest
+  there, and one with more as if it had the most.
 - Each day's forecast is in whole units, which is rough for items that sell about one a day or fewer.
 - Without `--shared-shelf`, each lot is planned as if it were alone on the shelf. Lots of one item
   don't share its shoppers, so together they're forecast to sell too much.

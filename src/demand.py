@@ -27,5 +27,4 @@ class Model:
             return None
         if item not in self._curves:
             self._curves[item] = DemandCurve.fit(self._sales_by_item[item])
-        curve = self._curves[item]
-        return [curve.units_sold(float(price), days_left, remaining) for price in candidates]
+        return self._curves[item].units_sold(map(float, candidates), days_left, remaining)

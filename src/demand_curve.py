@@ -4,6 +4,8 @@
 
 Demand is exponential in the price, and not a power of it, so that it stays finite at markdowns far
 deeper than any in the history.
+
+The fit is only evidence about the ages in the history, so beyond those, age has no further effect.
 """
 import math
 from dataclasses import dataclass
@@ -22,6 +24,7 @@ MAX_STEPS = 200
 @dataclass(frozen=True)
 class DemandCurve:
     usual_price: float
+    age_range: tuple[int, int]
     level: float
     effects: tuple[float, float]
 
@@ -29,10 +32,11 @@ class DemandCurve:
     def fit(sales):
         """`sales` has (price, days left, units sold) for each day, and isn't empty."""
         usual_price = math.fsum(price for price, _, _ in sales) / len(sales)
+        age_range = _range([days_left for _, days_left, _ in sales])
         points = [_features(price, usual_price, days_left) for price, days_left, _ in sales]
         sold = [units for _, _, units in sales]
         if not any(sold):
-            return DemandCurve(usual_price, -math.inf, PRIOR_EFFECTS)
+            return DemandCurve(usual_price, age_range, -math.inf, PRIOR_EFFECTS)
 
         dispersion = _dispersion(points, sold)
         effects = _fit_effects(points, sold, dispersion)
@@ -42,15 +46,28 @@ class DemandCurve:
         if effects[0] > 0:
             effects = _fit_effects(points, sold, dispersion, fit_price=False)
 
-        return DemandCurve(usual_price, _level(points, sold, effects), effects)
+        return DemandCurve(usual_price, age_range, _level(points, sold, effects), effects)
 
-    def units_sold(self, price, days_left, remaining):
-        """One day's sales, to the nearest whole unit, from a stock of `remaining`."""
-        log_demand = self.level + _dot(self.effects, _features(price, self.usual_price, days_left))
+    def units_sold(self, prices, days_left, remaining):
+        """One day's sales at each price, to the nearest whole unit, from a stock of `remaining`."""
+        known_age = _nearest(days_left, self.age_range)
+        logs = (self._log_demand(price, known_age) for price in prices)
 
         # Demand beyond the stock makes no difference, and might not fit in a float.
-        demand = math.exp(min(log_demand, math.log(remaining + 1)))
-        return min(round(demand), remaining)
+        most = math.log(remaining + 1)
+        return [min(round(math.exp(min(log, most))), remaining) for log in logs]
+
+    def _log_demand(self, price, known_age):
+        return self.level + _dot(self.effects, _features(price, self.usual_price, known_age))
+
+
+def _range(values):
+    return min(values), max(values)
+
+
+def _nearest(value, within):
+    low, high = within
+    return low if value < low else high if value > high else value
 
 
 def _features(price, usual_price, days_left):
