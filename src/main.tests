@@ -855,3 +855,23 @@ test "lots that are older than any in the history share a shelf and keep the pro
       == CommandResult { stdout: report.header + ladders }
   })
 }
+
+test "a busy season at a slightly lower price doesn't make a markdown sell everything"
+    with scenarios {
+  sales = history_header + "berries,3.99,1,20\n".repeat(270) + "berries,3.79,1,60\n".repeat(90)
+  rows = """
+    A,berries,1000,2.00,0.50,3.99,2027-01-07
+    B,berries,5,2.00,0.50,4.99,2027-01-07
+
+    """
+
+  ladders = """
+    "A","berries","2027-01-07","2.29","132","868","-1263.72"
+    B,berries,2027-01-07,4.99,5,0,14.95
+
+    """
+
+  with_lots_and_history(rows, sales, () => {
+    expect run_command(arguments) == CommandResult { stdout: report.header + ladders }
+  })
+}
