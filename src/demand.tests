@@ -210,6 +210,60 @@ test "beyond the history's ages, a forecast is that of the nearest age in it" (
   }
 }
 
+// How many times as much a cut of `cents` may sell, beyond the prices in the history.
+// That's 1.5 times the default effect, or 25.2% more for each tenth of the average price.
+fn most_gain(history: [Sale], cents: Int) -> F64 {
+  average = F64(history.sum(sale => sale.price.units)) / F64(history.size)
+  (2.25 * F64(cents) / average).exp()
+}
+
+test "beyond any history's prices, a cut never sells less, nor more than the limit allows" (
+  days: Days,
+  days_left: Age,
+  step: Cents,
+) {
+  history = history_of(days)
+  model = load(history)
+  cents = history.map(sale => sale.price.units).sorted()
+  (lowest, highest) = (cents[0], cents[cents.size - 1])
+  for (low, high) in [(max(lowest - step, 1), lowest), (highest, highest + step)] {
+    cheap = F64(daily_demand(model, Money.units(low), days_left))
+    dear = F64(daily_demand(model, Money.units(high), days_left))
+    expect dear <= cheap
+
+    // Each forecast was rounded by up to half a unit.
+    expect cheap - 0.5 <= (dear + 0.5) * most_gain(history, high - low)
+  }
+}
+
+test "price has its fitted effect within the history, and the weaker of that and the limit beyond" (
+  dear: ShelfCents,
+  off: PercentOff,
+  busier: PercentBusier,
+  quiet: Busy,
+  further: PercentOff,
+) {
+  cheap = dear * (100 - off) / 100
+  busy = quiet * (100 + busier) / 100
+  history = List.filled(270, kale(Price(Money.units(dear)), 1, quiet))
+    + List.filled(90, kale(Price(Money.units(cheap)), 1, busy))
+  model = load(history)
+
+  step = cheap * further / 100
+  fitted_gain = (F64(busy) / F64(quiet)).pow(F64(step) / F64(dear - cheap))
+  gain = min(fitted_gain, most_gain(history, step))
+  wanted: List<(Int, F64)> = [
+    (cheap - step, F64(busy) * gain),
+    (cheap, F64(busy)),
+    (dear, F64(quiet)),
+    (dear + step, F64(quiet) / gain),
+  ]
+
+  for (cents, units) in wanted {
+    expect is_near(F64(daily_demand(model, Money.units(cents), 1)), units)
+  }
+}
+
 test "the history is read from CSV" {
   header = "item,price,days_left,sold\n"
   expect parse_history(header + "kale, 2.49,3,12\n") == [kale(2.49, 3, 12)]
