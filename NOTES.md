@@ -47,6 +47,9 @@ With `--last-day-off`:
 Of the input, with or without those options:
 
 17. Beyond the ages in an item's history, its forecast doesn't change with age.
+18. Beyond its prices, a forecast starts from the unrounded one at that end, and price has its fitted
+    effect or 1.5 times the default, whichever is weaker. Neither this rule nor rule 17 changes the
+    fit, or any forecast within the history's prices and ages.
 
 ## Other rules
 - The first day may already be a markdown, and the sell-by date is a selling day.

@@ -39,6 +39,9 @@ The forecasts have limits:
   An item whose history shows that a markdown helps only a little keeps its own fit.
 - A day with fewer days left than any in the item's history is forecast as if it had the fewest
   there, and one with more as if it had the most.
+- Below the lowest price in an item's history, or above the highest, price has its fitted effect or
+  1.5 times the default, whichever is weaker. So each further cut of 10% of the history's average
+  price sells at most about 25% more.
 - Each day's forecast is in whole units, which is rough for items that sell about one a day or fewer.
 - Without `--shared-shelf`, each lot is planned as if it were alone on the shelf. Lots of one item
   don't share its shoppers, so together they're forecast to sell too much.

@@ -11,15 +11,17 @@ fn kale(price: Price, days_left: Size, sold: Size) -> Sale {
 }
 
 test "the model learns how price and age change demand" {
-  // Each 50 cents off doubles the sales, and a lot's last day has half the sales of the day before.
+  // 50 cents off doubles the sales, and a lot's last day has half the sales of the day before.
   model = load(
     [kale(2.00, 1, 400), kale(1.50, 1, 800), kale(2.00, 0, 200), kale(1.50, 0, 400)].flat_map(
       sale => List.filled(1000, sale)
     )
   )
 
-  expect model.forecast("kale", [2.50, 2.00, 1.50, 1.00], 1, 5000) == :ok([200, 400, 800, 1600])
-  expect model.forecast("kale", [2.00, 1.00], 0, 5000) == :ok([200, 800])
+  // Beyond those prices, 50 cents only multiplies them by e^(2.25 * 0.50 / 1.75), which is 1.902.
+  expect model.forecast("kale", [2.50, 2.00, 1.75, 1.50, 1.00], 1, 5000)
+    == :ok([210, 400, 566, 800, 1522])
+  expect model.forecast("kale", [2.00, 1.50, 1.00], 0, 5000) == :ok([200, 400, 761])
 }
 
 test "an item that has only had one price is assumed to sell more when it's cheaper" {

@@ -5,7 +5,8 @@
 Demand is exponential in the price, and not a power of it, so that it stays finite at markdowns far
 deeper than any in the history.
 
-The fit is only evidence about the ages in the history, so beyond those, age has no further effect.
+The fit is only evidence about the prices and ages in the history. Beyond those, age has no further
+effect, and price has a limited one.
 """
 import math
 from dataclasses import dataclass
@@ -13,6 +14,9 @@ from dataclasses import dataclass
 # What the two effects are taken to be where the history doesn't show them, as when an item has only
 # had one price. They weigh about as much as a few days' sales, so real evidence soon outweighs them.
 PRIOR_EFFECTS = (-1.5, 0.0)
+
+# Beyond the history's prices, a cut of 10% of the usual price sells at most about 25% more.
+STRONGEST_UNTRIED_PRICE_EFFECT = 1.5 * PRIOR_EFFECTS[0]
 
 # How far a day's sales are taken to stray from the curve, until there are enough days to tell.
 PRIOR_SWING = 0.3
@@ -24,6 +28,7 @@ MAX_STEPS = 200
 @dataclass(frozen=True)
 class DemandCurve:
     usual_price: float
+    price_range: tuple[float, float]
     age_range: tuple[int, int]
     level: float
     effects: tuple[float, float]
@@ -32,11 +37,12 @@ class DemandCurve:
     def fit(sales):
         """`sales` has (price, days left, units sold) for each day, and isn't empty."""
         usual_price = math.fsum(price for price, _, _ in sales) / len(sales)
+        price_range = _range([price for price, _, _ in sales])
         age_range = _range([days_left for _, days_left, _ in sales])
         points = [_features(price, usual_price, days_left) for price, days_left, _ in sales]
         sold = [units for _, _, units in sales]
         if not any(sold):
-            return DemandCurve(usual_price, age_range, -math.inf, PRIOR_EFFECTS)
+            return DemandCurve(usual_price, price_range, age_range, -math.inf, PRIOR_EFFECTS)
 
         dispersion = _dispersion(points, sold)
         effects = _fit_effects(points, sold, dispersion)
@@ -46,7 +52,7 @@ class DemandCurve:
         if effects[0] > 0:
             effects = _fit_effects(points, sold, dispersion, fit_price=False)
 
-        return DemandCurve(usual_price, age_range, _level(points, sold, effects), effects)
+        return DemandCurve(usual_price, price_range, age_range, _level(points, sold, effects), effects)
 
     def units_sold(self, prices, days_left, remaining):
         """One day's sales at each price, to the nearest whole unit, from a stock of `remaining`."""
@@ -58,7 +64,12 @@ class DemandCurve:
         return [min(round(math.exp(min(log, most))), remaining) for log in logs]
 
     def _log_demand(self, price, known_age):
-        return self.level + _dot(self.effects, _features(price, self.usual_price, known_age))
+        known_price = _nearest(price, self.price_range)
+        fitted = self.level + _dot(self.effects, _features(known_price, self.usual_price, known_age))
+
+        # Neither effect is above zero, so the greater is the weaker.
+        untried_effect = max(self.effects[0], STRONGEST_UNTRIED_PRICE_EFFECT)
+        return fitted + untried_effect * (price - known_price) / self.usual_price
 
 
 def _range(values):
