@@ -875,3 +875,37 @@ test "a busy season at a slightly lower price doesn't make a markdown sell every
     expect run_command(arguments) == CommandResult { stdout: report.header + ladders }
   })
 }
+
+fn left_out(item: Str, price: prices.Money) -> Text {
+  "markdown: a row of history for {item} at {price} is left out, since that's 10 or more times its item's median price\n"
+}
+
+test "a row of history with a mistyped price is named and left out" with scenarios {
+  sales = history_header
+    + "kale,2.49,2,10\n".repeat(180)
+    + "kale,1.49,2,30\n".repeat(180)
+    + "kale,249.00,2,10\n"
+  ladder = """
+    A,kale,2027-01-07,1.49,30,90,
+    A,kale,2027-01-08,1.49,30,60,
+    A,kale,2027-01-09,1.49,30,30,
+    A,kale,2027-01-10,1.49,30,0,70.80
+
+    """
+
+  with_lots_and_history("A,kale,120,0.90,0.25,2.49,2027-01-10\n", sales, () => {
+    expect run_command(arguments)
+      == CommandResult { stdout: report.header + ladder, stderr: left_out("kale", 249.00) }
+  })
+}
+
+test "exactly 10 times the lower of two middle prices is left out, and a cent less isn't"
+    with scenarios {
+  sales = history_header + "kale,19.90,3,10\nkale,1.99,3,10\nyuzu,1.99,3,10\nyuzu,19.89,3,10\n"
+  rows = "A,kale,20,0.90,0.25,1.99,2027-01-07\nB,yuzu,4,5.00,1.00,19.49,2027-01-07\n"
+  ladders = "A,kale,2027-01-07,1.49,15,5,5.60\nB,yuzu,2027-01-07,19.49,4,0,57.96\n"
+  with_lots_and_history(rows, sales, () => {
+    expect run_command(arguments)
+      == CommandResult { stdout: report.header + ladders, stderr: left_out("kale", 19.90) }
+  })
+}
