@@ -909,3 +909,44 @@ test "exactly 10 times the lower of two middle prices is left out, and a cent le
       == CommandResult { stdout: report.header + ladders, stderr: left_out("kale", 19.90) }
   })
 }
+
+type Produce = kale | figs
+
+// There are few prices, so that ties and exact multiples are common.
+type Row { item: Produce, price: PriceIndex, days_left: Age, sold: Sold }
+type PriceIndex = Int where 0 <= it < 7
+type Age = Int where 0 <= it <= 5
+type Sold = Int where 0 <= it <= 40
+
+const typed_prices: List<prices.Money> = [0.19, 1.49, 1.99, 14.90, 19.89, 19.90, 199.00]
+
+fn Row.cents(self) -> Int { typed_prices[@price].units }
+
+fn history_text(rows: [Row]) -> Text {
+  history_header
+    + rows
+      .map(row => "{row.item.name},{typed_prices[row.price]},{row.days_left},{row.sold}\n")
+      .join("")
+}
+
+// The lower median is at most a tenth of this price just when half or more of the prices are.
+fn Row.is_wild(self, rows: [Row]) -> Bool {
+  same_item = rows.filter(row => row.item == @item)
+  2 * same_item.count(row => 10 * row.cents() <= @cents()) >= same_item.size
+}
+
+test "each wild price in any history is named, and the model is given just the other rows" (
+  rows: List<Row>,
+) with scenarios {
+  warnings = rows
+    .filter(row => row.is_wild(rows))
+    .map(row => left_out(row.item.name, typed_prices[row.price]))
+    .join("")
+  kept = rows.filter(row => not row.is_wild(rows))
+  with_lots_and_history("", history_text(rows), () => {
+    expect run_command(arguments) == CommandResult { stdout: report.header, stderr: warnings }
+  })
+
+  expect demand.Demand.load.calls.map(call => call.args.history)
+    == [demand.parse_history(history_text(kept))]
+}
