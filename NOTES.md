@@ -50,6 +50,8 @@ Of the input, with or without those options:
 18. Beyond its prices, a forecast starts from the unrounded one at that end, and price has its fitted
     effect or 1.5 times the default, whichever is weaker. Neither this rule nor rule 17 changes the
     fit, or any forecast within the history's prices and ages.
+19. A row of history that's priced at 10 or more times its item's median is left out. It's always named
+    on standard error, once, and plays no part in the fit or in the history's prices and ages.
 
 ## Other rules
 - The first day may already be a markdown, and the sell-by date is a selling day.
@@ -65,6 +67,8 @@ Of the input, with or without those options:
   more its days vary, the closer the forecasts stay to those defaults.
 - Where the default effect of price replaces a fit that rose with the price, age's effect is fitted
   again with that default held in place, and the curve matches the history's total sales.
+- An item's median price is taken once, over all its rows. Rows that are left out are named in input
+  order, once both files have been read and before the model is loaded.
 - A lot gets no ladder if it has no units, its date has passed or its item has no history. Items are
   matched by their exact names.
 - A lot with no permitted price gets no ladder, as when it's already priced below salvage, or is at

@@ -42,6 +42,10 @@ The forecasts have limits:
 - Below the lowest price in an item's history, or above the highest, price has its fitted effect or
   1.5 times the default, whichever is weaker. So each further cut of 10% of the history's average
   price sells at most about 25% more.
+- A row of history that's priced at 10 or more times its item's median price is left out, as when 2.49
+  is typed as 249. Of two middle prices, the median is the lower. Each such row gets a warning with its
+  item and price, even if no lot has that item, and the exit code doesn't change. **Other mistakes in
+  the history aren't caught,** such as a price that's too low, or a wrong `sold` or `days_left`.
 - Each day's forecast is in whole units, which is rough for items that sell about one a day or fewer.
 - Without `--shared-shelf`, each lot is planned as if it were alone on the shelf. Lots of one item
   don't share its shoppers, so together they're forecast to sell too much.

@@ -8,10 +8,11 @@ import system
 import tasks
 import time
 import zone
-import ./demand
+import ./demand { Sale }
 import ./forecasts
 import ./ladder { Ladder }
 import ./lots { Lot }
+import ./mistyped
 import ./outlook
 import ./plan { Plan }
 import ./prices { Ending, Endings, PercentOff }
@@ -334,6 +335,12 @@ fn print_ladders(
   exit_code
 }
 
+fn warn_of_mistyped_price(sale: Sale) {
+  Log.line(
+    "markdown: a row of history for {sale.item} at {sale.price} is left out, since that's {mistyped.times_median} or more times its item's median price"
+  )
+}
+
 fn run(options: Options) -> u8 {
   // All the lots that were read are planned, with the options that were given.
   claim before print_ladders(department, endings, today, off, is_shared) {
@@ -349,7 +356,10 @@ fn run(options: Options) -> u8 {
   today = options.today else local_date()
   department = read_input(options.lots, text => lots.parse(text))
   history = read_input(options.history, text => demand.parse_history(text))
-  with forecasts.Loaded = forecasts.Cache(history) {
+  mistyped.Sifted { kept, left_out } = mistyped.sift(history)
+  for sale in left_out { warn_of_mistyped_price(sale) }
+
+  with forecasts.Loaded = forecasts.Cache(kept) {
     forecasts.load() catch e { fail Fatal { exit_code: could_not_start, message: "{e}" } }
     print_ladders(
       department,
