@@ -950,3 +950,20 @@ test "each wild price in any history is named, and the model is given just the o
   expect demand.Demand.load.calls.map(call => call.args.history)
     == [demand.parse_history(history_text(kept))]
 }
+
+test "the lots of an item that never sold are reported, and other items carry on" with scenarios {
+  rows = """
+    A,figs,20,1.00,0.10,3.49,2027-01-09
+    B,kale,20,0.90,0.25,1.99,2027-01-08
+    C,figs,5,1.00,0.10,3.49,2027-01-08
+
+    """
+
+  with_lots_and_history(rows, history_header + "figs,3.49,2,0\nkale,1.99,3,10\n", () => {
+    expect run_command(arguments) == CommandResult {
+      exit_code: 1,
+      stdout: report.header + "B,kale,2027-01-07,1.99,10,10,\nB,kale,2027-01-08,1.99,10,0,21.80\n",
+      stderr: reported(["A", "C"], "its item has never sold"),
+    }
+  })
+}
