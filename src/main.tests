@@ -935,16 +935,20 @@ fn Row.is_wild(self, rows: [Row]) -> Bool {
   2 * same_item.count(row => 10 * row.cents() <= @cents()) >= same_item.size
 }
 
-test "each wild price in any history is named, and the model is given just the other rows" (
-  rows: List<Row>,
-) with scenarios {
-  warnings = rows
+fn wild_warnings(rows: [Row]) -> Text {
+  rows
     .filter(row => row.is_wild(rows))
     .map(row => left_out(row.item.name, typed_prices[row.price]))
     .join("")
+}
+
+test "each wild price in any history is named, and the model is given just the other rows" (
+  rows: List<Row>,
+) with scenarios {
   kept = rows.filter(row => not row.is_wild(rows))
   with_lots_and_history("", history_text(rows), () => {
-    expect run_command(arguments) == CommandResult { stdout: report.header, stderr: warnings }
+    expect run_command(arguments)
+      == CommandResult { stdout: report.header, stderr: wild_warnings(rows) }
   })
 
   expect demand.Demand.load.calls.map(call => call.args.history)
@@ -964,6 +968,36 @@ test "the lots of an item that never sold are reported, and other items carry on
       exit_code: 1,
       stdout: report.header + "B,kale,2027-01-07,1.99,10,10,\nB,kale,2027-01-08,1.99,10,0,21.80\n",
       stderr: reported(["A", "C"], "its item has never sold"),
+    }
+  })
+}
+
+type FewSold = Int where 0 <= it <= 1
+
+test "with any options, lots are planned just when their item's kept rows show a sale" (
+  days: List<(PriceIndex, FewSold)>,
+  is_shared: Bool,
+  is_promised: Bool,
+) with scenarios {
+  rows = days.map(((price, sold)) => Row { item: :figs, price, days_left: 2, sold })
+  kept = rows.filter(row => not row.is_wild(rows))
+  options = (if is_shared { " --shared-shelf" } else { "" })
+    + (if is_promised { " --last-day-off 30" } else { "" })
+  figs = "A,figs,20,0.00,0.10,3.49,2027-01-09\nB,figs,5,0.00,0.10,3.49,2027-01-08\n"
+  with_lots_and_history(figs, history_text(rows), () => {
+    ran = run_command("{arguments}{options}")
+    if kept.any(row => row.sold > 0) {
+      expect ran.exit_code == 0 and ran.stderr == wild_warnings(rows)
+      expect ran.stdout.contains("\nA,figs,") and ran.stdout.contains("\nB,figs,")
+    } else {
+      reason = if rows.is_empty() {
+        "its item has no sales history"
+      } else {
+        "its item has never sold"
+      }
+
+      stderr = wild_warnings(rows) + reported(["A", "B"], reason)
+      expect ran == CommandResult { exit_code: 1, stdout: report.header, stderr }
     }
   })
 }
