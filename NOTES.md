@@ -52,6 +52,7 @@ Of the input, with or without those options:
     fit, or any forecast within the history's prices and ages.
 19. A row of history that's priced at 10 or more times its item's median is left out. It's always named
     on standard error, once, and plays no part in the fit or in the history's prices and ages.
+20. If the rows that are kept for an item show no sale, none of its lots gets a ladder.
 
 ## Other rules
 - The first day may already be a markdown, and the sell-by date is a selling day.
@@ -77,9 +78,9 @@ Of the input, with or without those options:
   takes over 1 GB to plan.
 - An item's lots are too large to total if their value at current prices overflows 64 bits of cents,
   or they have over 2^56 units. That's found before the model is asked, so it's reported ahead of
-  having no history.
+  having no history or never having sold.
 - A lot is reported for one reason. Having no units comes first, then its date, its price, being
-  unable to go as low as a fresher lot, and its history.
+  unable to go as low as a fresher lot, and its history, whether that's missing or shows no sale.
 - Lots are reported in input order, even when their whole queue fails.
 - A forecast that crashes the model is tried three times in all, and then its lot gets no ladder,
   nor does any other in its queue. An exception or an impossible forecast isn't tried again.

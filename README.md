@@ -46,6 +46,8 @@ The forecasts have limits:
   is typed as 249. Of two middle prices, the median is the lower. Each such row gets a warning with its
   item and price, even if no lot has that item, and the exit code doesn't change. **Other mistakes in
   the history aren't caught,** such as a price that's too low, or a wrong `sold` or `days_left`.
+- If the rows that are kept for an item show no sale at all, its lots get no ladder. Each is reported
+  with "its item has never sold", so that you can price it by hand.
 - Each day's forecast is in whole units, which is rough for items that sell about one a day or fewer.
 - Without `--shared-shelf`, each lot is planned as if it were alone on the shelf. Lots of one item
   don't share its shoppers, so together they're forecast to sell too much.

@@ -2,6 +2,7 @@
 from collections import defaultdict
 
 from demand_curve import DemandCurve
+from stet import Forecast
 
 
 class Model:
@@ -24,7 +25,10 @@ class Model:
 
     def forecast(self, item, candidates, days_left, remaining):
         if item not in self._sales_by_item:
-            return None
+            return Forecast.no_history
         if item not in self._curves:
             self._curves[item] = DemandCurve.fit(self._sales_by_item[item])
-        return self._curves[item].units_sold(map(float, candidates), days_left, remaining)
+        curve = self._curves[item]
+        if curve is None:
+            return Forecast.never_sold
+        return Forecast.units(curve.units_sold(map(float, candidates), days_left, remaining))

@@ -11,6 +11,9 @@ pub data Sale { item: Name, price: Price, days_left: Size, sold: Size }
 
 Sale is csv.Csv
 
+// The units that would sell in a day at each price, or why the history can't tell.
+pub type Forecast = units(List<Int>) | no_history | never_sold
+
 pub foreign type Model
 
 // The first forecast after a crash has to load the model again, and that takes as long as the
@@ -18,15 +21,14 @@ pub foreign type Model
 pub port Demand {
   Model.load(history: [Sale]) within forever -> ok(Model) | failed(glue.LibraryError)
 
-  // The units that would sell in a day at each price, or none if the item has no history.
   Model.forecast(
     self,
     item: Str,
     candidates: [Money],
     days_left: Size,
     remaining: Size,
-  ) readonly within forever -> ok(List<Int>?) | failed(glue.LibraryError)
-    guarded claim if result is :ok(some(forecasts)) {
+  ) readonly within forever -> ok(Forecast) | failed(glue.LibraryError)
+    guarded claim if result is :ok(:units(forecasts)) {
       forecasts.size == candidates.size and forecasts.all(units => 0 <= units <= remaining)
     }
 }

@@ -20,19 +20,19 @@ test "the model learns how price and age change demand" {
 
   // Beyond those prices, 50 cents only multiplies them by e^(2.25 * 0.50 / 1.75), which is 1.902.
   expect model.forecast("kale", [2.50, 2.00, 1.75, 1.50, 1.00], 1, 5000)
-    == :ok([210, 400, 566, 800, 1522])
-  expect model.forecast("kale", [2.00, 1.50, 1.00], 0, 5000) == :ok([200, 400, 761])
+    == :ok(:units([210, 400, 566, 800, 1522]))
+  expect model.forecast("kale", [2.00, 1.50, 1.00], 0, 5000) == :ok(:units([200, 400, 761]))
 }
 
 test "an item that has only had one price is assumed to sell more when it's cheaper" {
   // Half the price multiplies demand by e^0.75.
-  expect load([kale(2.00, 3, 10)]).forecast("kale", [2.00, 1.00], 0, 99) == :ok([10, 21])
+  expect load([kale(2.00, 3, 10)]).forecast("kale", [2.00, 1.00], 0, 99) == :ok(:units([10, 21]))
 }
 
 // A day's sales of kale at `price`, with more in stock than could ever sell.
 fn daily_demand(model: Model, price: Money, days_left: Size) -> Int {
-  :ok(some([units])) =
-    model.forecast("kale", [price], days_left, 1 << 40) else panic("kale has a history")
+  :ok(:units([units])) =
+    model.forecast("kale", [price], days_left, 1 << 40) else panic("kale has sold")
   units
 }
 
@@ -66,7 +66,7 @@ test "one slow day at a small discount doesn't show that markdowns fail" {
 
 test "an item that sold best in its dearest weeks isn't forecast to sell more at a higher price" {
   model = load(List.filled(14, kale(3.99, 2, 40)) + List.filled(14, kale(3.49, 2, 20)))
-  expect model.forecast("kale", [5.99, 3.99, 1.99], 2, 300) == :ok([12, 27, 60])
+  expect model.forecast("kale", [5.99, 3.99, 1.99], 2, 300) == :ok(:units([12, 27, 60]))
 }
 
 type ShelfCents = Int where 100 <= it <= 2000
@@ -152,16 +152,16 @@ test "a noisy history that shows a lot is learned from, however busy the item is
 
 test "a forecast stops at the units remaining" {
   model = load([kale(2.00, 3, 10)])
-  expect model.forecast("kale", [2.00, 1.00], 0, 15) == :ok([10, 15])
-  expect model.forecast("kale", [2.00, 1.00], 0, 0) == :ok([0, 0])
+  expect model.forecast("kale", [2.00, 1.00], 0, 15) == :ok(:units([10, 15]))
+  expect model.forecast("kale", [2.00, 1.00], 0, 0) == :ok(:units([0, 0]))
 }
 
-test "an item that never sold is forecast not to" {
-  expect load([kale(2.00, 3, 0)]).forecast("kale", [2.00, 0.01], 0, 99) == :ok([0, 0])
+test "an item that never sold has no forecast" {
+  expect load([kale(2.00, 3, 0)]).forecast("kale", [2.00, 0.01], 0, 99) == :ok(:never_sold)
 }
 
 test "an item with no history has no forecast" {
-  expect load([kale(2.00, 3, 10)]).forecast("bread", [2.00], 0, 99) == :ok(none)
+  expect load([kale(2.00, 3, 10)]).forecast("bread", [2.00], 0, 99) == :ok(:no_history)
 }
 
 // The port's guarded claim fails this test if a forecast is out of range.
@@ -174,15 +174,21 @@ test "any history gives forecasts in range" (
 ) {
   var history = more.map(((price, age, sold)) => kale(price, age, sold))
   history.push(kale(first.0, first.1, first.2))
-  expect load(history)
-      .forecast("kale", candidates.map(price => Money.units(price.units)), days_left, remaining)
-    is :ok(some(_))
+  answer = load(history)
+    .forecast("kale", candidates.map(price => Money.units(price.units)), days_left, remaining)
+  if history.any(sale => sale.sold > 0) {
+    expect answer is :ok(:units(_))
+  } else {
+    expect answer == :ok(:never_sold)
+  }
 }
 
 type Cents = Int where 1 <= it <= 999
 type Age = Int where 0 <= it <= 14
 type Sold = Int where 0 <= it <= 500
-type Days = List<(Cents, Age, Sold)> where it.size > 0
+
+// Without a sale, there would be no forecasts to compare.
+type Days = List<(Cents, Age, Sold)> where it.any(((_, _, sold)) => sold > 0)
 
 fn history_of(days: Days) -> List<Sale> {
   days.map(((cents, age, sold)) => kale(Price(Money.units(cents)), age, sold))

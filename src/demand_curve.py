@@ -35,14 +35,15 @@ class DemandCurve:
 
     @staticmethod
     def fit(sales):
-        """`sales` has (price, days left, units sold) for each day, and isn't empty."""
+        """`sales` has (price, days left, units sold) for each day. Returns None if nothing was sold."""
+        sold = [units for _, _, units in sales]
+        if not any(sold):
+            return None
+
         usual_price = math.fsum(price for price, _, _ in sales) / len(sales)
         price_range = _range([price for price, _, _ in sales])
         age_range = _range([days_left for _, days_left, _ in sales])
         points = [_features(price, usual_price, days_left) for price, days_left, _ in sales]
-        sold = [units for _, _, units in sales]
-        if not any(sold):
-            return DemandCurve(usual_price, price_range, age_range, -math.inf, PRIOR_EFFECTS)
 
         dispersion = _dispersion(points, sold)
         effects = _fit_effects(points, sold, dispersion)

@@ -13,6 +13,7 @@ const own_memory = tasks.Limits { memory: 64 << 30 }
 
 pub type ModelFailure =
   | no_history
+  | never_sold
   | raised(Text)
   | no_answer
   | impossible_forecast
@@ -23,6 +24,7 @@ ModelFailure is Shown {
   fn text(self) -> LogLine {
     match self {
       :no_history => "its item has no sales history"
+      :never_sold => "its item has never sold"
       :raised(message) => "the demand model failed: {system.unquoted_line(message)}"
       :no_answer => "the demand model gave no usable answer"
       :impossible_forecast => "the demand model gave an impossible forecast"
@@ -85,12 +87,14 @@ pub fn ask(item: Str, candidates: [Money], days_left: Size, remaining: Size) -> 
   claim if succeeds { result.size == candidates.size }
   claim if succeeds { model_said(item, candidates, days_left, remaining, result) }
 
-  // An item is only said to have no history if Python said so.
-  claim if fails ModelFailure.no_history { Demand.forecast(item: item) returned :ok(none) }
+  // An item is only said to have no history, or never to have sold, if Python said so.
+  claim if fails ModelFailure.no_history { Demand.forecast(item: item) returned :ok(:no_history) }
+  claim if fails ModelFailure.never_sold { Demand.forecast(item: item) returned :ok(:never_sold) }
 
   match with_model(model => model.forecast(item, candidates, days_left, remaining)) {
-    :ok(some(forecasts)) => forecasts.map(units => Size(units))
-    :ok(none) => fail ModelFailure.no_history
+    :ok(:units(forecasts)) => forecasts.map(units => Size(units))
+    :ok(:no_history) => fail ModelFailure.no_history
+    :ok(:never_sold) => fail ModelFailure.never_sold
     :failed(e) => fail ModelFailure.raised(e.message)
     :timed_out | :canceled | :malformed => fail ModelFailure.no_answer
   }
@@ -104,7 +108,7 @@ pub spec fn model_said(
   remaining: Size,
   units: [Size],
 ) -> Bool {
-  any Demand.forecast(_, name, asked, day, most) returned :ok(some(answer)) {
+  any Demand.forecast(_, name, asked, day, most) returned :ok(:units(answer)) {
     name == item
       and asked == candidates
       and day == days_left

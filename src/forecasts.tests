@@ -20,14 +20,14 @@ test "forecasts that overlap each get their own answer" {
 }
 
 test "a forecast may be nothing, or all that remains" {
-  Demand.forecast.answer_next(:ok([0, 15]))
+  Demand.forecast.answer_next(:ok(:units([0, 15])))
   expect ask_about_kale() == [0, 15]
 }
 
 test "a forecast that's negative, too large or missing is refused" {
   sim.allow_panics(1)
   wrong: List<Int> = each([-1, 15], [10, 16], [10], [10, 15, 15])
-  Demand.forecast.answer_next(:ok(wrong))
+  Demand.forecast.answer_next(:ok(:units(wrong)))
   expect ask_about_kale() fails ModelFailure.impossible_forecast
 }
 

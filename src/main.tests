@@ -518,7 +518,7 @@ test "being undercut is reported after the other reasons about price, and before
 test "if a forecast for any lot fails, its whole queue is reported, and other items carry on"
     with scenarios {
   // The front lot's forecast comes first.
-  demand.Demand.forecast.answer_next(:ok([5]))
+  demand.Demand.forecast.answer_next(:ok(:units([5])))
   demand.Demand.forecast.answer_next(:failed(glue.LibraryError { message: "ValueError" }))
   rows = "A,kale,5,1.00,1.60,1.99,2027-01-09\n{lettuce}B,kale,5,1.00,1.60,1.99,2027-01-07\n"
   expect_shared(rows, lettuce_rows, reported(["A", "B"], "the demand model failed: ValueError"))
@@ -969,6 +969,29 @@ test "the lots of an item that never sold are reported, and other items carry on
       stdout: report.header + "B,kale,2027-01-07,1.99,10,10,\nB,kale,2027-01-08,1.99,10,0,21.80\n",
       stderr: reported(["A", "C"], "its item has never sold"),
     }
+  })
+}
+
+test "never having sold is the last reason, and a sale that's left out doesn't count"
+    with scenarios {
+  rows = """
+    A,figs,0,1.00,0.50,1.99,2027-01-09
+    B,figs,5,1.00,0.50,1.99,2027-01-06
+    C,figs,5,1.00,1.60,1.70,2027-01-08
+    D,figs,5,1.00,1.60,1.99,2027-01-08
+    E,figs,5,1.00,0.50,1.49,2027-01-09
+
+    """
+
+  stderr = left_out("figs", 349.00)
+    + reported(["A"], "it has no units")
+    + reported(["B"], "its sell-by date has passed")
+    + reported(["C"], "no permitted price lies between its salvage value and its current price")
+    + reported(["D"], "it can't be priced as low as a fresher lot of its item")
+    + reported(["E"], "its item has never sold")
+  with_lots_and_history(rows, history_header + "figs,3.49,2,0\nfigs,349,2,7\n", () => {
+    expect run_command("{arguments} --shared-shelf")
+      == CommandResult { exit_code: 1, stdout: report.header, stderr }
   })
 }
 
