@@ -1024,3 +1024,36 @@ test "with any options, lots are planned just when their item's kept rows show a
     }
   })
 }
+
+test "unused columns may have the same name" with scenarios {
+  files: [(Str, [u8])] = [
+    (
+      "lots",
+      "lot,item,quantity,cost,salvage,price,sell_by,note,note\nA,kale,20,0.90,0.25,1.99,2027-01-08,a,b\n",
+    ),
+    ("history", "note,item,price,note,days_left,sold\na,kale,1.99,b,3,10\n"),
+  ]
+
+  ladder = "A,kale,2027-01-07,1.99,10,10,\nA,kale,2027-01-08,1.99,10,0,21.80\n"
+  scenarios.run(main, autostart: false, files: files, () => {
+    expect run_command(arguments) == CommandResult { stdout: report.header + ladder }
+  })
+}
+
+test "a needed column that appears twice stops the run, and its file is named" with scenarios {
+  (file, text) = each(
+    (
+      "lots",
+      "lot,item,quantity,cost,salvage,price,sell_by,price\nA,kale,20,0.90,0.25,1.99,2027-01-08,1.49\n",
+    ),
+    ("history", "item,price,days_left,sold,sold\nkale,1.99,3,10,10\n"),
+  )
+
+  with_lots(kale, () => {
+    write_file(file, text)
+    expect run_command(arguments) == CommandResult {
+      exit_code: 2,
+      stderr: "markdown: {file}: \"two columns have the same name, on line 1\"\n",
+    }
+  })
+}
