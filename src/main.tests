@@ -1057,3 +1057,30 @@ test "a needed column that appears twice stops the run, and its file is named" w
     }
   })
 }
+
+type Unused { at: Position, cells: [OddCell; 4] }
+type Position = Int where 0 <= it <= 12
+type OddCell = Int where 0 <= it < 8
+
+const odd_cells: List<Text> = ["note", " note", "", " ", "id", "Price", "\"a,\n\"\"b\"\"\"", "-1"]
+
+// Each of the four `lines` gets a cell for each column, and the first is the header.
+fn with_columns(lines: Str, columns: [Unused]) -> Text {
+  var rows = lines.lines().map(line => line.split(',').map(cell => "{cell}"))
+  for column in columns {
+    for number, edit row in rows {
+      row.insert(min(column.at, row.size), odd_cells[column.cells[number]])
+    }
+  }
+
+  rows.map(row => row.join(",") + "\n").join("")
+}
+
+// A spreadsheet saves a blank row as commas, and may have a note beside it.
+test "no unused columns change what's read from either file" (columns: List<Unused>) {
+  department = lots_header + kale + ",,,,,,\n" + lettuce
+  expect lots.parse(with_columns(department, columns)) == lots.parse(department)
+
+  sales = history + ",,,\nfigs,3.49,2,0\n"
+  expect demand.parse_history(with_columns(sales, columns)) == demand.parse_history(sales)
+}
