@@ -53,6 +53,7 @@ Of the input, with or without those options:
 19. A row of history that's priced at 10 or more times its item's median is left out. It's always named
     on standard error, once, and plays no part in the fit or in the history's prices and ages.
 20. If the rows that are kept for an item show no sale, none of its lots gets a ladder.
+21. Columns that aren't used never change an answer.
 
 ## Other rules
 - The first day may already be a markdown, and the sell-by date is a selling day.
@@ -89,7 +90,9 @@ Of the input, with or without those options:
 - If the runtime's helper process, which restarts Python, is killed, the run may end with 101.
 - The model has no time limit, so if it hangs, the run waits for ever.
 - A bad cell, a lot that's listed twice or one whose value overflows 64 bits of cents stops the run
-  before anything is printed. Other columns are ignored.
+  before anything is printed. So does a needed column that appears twice, even with spaces around it.
+- A row whose needed cells are all empty is skipped, whatever else it has. The whole file still has
+  to be valid CSV in UTF-8, including its unused columns.
 - If an option is given twice, the last one counts, so all the endings have to be in one list.
 - A name that a spreadsheet would run as a formula is printed with a ' before it. Such a row, and one
   with a negative return, has its cells in quotes.

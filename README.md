@@ -25,6 +25,7 @@ tmp/main.foreign beside the program.
 - **The history** is CSV with `item`, `price`, `days_left` and `sold`, a row for each past day of an
   item. `days_left` is 0 on the sell-by date. Leave out days when the shelf ran empty, since they
   understate demand.
+- **Other columns** in either file are ignored, even if they share a name.
 - **`--today`** is the ladders' first day. Without it, that's the local date.
 - **In the output,** `sold` is the day's forecast and `left` is what then remains. `return`, on a
   lot's last row, is its takings plus salvage for what's left, less its cost. Above, 3.49 on the

@@ -3,6 +3,7 @@ import csv
 import glue
 import ./lots { Name }
 import ./prices { Money }
+import ./sheet
 
 pub type Price = Money where it > 0, "must be above zero"
 
@@ -33,6 +34,4 @@ pub port Demand {
     }
 }
 
-pub fn parse_history(text: Str) -> List<Sale> {
-  csv.decode<Sale>(text, ',', csv.RecordOptions { trim_cells: true })
-}
+pub fn parse_history(text: Str) -> List<Sale> { sheet.decode<Sale>(text) }

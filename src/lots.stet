@@ -2,6 +2,7 @@
 import csv
 import time
 import ./prices { Money }
+import ./sheet
 
 pub type Name = Text where not it.is_blank(), "can't be blank"
 pub type Amount = Money where it >= 0, "can't be negative"
@@ -43,7 +44,7 @@ pub fn parse(text: Str) -> List<Lot> {
     every lot in result { lot.is_countable() }
   }
 
-  lots = csv.decode<Lot>(text, ',', csv.RecordOptions { trim_cells: true })
+  lots = sheet.decode<Lot>(text)
   var ids = Set<Text>()
   for lot in lots {
     if ids.has(lot.id) { fail InvalidLot.repeated(lot.id) }
