@@ -1,14 +1,5 @@
 # Notes
 
-## Open questions about the spec
-- **What should happen to a lot that can't keep the promise of `--last-day-off`?** 30% off 1.99 is
-  1.39, which is below a salvage value of 1.40. The ticket doesn't say, so rules 1 to 3 and 9 come
-  first. Such a lot is planned to sell out before its date if it can. If it can't, it still gets a
-  ladder, whose last day is as low as those rules allow, and a warning that leaves the exit code
-  alone. Should it get no ladder instead, or exit with 1?
-- **Should such a lot leave a shared shelf?** For now it stays, so rule 9 can hold a lot of the same
-  date that's behind it above its own promised price. That one gets a warning too.
-
 ## Rules that must always hold
 1. A price never goes up, from today's shelf price or from the day before.
 2. Nothing is priced below its salvage value, or given away free. A price may equal salvage.
@@ -40,7 +31,9 @@ With `--last-day-off`:
     file, even if it's still waiting its turn. That's so whenever any ladders could keep both this
     promise and the rules above.
 15. Otherwise, as few lots as possible break the promise. Each that does has the lowest price on that
-    day that the rules above allow, and is named on standard error.
+    day that the rules above allow, and is named on standard error. It keeps its ladder and its place on
+    a shared shelf, and doesn't change the exit code. So rule 9 can make a lot of the same date that's
+    behind it break the promise too.
 16. Of the ladders that keep all these rules, none would return more than those that are printed, and
     none that return as much would sell out more lots.
 

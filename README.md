@@ -111,8 +111,8 @@ markdown.** So if you enter yesterday's markdown as today's price, the discount 
 - **Some lots can't keep the promise,** since nothing is priced below salvage, without a permitted
   ending, or below a lot that's ahead of it on a shared shelf. Such a lot is planned to sell out
   before its date if it can, even for a lower return. Otherwise its last day is as low as those rules
-  allow, and it's named on standard error. **That doesn't change the exit code,** so read the warnings
-  before you advertise:
+  allow, it keeps its place on a shared shelf, and it's named on standard error. **That doesn't change
+  the exit code,** so read the warnings before you advertise:
 
       markdown: lot R-330 can't be 65% off on its sell-by date, so it's as low as the store's rules allow
 
