@@ -335,7 +335,27 @@ fn print_ladders(
   exit_code
 }
 
+// Returns the rows that the model may learn from.
+fn leave_out_mistyped(take history: List<Sale>) -> List<Sale> {
+  claim result == (old history).filter(sale => not mistyped.is_mistyped(sale, old history))
+
+  // No row goes missing in silence, and there are no more warnings than missing rows.
+  claim every sale in old history { result.has(sale) or warn_of_mistyped_price(sale) called }
+  claim result.size + warn_of_mistyped_price.calls.size == (old history).size
+
+  mistyped.Sifted { kept, left_out } = mistyped.sift(history)
+  for at, sale in left_out {
+    invariant every done in left_out[..at] { warn_of_mistyped_price(done) called }
+
+    warn_of_mistyped_price(sale)
+  }
+
+  kept
+}
+
 fn warn_of_mistyped_price(sale: Sale) {
+  claim Log.line called
+
   Log.line(
     "markdown: a row of history for {sale.item} at {sale.price} is left out, since that's {mistyped.times_median} or more times its item's median price"
   )
@@ -353,13 +373,15 @@ fn run(options: Options) -> u8 {
 
   claim if succeeds { print_ladders returned result }
 
+  // The history that's held for the model is all that was read, less the mistyped rows.
+  claim before forecasts.Cache.new(kept) {
+    any demand.parse_history(_) returned parsed { leave_out_mistyped(parsed) returned kept }
+  }
+
   today = options.today else local_date()
   department = read_input(options.lots, text => lots.parse(text))
   history = read_input(options.history, text => demand.parse_history(text))
-  mistyped.Sifted { kept, left_out } = mistyped.sift(history)
-  for sale in left_out { warn_of_mistyped_price(sale) }
-
-  with forecasts.Loaded = forecasts.Cache(kept) {
+  with forecasts.Loaded = forecasts.Cache(leave_out_mistyped(history)) {
     forecasts.load() catch e { fail Fatal { exit_code: could_not_start, message: "{e}" } }
     print_ladders(
       department,
