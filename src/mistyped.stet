@@ -84,7 +84,4 @@ fn lower_median(cents: [Int]) -> Int {
 proof fn count_passes(rising: [Int], at: Int, limit: Int) {
   require rising.is_sorted(), 0 <= at < rising.size
   claim (rising[at] <= limit) == (rising.count(price => price <= limit) > at)
-
-  cut = if rising[at] <= limit { at + 1 } else { at }
-  count_join(rising[..cut], rising[cut..], price => price <= limit)
 }
