@@ -100,8 +100,10 @@ def check(command, disturb):
 
 
 command, _ = department.write(items=50, history_days=30, lots=12_000, max_quantity=100, max_days=7)
+# A reload mustn't bring back a row that was left out, or warn of it again.
+Path("history.csv").write_text(Path("history.csv").read_text() + "item0,249.00,2,10\n")
 log = check(command, kill_between_forecasts)
-assert log.count("killed by signal 9") == 4, log
+assert log.count("killed by signal 9") == 4 and log.count("item0 at 249.00") == 1, log
 
 command, _ = department.write(items=400, history_days=5, lots=4000, max_quantity=100, max_days=7)
 # An item is planned when its first lot comes up, so they're grouped to keep the model busy to the end.
