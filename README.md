@@ -119,7 +119,7 @@ markdown.** So if you enter yesterday's markdown as today's price, the discount 
 A department takes about as long as it does without the option.
 
 ## What's proved
-The proofs start from the lots, endings, date and discount as they were read, and stop at the ladder
+The proofs start from the lots, history and options as they were read, and stop at the ladder
 that's handed over to be written as CSV. They say nothing about how long a run takes, or about
 Python's code. **So the sales, the best return and the promise are proved for the model's forecasts,
 and not for what will really sell.** A lot that's forecast to sell out before its date counts as
@@ -163,13 +163,17 @@ For every lot that's been read:
   that's found, but that the report gives it is only tested.
 - With `--shared-shelf`, it's planned with all its item's lots that aren't refused.
 - If it isn't refused, it gets a ladder, unless its queue is too large to total, has a forecast that
-  fails or is stopped at run time, as described below. An item is only taken to have no history if
-  Python said so.
+  fails or is stopped at run time, as described below. An item is only taken to have no history, or
+  never to have sold, if Python said so.
 - Python is never asked about more than a million prices at once.
 - The search and the return can't panic or overflow.
 - In a run that reaches its end, each lot is either printed or reported, once, and the exit code is 1
   just when one got no ladder. Once the model is loaded, lost output is the only error that the
   program stops for, though it could still be killed or panic.
+
+For the history that's been read:
+- The rows that are kept for the model are just those priced under 10 times their item's median. Each
+  of the others gets a warning, and there are as many warnings as rows left out.
 
 ## What's checked at run time
 - Each answer from Python must have one forecast for each price, between zero and the units that it
@@ -187,7 +191,8 @@ For every lot that's been read:
   lots print in input order.
 - That a lot which is alone in its queue gets the same ladder with and without `--shared-shelf`.
 - That a report gives the reason that was found, in the right words, and that the reason is right
-  when the model fails or a lot is too large. That a warning names the right lot and discount.
+  when the model fails or a lot is too large. That a warning names the right lot and discount, or the
+  right item and price.
 - That any tie that's left goes to the ladder that keeps a higher price for longer. The whole ladder is
   compared with trying every one, for generated endings and shelf prices, and up to 100 candidates.
   In a queue, such a tie goes to the front lot first, and the whole plan is compared with trying
@@ -195,4 +200,7 @@ For every lot that's been read:
 - The model's fit, on noisy histories that are drawn from a known demand and on seasonal ones, and
   that a higher price is never forecast to sell more. The model hasn't been tried on a real store's
   sales, and its forecasts are rough at prices and ages far from those in the history.
-- Reading the input, giving Python the history, and writing the rows.
+- The limits on forecasts beyond the history's prices and ages, and that an item which has never sold
+  gets no ladder, on generated histories.
+- Reading the input, giving Python the history, and writing the rows. That unused columns change
+  nothing is tried on generated ones.
