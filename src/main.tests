@@ -7,36 +7,47 @@ const lots_header = "lot,item,quantity,cost,salvage,price,sell_by\n"
 const history_header = "item,price,days_left,sold\n"
 
 // The model fits this as 10 a day at 1.99, 15 at 1.49, 17 at 1.29 and 21 at 0.99.
-const history = history_header + "kale,1.99,2,10\n"
+const kale_sales = "kale,1.99,3,10\n"
 const kale = "K1,kale,35,1.00,0.50,2.10,2027-01-09\n"
 
 const kale_rows = "K1,kale,2027-01-07,1.99,10,25,\nK1,kale,2027-01-08,1.99,10,15,\nK1,kale,2027-01-09,1.99,10,5,27.20\n"
 
-const arguments = "lots --history history --endings 99,49,29 --today 2027-01-07"
+const usual_arguments = "lots --history history --endings 99,49,29 --today 2027-01-07"
 
-fn with_lots_and_history(rows: Str, sales: Str, scene: fn()) {
+// Runs the command in a folder that has these two files, which are named lots and history.
+fn run_on_files(
+  lots_file: Str,
+  history_file: Str,
+  arguments: Str = usual_arguments,
+) -> CommandResult {
+  var ran: CommandResult? = none
   scenarios.run(
     main,
     autostart: false,
-    files: [("lots", lots_header + rows), ("history", sales)],
-    scene,
+    files: [("lots", lots_file), ("history", history_file)],
+    () => { ran = run_command(arguments) },
   )
+
+  ran else panic("the command was run")
 }
 
-fn with_lots(rows: Str, scene: fn()) { with_lots_and_history(rows, history, scene) }
+// Plans these rows of lots from January 7, with these rows of history.
+fn run_on(rows: Str, sales: Str, options: Str = "", endings: Str = "99,49,29") -> CommandResult {
+  arguments = "lots --history history --endings {endings} --today 2027-01-07 {options}"
+  run_on_files(lots_header + rows, history_header + sales, arguments)
+}
 
 test "each lot gets a ladder, and a spreadsheet won't run its name" with scenarios {
-  with_lots(kale + "\"=2,b\",kale,12,1.00,1.60,1.99,2027-01-07\n", () => {
-    expect run_command(arguments) == CommandResult {
+  expect run_on(kale + "\"=2,b\",kale,12,1.00,1.60,1.99,2027-01-07\n", kale_sales)
+    == CommandResult {
       stdout: report.header
         + kale_rows
         + `"'=2,b","kale","2027-01-07","1.99","10","2","11.10"`
         + "\n",
     }
-  })
 }
 
-const lettuce_history = history_header + """
+const lettuce_sales = """
   lettuce,2.49,5,14
   lettuce,2.49,3,12
   lettuce,2.49,1,9
@@ -47,10 +58,8 @@ const lettuce_history = history_header + """
   """
 
 test "a lot isn't dumped at a loss just to sell out" with scenarios {
-  with_lots_and_history("L-1,lettuce,34,0.90,0.25,2.49,2027-01-07\n", lettuce_history, () => {
-    expect run_command(arguments)
-      == CommandResult { stdout: report.header + "L-1,lettuce,2027-01-07,1.49,18,16,0.22\n" }
-  })
+  expect run_on("L-1,lettuce,34,0.90,0.25,2.49,2027-01-07\n", lettuce_sales)
+    == CommandResult { stdout: report.header + "L-1,lettuce,2027-01-07,1.49,18,16,0.22\n" }
 }
 
 test "a lot sells out only where that returns the most" with scenarios {
@@ -71,23 +80,18 @@ test "a lot sells out only where that returns the most" with scenarios {
 
     """
 
-  with_lots(rows, () => {
-    expect run_command(arguments) == CommandResult { stdout: report.header + ladders }
-  })
+  expect run_on(rows, kale_sales) == CommandResult { stdout: report.header + ladders }
 }
 
 // At 1.99, 9 would sell and 10 go for salvage, which also returns 11.21.
 test "of equal returns, the ladder that sells out wins" with scenarios {
-  sales = history_header + "kale,1.99,3,9\n"
-  with_lots_and_history("K-3,kale,19,0.40,0.09,1.99,2027-01-07\n", sales, () => {
-    expect run_command("lots --history history --endings 99 --today 2027-01-07")
-      == CommandResult { stdout: report.header + "K-3,kale,2027-01-07,0.99,19,0,11.21\n" }
-  })
+  expect run_on("K-3,kale,19,0.40,0.09,1.99,2027-01-07\n", "kale,1.99,3,9\n", endings: "99")
+    == CommandResult { stdout: report.header + "K-3,kale,2027-01-07,0.99,19,0,11.21\n" }
 }
 
 // Two weeks of 40 a day at 3.99, and two of `sold` a day at 3.49.
-fn berries_history(sold: Int) -> Text {
-  history_header + "berries,3.99,2,40\n".repeat(14) + "berries,3.49,2,{sold}\n".repeat(14)
+fn berry_sales(sold: Int) -> Text {
+  "berries,3.99,2,40\n".repeat(14) + "berries,3.49,2,{sold}\n".repeat(14)
 }
 
 test "stock that sold best in its dearest weeks is still marked down" with scenarios {
@@ -98,9 +102,8 @@ test "stock that sold best in its dearest weeks is still marked down" with scena
 
     """
 
-  with_lots_and_history("B-1,berries,300,1.00,0.50,3.99,2027-01-09\n", berries_history(20), () => {
-    expect run_command(arguments) == CommandResult { stdout: report.header + ladder }
-  })
+  expect run_on("B-1,berries,300,1.00,0.50,3.99,2027-01-09\n", berry_sales(20))
+    == CommandResult { stdout: report.header + ladder }
 }
 
 test "stock whose history shows that a markdown helps only a little keeps its price"
@@ -112,9 +115,8 @@ test "stock whose history shows that a markdown helps only a little keeps its pr
 
     """
 
-  with_lots_and_history("B-2,berries,300,1.00,0.50,3.99,2027-01-09\n", berries_history(41), () => {
-    expect run_command(arguments) == CommandResult { stdout: report.header + ladder }
-  })
+  expect run_on("B-2,berries,300,1.00,0.50,3.99,2027-01-09\n", berry_sales(41))
+    == CommandResult { stdout: report.header + ladder }
 }
 
 test "a lot that can't be planned is reported, and the rest still are" with scenarios {
@@ -134,38 +136,28 @@ test "a lot that can't be planned is reported, and the rest still are" with scen
 
     """
 
-  with_lots(rows + kale, () => {
-    expect run_command(arguments)
-      == CommandResult { exit_code: 1, stdout: report.header + kale_rows, stderr }
-  })
+  expect run_on(rows + kale, kale_sales)
+    == CommandResult { exit_code: 1, stdout: report.header + kale_rows, stderr }
 }
 
 test "a lot whose forecast fails is reported, and the rest still are planned" with scenarios {
   demand.Demand.forecast.answer_next(:failed(glue.LibraryError { message: "ValueError" }))
-  with_lots("A,kale,5,1.00,0.50,1.99,2027-01-09\n" + kale, () => {
-    expect run_command(arguments) == CommandResult {
-      exit_code: 1,
-      stdout: report.header + kale_rows,
-      stderr: "markdown: lot A has no ladder: the demand model failed: ValueError\n",
-    }
-  })
+  expect run_on("A,kale,5,1.00,0.50,1.99,2027-01-09\n" + kale, kale_sales) == CommandResult {
+    exit_code: 1,
+    stdout: report.header + kale_rows,
+    stderr: "markdown: lot A has no ladder: the demand model failed: ValueError\n",
+  }
 }
 
 test "a date that's typed as a price is reported without troubling the model" with scenarios {
-  with_lots("A,kale,5,1.00,0.50,20270109,2027-01-09\n" + kale, () => {
-    expect run_command(arguments) == CommandResult {
-      exit_code: 1,
-      stdout: report.header + kale_rows,
-      stderr: "markdown: lot A has no ladder: its price is too far above its salvage value to plan\n",
-    }
-  })
+  expect run_on("A,kale,5,1.00,0.50,20270109,2027-01-09\n" + kale, kale_sales) == CommandResult {
+    exit_code: 1,
+    stdout: report.header + kale_rows,
+    stderr: "markdown: lot A has no ladder: its price is too far above its salvage value to plan\n",
+  }
 
   // Those are for the other lot's three days.
   expect demand.Demand.forecast.calls.size == 3
-}
-
-fn too_far_off(id: Str) -> Text {
-  "markdown: lot {id} has no ladder: its sell-by date is more than 365 days away\n"
 }
 
 test "a lot with a mistyped year is reported without troubling the model" with scenarios {
@@ -176,14 +168,11 @@ test "a lot with a mistyped year is reported without troubling the model" with s
 
     """
 
-  with_lots_and_history(rows, lettuce_history + "saffron,4.99,3,0\nkale,1.99,3,10\n", () => {
-    expect run_command(arguments) == CommandResult {
-      exit_code: 1,
-      stdout: report.header
-        + "K-4,kale,2027-01-07,1.99,10,5,\nK-4,kale,2027-01-08,1.99,5,0,17.85\n",
-      stderr: too_far_off("S-1") + too_far_off("L-2"),
-    }
-  })
+  expect run_on(rows, lettuce_sales + "saffron,4.99,3,0\n" + kale_sales) == CommandResult {
+    exit_code: 1,
+    stdout: report.header + "K-4,kale,2027-01-07,1.99,10,5,\nK-4,kale,2027-01-08,1.99,5,0,17.85\n",
+    stderr: reported(["S-1", "L-2"], "its sell-by date is more than 365 days away"),
+  }
 
   // Those are for the kale's two days.
   expect demand.Demand.forecast.calls.size == 2
@@ -191,14 +180,11 @@ test "a lot with a mistyped year is reported without troubling the model" with s
 
 test "a lot may be 365 days away but not 366, however soon it would sell out" with scenarios {
   rows = "K-5,kale,15,0.80,0.20,1.99,2028-01-08\nK-6,kale,15,0.80,0.20,1.99,2028-01-07\n"
-  with_lots(rows, () => {
-    expect run_command(arguments) == CommandResult {
-      exit_code: 1,
-      stdout: report.header
-        + "K-6,kale,2027-01-07,1.99,10,5,\nK-6,kale,2027-01-08,1.99,5,0,17.85\n",
-      stderr: too_far_off("K-5"),
-    }
-  })
+  expect run_on(rows, kale_sales) == CommandResult {
+    exit_code: 1,
+    stdout: report.header + "K-6,kale,2027-01-07,1.99,10,5,\nK-6,kale,2027-01-08,1.99,5,0,17.85\n",
+    stderr: reported(["K-5"], "its sell-by date is more than 365 days away"),
+  }
 }
 
 test "a far-off date is reported after having no units, and before price or history"
@@ -211,52 +197,55 @@ test "a far-off date is reported after having no units, and before price or hist
 
     """
 
-  stderr = "markdown: lot A has no ladder: it has no units\n"
-    + too_far_off("B")
-    + too_far_off("C")
-    + too_far_off("D")
-  with_lots(rows + kale, () => {
-    expect run_command(arguments)
-      == CommandResult { exit_code: 1, stdout: report.header + kale_rows, stderr }
-  })
+  stderr = reported(["A"], "it has no units")
+    + reported(["B", "C", "D"], "its sell-by date is more than 365 days away")
+  expect run_on(rows + kale, kale_sales)
+    == CommandResult { exit_code: 1, stdout: report.header + kale_rows, stderr }
 }
 
 test "a model that can't be loaded stops the run before anything is printed" with scenarios {
   demand.Demand.load.answer_next(:failed(glue.LibraryError { message: "MemoryError" }))
-  with_lots(kale, () => {
-    expect run_command(arguments)
-      == CommandResult { exit_code: 2, stderr: "markdown: the demand model failed: MemoryError\n" }
-  })
+  expect run_on(kale, kale_sales)
+    == CommandResult { exit_code: 2, stderr: "markdown: the demand model failed: MemoryError\n" }
 }
 
 test "bad input stops the run before anything is printed" with scenarios {
-  with_lots(kale + kale, () => {
-    expect run_command(arguments)
-      == CommandResult { exit_code: 2, stderr: "markdown: lots: lot K1 is listed twice\n" }
-    expect run_command("missing --history history --endings 99")
-      == CommandResult { exit_code: 2, stderr: "markdown: \"missing\": no such file or folder\n" }
-    expect run_command("lots --history history --endings 100") == CommandResult {
+  expect run_on(kale + kale, kale_sales)
+    == CommandResult { exit_code: 2, stderr: "markdown: lots: lot K1 is listed twice\n" }
+
+  (lots_file, history_file) = (lots_header + kale, history_header + kale_sales)
+  expect run_on_files(lots_file, history_file, "missing --history history --endings 99")
+    == CommandResult { exit_code: 2, stderr: "markdown: \"missing\": no such file or folder\n" }
+  expect run_on_files(lots_file, history_file, "lots --history history --endings 100")
+    == CommandResult {
       exit_code: 2,
       stderr: "markdown: --endings must be cents from 0 to 99, with commas between them (see --help)\n",
     }
-  })
 }
 
 test "a ladder starts on the store's date, and not UTC's" with scenarios {
   // At any moment, one of these zones has a different date from UTC.
   (setting, offset) = each(("TZ=EAST-13", 13h), ("TZ=WEST12", -12h))
-  scenarios.run(main, autostart: false, settings: [setting], files: [("history", history)], () => {
-    today = time.date(Clock.now() + offset)
-    sell_by = today.plus_days(7) else panic("that's a date")
-    write_file("lots", lots_header + "K1,kale,1,1.00,0.50,1.99,{sell_by}\n")
-    expect run_command("lots --history history --endings 99")
-      == CommandResult { stdout: report.header + "K1,kale,{today},1.99,1,0,0.99\n" }
-  })
+  scenarios.run(
+    main,
+    autostart: false,
+    settings: [setting],
+    files: [("history", history_header + kale_sales)],
+    () => {
+      today = time.date(Clock.now() + offset)
+      sell_by = today.plus_days(7) else panic("that's a date")
+      write_file("lots", lots_header + "K1,kale,1,1.00,0.50,1.99,{sell_by}\n")
+      expect run_command("lots --history history --endings 99")
+        == CommandResult { stdout: report.header + "K1,kale,{today},1.99,1,0,0.99\n" }
+    },
+  )
 }
 
 test "output that can't be written is an error" with scenarios {
-  with_lots(kale, () => {
-    process = start_command(arguments)
+  scenarios.run(main, autostart: false, () => {
+    write_file("lots", lots_header + kale)
+    write_file("history", history_header + kale_sales)
+    process = start_command(usual_arguments)
     process.close_output()
     expect process.wait_for_exit(1m) == 3
   })
@@ -296,15 +285,6 @@ test "loading the model doesn't count toward a lot's memory" {
   }
 }
 
-// With --shared-shelf.
-fn expect_shared(rows: Str, ladders: Str, stderr: Str = "") {
-  exit_code = if stderr.is_empty() { 0 } else { 1 }
-  with_lots_and_history(rows, lettuce_history + "kale,1.99,3,10\n", () => {
-    expect run_command("{arguments} --shared-shelf")
-      == CommandResult { exit_code, stdout: report.header + ladders, stderr }
-  })
-}
-
 test "two lots share the day's shoppers, and the fresher one waits its turn" with scenarios {
   rows = """
     K-1,kale,20,0.80,0.20,1.99,2027-01-08
@@ -321,7 +301,8 @@ test "two lots share the day's shoppers, and the fresher one waits its turn" wit
 
     """
 
-  expect_shared(rows, ladders)
+  expect run_on(rows, kale_sales, "--shared-shelf")
+    == CommandResult { stdout: report.header + ladders }
 }
 
 test "lots queue by date and print in input order, and the next starts the day after one expires"
@@ -346,7 +327,8 @@ test "lots queue by date and print in input order, and the next starts the day a
 
     """
 
-  expect_shared(rows, ladders)
+  expect run_on(rows, lettuce_sales + kale_sales, "--shared-shelf")
+    == CommandResult { stdout: report.header + ladders }
 }
 
 test "several lots can sell in one day" with scenarios {
@@ -365,7 +347,8 @@ test "several lots can sell in one day" with scenarios {
 
     """
 
-  expect_shared(rows, ladders)
+  expect run_on(rows, kale_sales, "--shared-shelf")
+    == CommandResult { stdout: report.header + ladders }
 }
 
 test "a lot returns less than it could if that's best for its item" with scenarios {
@@ -383,7 +366,8 @@ test "a lot returns less than it could if that's best for its item" with scenari
 
     """
 
-  expect_shared(rows, ladders)
+  expect run_on(rows, kale_sales, "--shared-shelf")
+    == CommandResult { stdout: report.header + ladders }
 }
 
 test "a lot whose turn never comes has rows to its sell-by date" with scenarios {
@@ -402,7 +386,8 @@ test "a lot whose turn never comes has rows to its sell-by date" with scenarios 
 
     """
 
-  expect_shared(rows, ladders)
+  expect run_on(rows, kale_sales, "--shared-shelf")
+    == CommandResult { stdout: report.header + ladders }
 }
 
 test "a lot that can't be priced as low as a fresher one leaves the queue" with scenarios {
@@ -425,7 +410,8 @@ test "a lot that can't be priced as low as a fresher one leaves the queue" with 
 
     """
 
-  expect_shared(rows, ladders, stderr)
+  expect run_on(rows, kale_sales, "--shared-shelf")
+    == CommandResult { exit_code: 1, stdout: report.header + ladders, stderr }
 }
 
 test "a lot that's refused for its units or date affects no other" with scenarios {
@@ -450,7 +436,8 @@ test "a lot that's refused for its units or date affects no other" with scenario
 
     """
 
-  expect_shared(rows, ladders, stderr)
+  expect run_on(rows, kale_sales, "--shared-shelf")
+    == CommandResult { exit_code: 1, stdout: report.header + ladders, stderr }
 }
 
 test "of lots with one date, the cheaper sells first" with scenarios {
@@ -467,7 +454,8 @@ test "of lots with one date, the cheaper sells first" with scenarios {
 
     """
 
-  expect_shared(rows, ladders)
+  expect run_on(rows, kale_sales, "--shared-shelf")
+    == CommandResult { stdout: report.header + ladders }
 }
 
 fn reported(ids: [Str], reason: Str) -> Text {
@@ -495,7 +483,8 @@ test "a fresher lot forces an older one down from the first day, though it's wai
 
     """
 
-  expect_shared(rows, ladders)
+  expect run_on(rows, kale_sales, "--shared-shelf")
+    == CommandResult { stdout: report.header + ladders }
 }
 
 test "being undercut is reported after the other reasons about price, and before history"
@@ -512,7 +501,8 @@ test "being undercut is reported after the other reasons about price, and before
     + reported(["B"], "it can't be priced as low as a fresher lot of its item")
     + reported(["C"], "no permitted price lies between its salvage value and its current price")
     + reported(["D"], "its item has no sales history")
-  expect_shared(rows + lettuce, lettuce_rows, stderr)
+  expect run_on(rows + lettuce, lettuce_sales + kale_sales, "--shared-shelf")
+    == CommandResult { exit_code: 1, stdout: report.header + lettuce_rows, stderr }
 }
 
 test "if a forecast for any lot fails, its whole queue is reported, and other items carry on"
@@ -521,7 +511,11 @@ test "if a forecast for any lot fails, its whole queue is reported, and other it
   demand.Demand.forecast.answer_next(:ok(:units([5])))
   demand.Demand.forecast.answer_next(:failed(glue.LibraryError { message: "ValueError" }))
   rows = "A,kale,5,1.00,1.60,1.99,2027-01-09\n{lettuce}B,kale,5,1.00,1.60,1.99,2027-01-07\n"
-  expect_shared(rows, lettuce_rows, reported(["A", "B"], "the demand model failed: ValueError"))
+  expect run_on(rows, lettuce_sales + kale_sales, "--shared-shelf") == CommandResult {
+    exit_code: 1,
+    stdout: report.header + lettuce_rows,
+    stderr: reported(["A", "B"], "the demand model failed: ValueError"),
+  }
 }
 
 test "lots that are too large to total are each reported, and other items carry on" with scenarios {
@@ -531,11 +525,11 @@ test "lots that are too large to total are each reported, and other items carry 
 
     """
 
-  expect_shared(
-    rows + lettuce,
-    lettuce_rows,
-    reported(["A", "B"], "its item's lots are too large to total"),
-  )
+  expect run_on(rows + lettuce, lettuce_sales + kale_sales, "--shared-shelf") == CommandResult {
+    exit_code: 1,
+    stdout: report.header + lettuce_rows,
+    stderr: reported(["A", "B"], "its item's lots are too large to total"),
+  }
 }
 
 test "the memory limit is for a queue's lots together" {
@@ -554,19 +548,9 @@ test "the memory limit is for a queue's lots together" {
 
 test "a lot that's alone in its queue gets the same ladder as without the option" with scenarios {
   rows = kale + lettuce + "K2,kale,5,1.00,1.10,1.20,2027-01-10\n"
-  with_lots_and_history(rows, lettuce_history + "kale,1.99,2,10\n", () => {
-    alone = run_command(arguments)
-    expect alone.stdout == report.header + kale_rows + lettuce_rows
-    expect run_command("{arguments} --shared-shelf") == alone
-  })
-}
-
-// With --last-day-off.
-fn expect_promised(options: Str, rows: Str, ladders: Str, stderr: Str = "") {
-  with_lots_and_history(rows, history_header + "kale,1.99,3,10\n", () => {
-    expect run_command("{arguments} {options}")
-      == CommandResult { stdout: report.header + ladders, stderr }
-  })
+  alone = run_on(rows, lettuce_sales + kale_sales)
+  expect alone.stdout == report.header + kale_rows + lettuce_rows
+  expect run_on(rows, lettuce_sales + kale_sales, "--shared-shelf") == alone
 }
 
 test "a lot that would hold its price is marked down on its sell-by date" with scenarios {
@@ -582,7 +566,8 @@ test "a lot that would hold its price is marked down on its sell-by date" with s
 
     """
 
-  expect_promised("--last-day-off 30", rows, ladders)
+  expect run_on(rows, kale_sales, "--last-day-off 30")
+    == CommandResult { stdout: report.header + ladders }
 }
 
 test "a lot that sells out early needs no markdown, and one that's dated today gets it today"
@@ -600,7 +585,8 @@ test "a lot that sells out early needs no markdown, and one that's dated today g
 
     """
 
-  expect_promised("--last-day-off 30", rows, ladders)
+  expect run_on(rows, kale_sales, "--last-day-off 30")
+    == CommandResult { stdout: report.header + ladders }
 }
 
 test "an earlier price is cut to sell out before a deep markdown" with scenarios {
@@ -615,7 +601,8 @@ test "an earlier price is cut to sell out before a deep markdown" with scenarios
 
     """
 
-  expect_promised("--last-day-off 80", rows, ladders)
+  expect run_on(rows, kale_sales, "--last-day-off 80")
+    == CommandResult { stdout: report.header + ladders }
 }
 
 test "of equal returns under the promise, the ladder that keeps a higher price for longer wins"
@@ -632,7 +619,8 @@ test "of equal returns under the promise, the ladder that keeps a higher price f
 
     """
 
-  expect_promised("--last-day-off 70", rows, ladders)
+  expect run_on(rows, kale_sales, "--last-day-off 70")
+    == CommandResult { stdout: report.header + ladders }
 }
 
 test "exactly that much off the current price is enough, and a fraction of a cent less isn't"
@@ -649,7 +637,8 @@ test "exactly that much off the current price is enough, and a fraction of a cen
 
     """
 
-  expect_promised("--last-day-off 50", rows, ladders)
+  expect run_on(rows, kale_sales, "--last-day-off 50")
+    == CommandResult { stdout: report.header + ladders }
 }
 
 test "each lot on a shared shelf keeps the promise on its own sell-by date" with scenarios {
@@ -669,7 +658,8 @@ test "each lot on a shared shelf keeps the promise on its own sell-by date" with
 
     """
 
-  expect_promised("--shared-shelf --last-day-off 30", rows, ladders)
+  expect run_on(rows, kale_sales, "--shared-shelf --last-day-off 30")
+    == CommandResult { stdout: report.header + ladders }
 }
 
 test "a lot keeps the promise even if it's still waiting its turn" with scenarios {
@@ -687,7 +677,8 @@ test "a lot keeps the promise even if it's still waiting its turn" with scenario
 
     """
 
-  expect_promised("--shared-shelf --last-day-off 30", rows, ladders)
+  expect run_on(rows, kale_sales, "--shared-shelf --last-day-off 30")
+    == CommandResult { stdout: report.header + ladders }
 }
 
 test "a discount that isn't a whole number from 1 to 99 stops the run" with scenarios {
@@ -700,22 +691,17 @@ test "a discount that isn't a whole number from 1 to 99 stops the run" with scen
     ("99999999999999999999", "is out of range"),
   )
 
-  with_lots(kale, () => {
-    expect run_command("{arguments} --last-day-off {percent}")
-      == CommandResult { exit_code: 2, stderr: "markdown: --last-day-off {problem} (see --help)\n" }
-  })
+  expect run_on(kale, kale_sales, "--last-day-off {percent}")
+    == CommandResult { exit_code: 2, stderr: "markdown: --last-day-off {problem} (see --help)\n" }
 }
 
 test "the discount may be 1 or 99" with scenarios {
   (percent, row) = each((1, "29.49,1,0,29.49"), (99, "0.29,1,0,0.29"))
-  with_lots_and_history(
+  expect run_on(
     "A,kale,1,0.00,0.00,29.99,2027-01-07\n",
-    history_header + "kale,29.99,0,10\n",
-    () => {
-      expect run_command("{arguments} --last-day-off {percent}")
-        == CommandResult { stdout: "{report.header}A,kale,2027-01-07,{row}\n" }
-    },
-  )
+    "kale,29.99,0,10\n",
+    "--last-day-off {percent}",
+  ) == CommandResult { stdout: "{report.header}A,kale,2027-01-07,{row}\n" }
 }
 
 fn not_30_off(id: Str) -> Text {
@@ -741,12 +727,10 @@ test "salvage outranks the promise, and a lot that can't keep it is named" with 
 
     """
 
-  expect_promised(
-    "--last-day-off 30",
-    rows,
-    ladders,
-    not_30_off("A") + not_30_off("B") + not_30_off("D"),
-  )
+  expect run_on(rows, kale_sales, "--last-day-off 30") == CommandResult {
+    stdout: report.header + ladders,
+    stderr: not_30_off("A") + not_30_off("B") + not_30_off("D"),
+  }
 }
 
 test "a lot isn't given away to keep the promise" with scenarios {
@@ -760,7 +744,8 @@ test "a lot isn't given away to keep the promise" with scenarios {
 
     """
 
-  expect_promised("--last-day-off 30", rows, ladders, not_30_off("A"))
+  expect run_on(rows, kale_sales, "--last-day-off 30")
+    == CommandResult { stdout: report.header + ladders, stderr: not_30_off("A") }
 }
 
 test "a lot that can't go low enough sells out early if it can, though that returns less"
@@ -775,7 +760,8 @@ test "a lot that can't go low enough sells out early if it can, though that retu
 
     """
 
-  expect_promised("--last-day-off 30", rows, ladders)
+  expect run_on(rows, kale_sales, "--last-day-off 30")
+    == CommandResult { stdout: report.header + ladders }
 }
 
 test "a lot isn't made cheaper than one ahead to keep the promise, and both are named"
@@ -794,12 +780,8 @@ test "a lot isn't made cheaper than one ahead to keep the promise, and both are 
 
     """
 
-  expect_promised(
-    "--shared-shelf --last-day-off 30",
-    rows,
-    ladders,
-    not_30_off("A") + not_30_off("B"),
-  )
+  expect run_on(rows, kale_sales, "--shared-shelf --last-day-off 30")
+    == CommandResult { stdout: report.header + ladders, stderr: not_30_off("A") + not_30_off("B") }
 }
 
 test "a lot that can't go low enough holds up no other once it has sold out" with scenarios {
@@ -816,21 +798,20 @@ test "a lot that can't go low enough holds up no other once it has sold out" wit
 
     """
 
-  expect_promised("--shared-shelf --last-day-off 30", rows, ladders)
+  expect run_on(rows, kale_sales, "--shared-shelf --last-day-off 30")
+    == CommandResult { stdout: report.header + ladders }
 }
 
 // A year of busy weekends, which never saw a lot in its last week.
-fn weekly_kale_history() -> Text {
+fn weekly_kale_sales() -> Text {
   week = ["13,20", "12,20", "11,20", "10,20", "9,20", "8,30", "7,30"]
-  history_header + week.map(day => "kale,2.49,{day}\n").join("").repeat(52)
+  week.map(day => "kale,2.49,{day}\n").join("").repeat(52)
 }
 
 test "a lot that's older than any in the history is still marked down" with scenarios {
-  with_lots_and_history("A,kale,300,0.90,0.25,2.49,2027-01-07\n", weekly_kale_history(), () => {
-    expect run_command(arguments) == CommandResult {
-      stdout: report.header + `"A","kale","2027-01-07","1.99","38","262","-128.88"` + "\n",
-    }
-  })
+  expect run_on("A,kale,300,0.90,0.25,2.49,2027-01-07\n", weekly_kale_sales()) == CommandResult {
+    stdout: report.header + `"A","kale","2027-01-07","1.99","38","262","-128.88"` + "\n",
+  }
 }
 
 test "lots that are older than any in the history share a shelf and keep the promise"
@@ -850,15 +831,13 @@ test "lots that are older than any in the history share a shelf and keep the pro
 
     """
 
-  with_lots_and_history(rows, weekly_kale_history(), () => {
-    expect run_command("{arguments} --shared-shelf --last-day-off 30")
-      == CommandResult { stdout: report.header + ladders }
-  })
+  expect run_on(rows, weekly_kale_sales(), "--shared-shelf --last-day-off 30")
+    == CommandResult { stdout: report.header + ladders }
 }
 
 test "a busy season at a slightly lower price doesn't make a markdown sell everything"
     with scenarios {
-  sales = history_header + "berries,3.99,1,20\n".repeat(270) + "berries,3.79,1,60\n".repeat(90)
+  sales = "berries,3.99,1,20\n".repeat(270) + "berries,3.79,1,60\n".repeat(90)
   rows = """
     A,berries,1000,2.00,0.50,3.99,2027-01-07
     B,berries,5,2.00,0.50,4.99,2027-01-07
@@ -871,9 +850,7 @@ test "a busy season at a slightly lower price doesn't make a markdown sell every
 
     """
 
-  with_lots_and_history(rows, sales, () => {
-    expect run_command(arguments) == CommandResult { stdout: report.header + ladders }
-  })
+  expect run_on(rows, sales) == CommandResult { stdout: report.header + ladders }
 }
 
 fn left_out(item: Str, price: prices.Money) -> Text {
@@ -881,10 +858,7 @@ fn left_out(item: Str, price: prices.Money) -> Text {
 }
 
 test "a row of history with a mistyped price is named and left out" with scenarios {
-  sales = history_header
-    + "kale,2.49,2,10\n".repeat(180)
-    + "kale,1.49,2,30\n".repeat(180)
-    + "kale,249.00,2,10\n"
+  sales = "kale,2.49,2,10\n".repeat(180) + "kale,1.49,2,30\n".repeat(180) + "kale,249.00,2,10\n"
   ladder = """
     A,kale,2027-01-07,1.49,30,90,
     A,kale,2027-01-08,1.49,30,60,
@@ -893,21 +867,17 @@ test "a row of history with a mistyped price is named and left out" with scenari
 
     """
 
-  with_lots_and_history("A,kale,120,0.90,0.25,2.49,2027-01-10\n", sales, () => {
-    expect run_command(arguments)
-      == CommandResult { stdout: report.header + ladder, stderr: left_out("kale", 249.00) }
-  })
+  expect run_on("A,kale,120,0.90,0.25,2.49,2027-01-10\n", sales)
+    == CommandResult { stdout: report.header + ladder, stderr: left_out("kale", 249.00) }
 }
 
 test "exactly 10 times the lower of two middle prices is left out, and a cent less isn't"
     with scenarios {
-  sales = history_header + "kale,19.90,3,10\nkale,1.99,3,10\nyuzu,1.99,3,10\nyuzu,19.89,3,10\n"
+  sales = "kale,19.90,3,10\nkale,1.99,3,10\nyuzu,1.99,3,10\nyuzu,19.89,3,10\n"
   rows = "A,kale,20,0.90,0.25,1.99,2027-01-07\nB,yuzu,4,5.00,1.00,19.49,2027-01-07\n"
   ladders = "A,kale,2027-01-07,1.49,15,5,5.60\nB,yuzu,2027-01-07,19.49,4,0,57.96\n"
-  with_lots_and_history(rows, sales, () => {
-    expect run_command(arguments)
-      == CommandResult { stdout: report.header + ladders, stderr: left_out("kale", 19.90) }
-  })
+  expect run_on(rows, sales)
+    == CommandResult { stdout: report.header + ladders, stderr: left_out("kale", 19.90) }
 }
 
 type Produce = kale | figs
@@ -922,11 +892,8 @@ const typed_prices: List<prices.Money> = [0.19, 1.49, 1.99, 14.90, 19.89, 19.90,
 
 fn Row.cents(self) -> Int { typed_prices[@price].units }
 
-fn history_text(rows: [Row]) -> Text {
-  history_header
-    + rows
-      .map(row => "{row.item.name},{typed_prices[row.price]},{row.days_left},{row.sold}\n")
-      .join("")
+fn as_sales(rows: [Row]) -> Text {
+  rows.map(row => "{row.item.name},{typed_prices[row.price]},{row.days_left},{row.sold}\n").join("")
 }
 
 // The lower median is at most a tenth of this price just when half or more of the prices are.
@@ -946,13 +913,11 @@ test "each wild price in any history is named, and the model is given just the o
   rows: List<Row>,
 ) with scenarios {
   kept = rows.filter(row => not row.is_wild(rows))
-  with_lots_and_history("", history_text(rows), () => {
-    expect run_command(arguments)
-      == CommandResult { stdout: report.header, stderr: wild_warnings(rows) }
-  })
+  expect run_on("", as_sales(rows))
+    == CommandResult { stdout: report.header, stderr: wild_warnings(rows) }
 
   expect demand.Demand.load.calls.map(call => call.args.history)
-    == [demand.parse_history(history_text(kept))]
+    == [demand.parse_history(history_header + as_sales(kept))]
 }
 
 test "the lots of an item that never sold are reported, and other items carry on" with scenarios {
@@ -963,13 +928,11 @@ test "the lots of an item that never sold are reported, and other items carry on
 
     """
 
-  with_lots_and_history(rows, history_header + "figs,3.49,2,0\nkale,1.99,3,10\n", () => {
-    expect run_command(arguments) == CommandResult {
-      exit_code: 1,
-      stdout: report.header + "B,kale,2027-01-07,1.99,10,10,\nB,kale,2027-01-08,1.99,10,0,21.80\n",
-      stderr: reported(["A", "C"], "its item has never sold"),
-    }
-  })
+  expect run_on(rows, "figs,3.49,2,0\n" + kale_sales) == CommandResult {
+    exit_code: 1,
+    stdout: report.header + "B,kale,2027-01-07,1.99,10,10,\nB,kale,2027-01-08,1.99,10,0,21.80\n",
+    stderr: reported(["A", "C"], "its item has never sold"),
+  }
 }
 
 test "never having sold is the last reason, and a sale that's left out doesn't count"
@@ -989,10 +952,8 @@ test "never having sold is the last reason, and a sale that's left out doesn't c
     + reported(["C"], "no permitted price lies between its salvage value and its current price")
     + reported(["D"], "it can't be priced as low as a fresher lot of its item")
     + reported(["E"], "its item has never sold")
-  with_lots_and_history(rows, history_header + "figs,3.49,2,0\nfigs,349,2,7\n", () => {
-    expect run_command("{arguments} --shared-shelf")
-      == CommandResult { exit_code: 1, stdout: report.header, stderr }
-  })
+  expect run_on(rows, "figs,3.49,2,0\nfigs,349,2,7\n", "--shared-shelf")
+    == CommandResult { exit_code: 1, stdout: report.header, stderr }
 }
 
 type FewSold = Int where 0 <= it <= 1
@@ -1007,55 +968,47 @@ test "with any options, lots are planned just when their item's kept rows show a
   options = (if is_shared { " --shared-shelf" } else { "" })
     + (if is_promised { " --last-day-off 30" } else { "" })
   figs = "A,figs,20,0.00,0.10,3.49,2027-01-09\nB,figs,5,0.00,0.10,3.49,2027-01-08\n"
-  with_lots_and_history(figs, history_text(rows), () => {
-    ran = run_command("{arguments}{options}")
-    if kept.any(row => row.sold > 0) {
-      expect ran.exit_code == 0 and ran.stderr == wild_warnings(rows)
-      expect ran.stdout.contains("\nA,figs,") and ran.stdout.contains("\nB,figs,")
+  ran = run_on(figs, as_sales(rows), options)
+  if kept.any(row => row.sold > 0) {
+    expect ran.exit_code == 0 and ran.stderr == wild_warnings(rows)
+    expect ran.stdout.contains("\nA,figs,") and ran.stdout.contains("\nB,figs,")
+  } else {
+    reason = if rows.is_empty() {
+      "its item has no sales history"
     } else {
-      reason = if rows.is_empty() {
-        "its item has no sales history"
-      } else {
-        "its item has never sold"
-      }
-
-      stderr = wild_warnings(rows) + reported(["A", "B"], reason)
-      expect ran == CommandResult { exit_code: 1, stdout: report.header, stderr }
+      "its item has never sold"
     }
-  })
+
+    stderr = wild_warnings(rows) + reported(["A", "B"], reason)
+    expect ran == CommandResult { exit_code: 1, stdout: report.header, stderr }
+  }
 }
 
 test "unused columns may have the same name" with scenarios {
-  files: [(Str, [u8])] = [
-    (
-      "lots",
-      "lot,item,quantity,cost,salvage,price,sell_by,note,note\nA,kale,20,0.90,0.25,1.99,2027-01-08,a,b\n",
-    ),
-    ("history", "note,item,price,note,days_left,sold\na,kale,1.99,b,3,10\n"),
-  ]
+  lots_file = """
+    lot,item,quantity,cost,salvage,price,sell_by,note,note
+    A,kale,20,0.90,0.25,1.99,2027-01-08,a,b
 
+    """
+
+  history_file = "note,item,price,note,days_left,sold\na,kale,1.99,b,3,10\n"
   ladder = "A,kale,2027-01-07,1.99,10,10,\nA,kale,2027-01-08,1.99,10,0,21.80\n"
-  scenarios.run(main, autostart: false, files: files, () => {
-    expect run_command(arguments) == CommandResult { stdout: report.header + ladder }
-  })
+  expect run_on_files(lots_file, history_file) == CommandResult { stdout: report.header + ladder }
 }
 
 test "a needed column that appears twice stops the run, and its file is named" with scenarios {
-  (file, text) = each(
-    (
-      "lots",
-      "lot,item,quantity,cost,salvage,price,sell_by,price\nA,kale,20,0.90,0.25,1.99,2027-01-08,1.49\n",
-    ),
-    ("history", "item,price,days_left,sold,sold\nkale,1.99,3,10,10\n"),
-  )
+  lots_file = """
+    lot,item,quantity,cost,salvage,price,sell_by,price
+    A,kale,20,0.90,0.25,1.99,2027-01-08,1.49
 
-  with_lots(kale, () => {
-    write_file(file, text)
-    expect run_command(arguments) == CommandResult {
-      exit_code: 2,
-      stderr: "markdown: {file}: \"two columns have the same name, on line 1\"\n",
-    }
-  })
+    """
+
+  history_file = "item,price,days_left,sold,sold\nkale,1.99,3,10,10\n"
+  problem = `"two columns have the same name, on line 1"`
+  expect run_on_files(lots_file, history_header + kale_sales)
+    == CommandResult { exit_code: 2, stderr: "markdown: lots: {problem}\n" }
+  expect run_on_files(lots_header + kale, history_file)
+    == CommandResult { exit_code: 2, stderr: "markdown: history: {problem}\n" }
 }
 
 type Unused { at: Position, cells: [OddCell; 4] }
@@ -1081,6 +1034,6 @@ test "no unused columns change what's read from either file" (columns: List<Unus
   department = lots_header + kale + ",,,,,,\n" + lettuce
   expect lots.parse(with_columns(department, columns)) == lots.parse(department)
 
-  sales = history + ",,,\nfigs,3.49,2,0\n"
+  sales = history_header + kale_sales + ",,,\nfigs,3.49,2,0\n"
   expect demand.parse_history(with_columns(sales, columns)) == demand.parse_history(sales)
 }
