@@ -24,6 +24,11 @@ test "a ladder starts on the store's date, and not UTC's" with scenarios {
   )
 }
 
+test "the last list of endings counts, and 9 means 09" with scenarios {
+  expect run_on("A,kale,5,0.50,0.10,1.99,2027-01-08\n", kale_sales, "--endings 9", endings: "99,49")
+    == CommandResult { stdout: report.header + "A,kale,2027-01-07,1.09,5,0,2.95\n" }
+}
+
 test "a discount that isn't a whole number from 1 to 99 stops the run" with scenarios {
   (percent, problem) = each(
     ("100", "must be 1 to 99"),
@@ -50,6 +55,19 @@ test "bad input stops the run before anything is printed" with scenarios {
       exit_code: 2,
       stderr: "markdown: --endings must be cents from 0 to 99, with commas between them (see --help)\n",
     }
+}
+
+test "a lot that's listed twice stops the run, even if its rows differ and are apart"
+    with scenarios {
+  rows = """
+    A,kale,5,0.50,0.10,1.99,2027-01-08
+    B,kale,5,0.50,0.10,1.99,2027-01-08
+    A,kale,7,0.50,0.10,1.99,2027-01-09
+
+    """
+
+  expect run_on(rows, kale_sales)
+    == CommandResult { exit_code: 2, stderr: "markdown: lots: lot A is listed twice\n" }
 }
 
 test "a model that can't be loaded stops the run before anything is printed" with scenarios {

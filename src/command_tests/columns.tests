@@ -23,6 +23,23 @@ fn with_columns(lines: Str, columns: [Unused]) -> Text {
   rows.map(row => row.join(",") + "\n").join("")
 }
 
+test "a spreadsheet's file is read, with its own order of columns and a note beside a blank row"
+    with scenarios {
+  lots_file = "note,sell_by,price,salvage,cost,quantity,item,lot\r\n"
+    + ",2027-01-08,1.99,0.10,0.50,12, kale ,=A1\r\n"
+    + "back room,,,,,,,\r\n"
+    + ",2027-01-08,1.99,0.10,0.50,3,kale,B\r\n"
+  ladders = """
+    "'=A1","kale","2027-01-07","1.99","10","2",""
+    "'=A1","kale","2027-01-08","1.99","2","0","17.88"
+    B,kale,2027-01-07,1.99,3,0,4.47
+
+    """
+
+  expect run_on_files(lots_file, history_header + kale_sales)
+    == CommandResult { stdout: report.header + ladders }
+}
+
 test "unused columns may have the same name" with scenarios {
   lots_file = """
     lot,item,quantity,cost,salvage,price,sell_by,note,note

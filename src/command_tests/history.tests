@@ -62,6 +62,15 @@ test "exactly 10 times the lower of two middle prices is left out, and a cent le
     == CommandResult { stdout: report.header + ladders, stderr: left_out("kale", 19.90) }
 }
 
+test "if half of an item's prices are far too low, the good rows are the ones left out"
+    with scenarios {
+  expect run_on("A,kale,5,0.05,0.10,2.49,2027-01-07\n", "kale,2.49,3,10\nkale,0.24,3,10\n")
+    == CommandResult {
+      stdout: report.header + "A,kale,2027-01-07,0.29,5,0,1.20\n",
+      stderr: left_out("kale", 2.49),
+    }
+}
+
 test "each wild price in any history is named, and the model is given just the other rows" (
   rows: List<Row>,
 ) with scenarios {

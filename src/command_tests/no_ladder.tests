@@ -28,6 +28,25 @@ test "a lot that can't be planned is reported, and the rest still are" with scen
     == CommandResult { exit_code: 1, stdout: report.header + kale_rows, stderr }
 }
 
+test "a lot needs a permitted price, if only its salvage value, and a history under its exact name"
+    with scenarios {
+  rows = """
+    A,kale,5,1.00,1.10,1.20,2027-01-09
+    B,Kale,5,1.00,0.50,1.99,2027-01-09
+    C,kale,12,1.00,1.49,1.60,2027-01-08
+
+    """
+
+  expect run_on(rows, kale_sales) == CommandResult {
+    exit_code: 1,
+    stdout: report.header + "C,kale,2027-01-07,1.49,12,0,5.88\n",
+    stderr: reported(
+      ["A"],
+      "no permitted price lies between its salvage value and its current price",
+    ) + reported(["B"], "its item has no sales history"),
+  }
+}
+
 test "a date that's typed as a price is reported without troubling the model" with scenarios {
   expect run_on("A,kale,5,1.00,0.50,20270109,2027-01-09\n" + kale, kale_sales) == CommandResult {
     exit_code: 1,

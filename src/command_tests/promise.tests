@@ -200,6 +200,25 @@ test "a lot that can't go low enough sells out early if it can, though that retu
     == CommandResult { stdout: report.header + ladders }
 }
 
+test "of two lots that can't go low enough, only the one that lasts to its date is named"
+    with scenarios {
+  rows = """
+    A,kale,40,0.50,1.40,1.99,2027-01-08
+    B,kale,14,0.50,1.40,1.99,2027-01-08
+
+    """
+
+  ladders = """
+    A,kale,2027-01-07,1.99,10,30,
+    A,kale,2027-01-08,1.49,15,15,43.25
+    B,kale,2027-01-07,1.49,14,0,13.86
+
+    """
+
+  expect run_on(rows, kale_sales, "--last-day-off 30")
+    == CommandResult { stdout: report.header + ladders, stderr: not_30_off("A") }
+}
+
 test "a lot isn't made cheaper than one ahead to keep the promise, and both are named"
     with scenarios {
   rows = """
@@ -220,6 +239,14 @@ test "a lot isn't made cheaper than one ahead to keep the promise, and both are 
     == CommandResult { stdout: report.header + ladders, stderr: not_30_off("A") + not_30_off("B") }
 }
 
+test "the last lot on a shelf is held above the promise too, though it sells nothing"
+    with scenarios {
+  rows = "A,kale,30,0.50,1.40,1.99,2027-01-07\nB,kale,6,0.05,0.10,1.99,2027-01-07\n"
+  ladders = "A,kale,2027-01-07,1.49,15,15,28.35\nB,kale,2027-01-07,1.49,0,6,0.30\n"
+  expect run_on(rows, kale_sales, "--shared-shelf --last-day-off 30")
+    == CommandResult { stdout: report.header + ladders, stderr: not_30_off("A") + not_30_off("B") }
+}
+
 test "a lot that can't go low enough holds up no other once it has sold out" with scenarios {
   rows = """
     A,kale,10,0.50,1.40,1.99,2027-01-08
@@ -231,6 +258,26 @@ test "a lot that can't go low enough holds up no other once it has sold out" wit
     A,kale,2027-01-07,1.99,10,0,14.90
     B,kale,2027-01-07,1.99,0,6,
     B,kale,2027-01-08,1.29,6,0,7.14
+
+    """
+
+  expect run_on(rows, kale_sales, "--shared-shelf --last-day-off 30")
+    == CommandResult { stdout: report.header + ladders }
+}
+
+test "a lot ahead is cut, with no warning, so that one which can't go low enough sells out early"
+    with scenarios {
+  rows = """
+    A,kale,30,0.20,0.10,1.99,2027-01-08
+    B,kale,2,0.50,1.40,1.99,2027-01-09
+
+    """
+
+  ladders = """
+    A,kale,2027-01-07,1.29,17,13,
+    A,kale,2027-01-08,1.29,13,0,32.70
+    B,kale,2027-01-07,1.99,0,2,
+    B,kale,2027-01-08,1.49,2,0,1.98
 
     """
 
