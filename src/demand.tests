@@ -70,7 +70,7 @@ test "an item that sold best in its dearest weeks isn't forecast to sell more at
 }
 
 type ShelfCents = Int where 100 <= it <= 2000
-type PercentOff = Int where 5 <= it <= 50
+type PercentCheaper = Int where 5 <= it <= 50
 type PercentBusier = Int where 20 <= it <= 300
 type Busy = Int where 2000 <= it <= 9000  // Rounding such forecasts makes little difference.
 type Weeks = Int where 2 <= it <= 8
@@ -80,7 +80,7 @@ fn is_near(actual: F64, wanted: F64) -> Bool { (actual / wanted - 1.0).abs() < 0
 // Only the cheap, quiet weeks had old stock, so the effect of age depends on that of price.
 test "any history of a dear, busy season gets the default effect of price, and fits the rest" (
   cents: ShelfCents,
-  off: PercentOff,
+  off: PercentCheaper,
   busier: PercentBusier,
   fresh_sold: Busy,
   old_sold: Busy,
@@ -246,10 +246,10 @@ test "beyond any history's prices, a cut never sells less, nor more than the lim
 
 test "price has its fitted effect within the history, and the weaker of that and the limit beyond" (
   dear: ShelfCents,
-  off: PercentOff,
+  off: PercentCheaper,
   busier: PercentBusier,
   quiet: Busy,
-  further: PercentOff,
+  further: PercentCheaper,
 ) {
   cheap = dear * (100 - off) / 100
   busy = quiet * (100 + busier) / 100

@@ -1,23 +1,7 @@
 import random
 import ./plan { Plan }
 import ./queue { Queue, Unplannable }
-
-const usual: List<Ending> = [99, 49, 29]
-
-fn january(day: Int) -> time.Date { time.Date.of(2027, 1, day) else panic("that's a date") }
-
-// Its candidates are 1.99, 1.49, 1.29 and 0.99.
-fn kale(quantity: Size, days: Int) -> Lot {
-  Lot {
-    id: "K1",
-    item: "kale",
-    quantity,
-    cost: 1.00,
-    salvage: 0.50,
-    price: 2.00,
-    sell_by: january(days),
-  }
-}
+import ./samples { january, kale_lot, usual_endings }
 
 // Plans a lot that has the shelf to itself.
 fn Ladder.plan<E>(
@@ -35,7 +19,7 @@ fn Ladder.plan<E>(
 fn plan_steady(lot: Lot, demand: [Size]) -> Ladder {
   Ladder.plan(
     lot,
-    usual,
+    usual_endings,
     january(1),
     (_, _, remaining) => demand.map(units => min(units, remaining)),
   )
@@ -44,44 +28,45 @@ fn plan_steady(lot: Lot, demand: [Size]) -> Ladder {
 fn Ladder.prices(self) -> List<Money> { @steps.map(step => step.price) }
 
 test "a lot that will sell anyway isn't marked down, and its ladder ends when it's gone" {
-  expect plan_steady(kale(7, days: 5), [4, 8, 9, 20]).steps == [
+  expect plan_steady(kale_lot(quantity: 7, sell_by: january(5)), [4, 8, 9, 20]).steps == [
     Step { date: january(1), price: 1.99, sold: 4, left: 3 },
     Step { date: january(2), price: 1.99, sold: 3, left: 0 },
   ]
 }
 
 test "the price falls only as far and as soon as the best return takes" {
-  ladder = plan_steady(kale(16, days: 3), [4, 8, 9, 20])
+  ladder = plan_steady(kale_lot(quantity: 16, sell_by: january(3)), [4, 8, 9, 20])
   expect ladder.prices() == [1.99, 1.99, 1.49]
   expect ladder.expected_return() == 11.84
 }
 
 test "the return comes before selling out" {
-  expect plan_steady(kale(10, days: 1), [9, 9, 9, 10]).prices() == [1.99]
+  expect plan_steady(kale_lot(quantity: 10, sell_by: january(1)), [9, 9, 9, 10]).prices() == [1.99]
 }
 
 test "selling out settles a tie, even at the salvage value" {
-  lot = Lot { ..kale(5, days: 2), salvage: 0.99 }
+  lot = kale_lot(quantity: 5, salvage: 0.99, sell_by: january(2))
   expect plan_steady(lot, [0, 0, 0, 5]).prices() == [1.99, 0.99]
   expect plan_steady(lot, [0, 0, 0, 2]).prices() == [1.99, 1.99]
 }
 
 test "a lot that can't be cleared gets the best return, counting salvage" {
-  ladder = plan_steady(kale(100, days: 2), [4, 8, 9, 12])
+  ladder = plan_steady(kale_lot(quantity: 100, sell_by: january(2)), [4, 8, 9, 12])
   expect ladder.prices() == [1.49, 1.49]
   expect ladder.expected_return() == -34.16
 }
 
 test "a lot that nobody wants keeps its price" {
-  expect plan_steady(kale(5, days: 3), [0, 0, 0, 0]).prices() == [1.99, 1.99, 1.99]
+  expect plan_steady(kale_lot(quantity: 5, sell_by: january(3)), [0, 0, 0, 0]).prices()
+    == [1.99, 1.99, 1.99]
 }
 
 test "a sell-by date a year away isn't searched once the lot has to be gone" {
   sell_by = time.Date.of(2028, 1, 1) else panic("that's a date")
   var asked = List<Size>()
   ladder = Ladder.plan(
-    Lot { ..kale(7, days: 1), sell_by },
-    usual,
+    kale_lot(quantity: 7, sell_by: sell_by),
+    usual_endings,
     january(1),
     (_, days_left, remaining) => {
       asked.push(days_left)
@@ -95,31 +80,36 @@ test "a sell-by date a year away isn't searched once the lot has to be gone" {
 
 test "the most valuable lot that's accepted is planned without overflow" {
   quantity = Int.max_value() / 200
-  lot = Lot { ..kale(quantity, days: 2), cost: 0.00, salvage: 1.99 }
+  lot = Lot { ..kale_lot(quantity: quantity, sell_by: january(2)), cost: 0.00, salvage: 1.99 }
   expect lot.is_countable() and not Lot { ..lot, quantity: quantity + 1 }.is_countable()
   expect plan_steady(lot, [quantity / 3]).expected_return().units == 199 * quantity
 }
 
 test "the model is told the days left, and the most units that could remain" {
   var asked = List<(Size, Size)>()
-  _ = Ladder.plan(kale(30, days: 3), usual, january(1), (_, days_left, remaining) => {
-    asked.push((days_left, remaining))
-    [4, 8, 9, 20]
-  })
+  _ = Ladder.plan(
+    kale_lot(quantity: 30, sell_by: january(3)),
+    usual_endings,
+    january(1),
+    (_, days_left, remaining) => {
+      asked.push((days_left, remaining))
+      [4, 8, 9, 20]
+    },
+  )
 
   expect asked == [(2, 30), (1, 26), (0, 22)]
 }
 
 test "some lots can't have a ladder" {
-  lot = kale(5, days: 1)
+  lot = kale_lot(quantity: 5, sell_by: january(1))
   expect plan_steady(Lot { ..lot, quantity: 0 }, []) fails Unplannable.no_units
-  expect Ladder.plan(lot, usual, january(2), (_, _, _) => []) fails Unplannable.expired
+  expect Ladder.plan(lot, usual_endings, january(2), (_, _, _) => []) fails Unplannable.expired
   expect plan_steady(Lot { ..lot, price: 1.20, salvage: 1.10 }, []) fails Unplannable.no_price
   expect plan_steady(Lot { ..lot, price: 0.49 }, []) fails Unplannable.no_price
 }
 
 test "a price may be up to 9,999.99 above salvage" {
-  lot = Lot { ..kale(5, days: 1), salvage: 0.99, price: 10_000.98 }
+  lot = kale_lot(quantity: 5, salvage: 0.99, price: 10_000.98, sell_by: january(1))
   expect plan_steady(lot, List.filled(30_000, Size(5))).prices() == [10_000.49]
   expect plan_steady(Lot { ..lot, price: 10_000.99 }, []) fails Unplannable.price_too_high
 }
@@ -185,9 +175,9 @@ test "the ladder is the best of all ladders" (
   salvage: SalvageCents,
   demand: Week,
 ) {
-  lot = Lot { ..kale(quantity, days: demand.size), salvage: Money.units(salvage) }
+  lot = kale_lot(quantity: quantity, salvage: Money.units(salvage), sell_by: january(demand.size))
   permitted = [199, 149, 129, 99, 49, 29].filter(cents => cents >= salvage)
-  expect_best(lot, usual, permitted, demand.map(day => copy day[..]))
+  expect_best(lot, usual_endings, permitted, demand.map(day => copy day[..]))
 }
 
 type FewEndings = List<Ending> where 1 <= it.size <= 5
@@ -203,7 +193,12 @@ fn check_store(
   days: Int,
   seed: u64,
 ) -> Int {
-  lot = Lot { ..kale(quantity, days), salvage: Money.units(salvage), price: Money.units(price) }
+  lot = kale_lot(
+    quantity: quantity,
+    salvage: Money.units(salvage),
+    price: Money.units(price),
+    sell_by: january(days),
+  )
   var permitted = List<Int>(), rng = random.new(seed)
   for cents in reverse max(salvage, 1)..=price {
     if endings.any(ending => ending == cents % 100) { permitted.push(cents) }

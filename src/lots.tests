@@ -1,3 +1,5 @@
+import ./samples { january }
+
 const header = "lot,item,quantity,cost,salvage,price,sell_by\n"
 
 fn bad_column(row: Str) -> Text? {
@@ -10,7 +12,7 @@ test "columns are found by name, cells are trimmed and other columns are ignored
     "aisle,sell_by,price,salvage,cost,quantity,item,lot\n4,2027-01-09,2.49,0.3,1, 40, kale ,K1\n"
   ) else panic("there's one lot")
 
-  sell_by = time.Date.of(2027, 1, 9) else panic("that's a date")
+  sell_by = january(9)
   expect lot
     == Lot { id: "K1", item: "kale", quantity: 40, cost: 1.00, salvage: 0.30, price: 2.49, sell_by }
 }

@@ -1,7 +1,6 @@
 import random
 import ./lots { Lot }
-
-fn january(day: Int) -> time.Date { time.Date.of(2027, 1, day) else panic("that's a date") }
+import ./samples { january, kale_lot }
 
 // A slow model, from the ticket's words: each day, try every price for every lot that has a row,
 // whether or not it's waiting, and keep the best plan. Prices are in cents.
@@ -101,15 +100,16 @@ fn best_trial(lots: [Lot], demand: Demand, off: Int) -> Trial {
 // that equal a price, make many ties.
 fn expect_best(lot_count: Int, days: Int, seed: u64, off: prices.PercentOff = 0) {
   var rng = random.new(seed)
-  shelf = List.filled_by(lot_count, number => Lot {
-    id: "K{number}",
-    item: "kale",
-    quantity: Size(1 + rng.below(if rng.below(2) == 0 { 4 } else { 14 })),
-    cost: 0.80,
-    salvage: Money.units([0, 20, 49, 49, 99, 149][rng.below(6)]),
-    price: Money.units([210, 199, 199, 199, 160, 149, 99][rng.below(7)]),
-    sell_by: january(1 + rng.below(days)),
-  })
+  shelf = List.filled_by(
+    lot_count,
+    number => kale_lot(
+      "K{number}",
+      quantity: Size(1 + rng.below(if rng.below(2) == 0 { 4 } else { 14 })),
+      salvage: Money.units([0, 20, 49, 49, 99, 149][rng.below(6)]),
+      price: Money.units([210, 199, 199, 199, 160, 149, 99][rng.below(7)]),
+      sell_by: january(1 + rng.below(days)),
+    ),
+  )
 
   slope = rng.below(4)
   demand = List.filled_by(days, _ => List.filled_by(4, index => Size(rng.below(4) + slope * index)))
@@ -125,7 +125,7 @@ fn expect_best(lot_count: Int, days: Int, seed: u64, off: prices.PercentOff = 0)
 
   expect plan.ladders.count(ladder => not ladder.keeps_promise())
     == best.broken_promises(queue.lots, off)
-  expect plan.ladders.sum(ladder => ladder.expected_return().units + 80 * ladder.lot.quantity)
+  expect plan.ladders.sum(ladder => ladder.expected_return().units + 100 * ladder.lot.quantity)
     == best.income(queue.lots)
 }
 

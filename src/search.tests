@@ -1,15 +1,10 @@
-import time
-import ./lots { Lot }
 import ./queue { Queue }
+import ./samples { january, kale_lot }
 
 // The lots can be priced at 1.99, 1.49 or 0.99, and must all sell today.
 fn strategy_for(quantities: [Size], demand: [Size]) -> Strategy {
-  today = time.Date.of(2027, 1, 1) else panic("that's a date")
-  shelf = quantities.map(quantity => {
-    Lot { id: "K", item: "kale", quantity, cost: 0.80, salvage: 0.50, price: 1.99, sell_by: today }
-  })
-
-  Strategy.find(Lineup.gather(Queue.form(shelf, [99, 49], today).0, (_, _, remaining) => {
+  shelf = quantities.map(quantity => kale_lot(quantity: quantity, sell_by: january(1)))
+  Strategy.find(Lineup.gather(Queue.form(shelf, [99, 49], january(1)).0, (_, _, remaining) => {
     demand.map(units => min(units, remaining))
   }))
 }
