@@ -1,10 +1,15 @@
+// Plans for a lot that has the shelf to itself. plan.tests has those for longer queues.
 import random
+import time
+import ./ladder { Ladder, Step }
+import ./lots { Lot }
 import ./plan { Plan }
+import ./prices { Ending, Money }
 import ./queue { Queue, Unplannable }
 import ./samples { january, kale_lot, usual_endings }
 
-// Plans a lot that has the shelf to itself.
-fn Ladder.plan<E>(
+// Plans a queue of just this lot, or fails with the reason that it's refused.
+fn plan_alone<E>(
   lot: Lot,
   endings: [Ending],
   today: time.Date,
@@ -17,7 +22,7 @@ fn Ladder.plan<E>(
 
 // Plans from January 1, with the same demand every day.
 fn plan_steady(lot: Lot, demand: [Size]) -> Ladder {
-  Ladder.plan(
+  plan_alone(
     lot,
     usual_endings,
     january(1),
@@ -25,7 +30,7 @@ fn plan_steady(lot: Lot, demand: [Size]) -> Ladder {
   )
 }
 
-fn Ladder.prices(self) -> List<Money> { @steps.map(step => step.price) }
+fn prices_of(ladder: Ladder) -> List<Money> { ladder.steps.map(step => step.price) }
 
 test "a lot that will sell anyway isn't marked down, and its ladder ends when it's gone" {
   expect plan_steady(kale_lot(quantity: 7, sell_by: january(5)), [4, 8, 9, 20]).steps == [
@@ -36,35 +41,36 @@ test "a lot that will sell anyway isn't marked down, and its ladder ends when it
 
 test "the price falls only as far and as soon as the best return takes" {
   ladder = plan_steady(kale_lot(quantity: 16, sell_by: january(3)), [4, 8, 9, 20])
-  expect ladder.prices() == [1.99, 1.99, 1.49]
+  expect prices_of(ladder) == [1.99, 1.99, 1.49]
   expect ladder.expected_return() == 11.84
 }
 
 test "the return comes before selling out" {
-  expect plan_steady(kale_lot(quantity: 10, sell_by: january(1)), [9, 9, 9, 10]).prices() == [1.99]
+  expect prices_of(plan_steady(kale_lot(quantity: 10, sell_by: january(1)), [9, 9, 9, 10]))
+    == [1.99]
 }
 
 test "selling out settles a tie, even at the salvage value" {
   lot = kale_lot(quantity: 5, salvage: 0.99, sell_by: january(2))
-  expect plan_steady(lot, [0, 0, 0, 5]).prices() == [1.99, 0.99]
-  expect plan_steady(lot, [0, 0, 0, 2]).prices() == [1.99, 1.99]
+  expect prices_of(plan_steady(lot, [0, 0, 0, 5])) == [1.99, 0.99]
+  expect prices_of(plan_steady(lot, [0, 0, 0, 2])) == [1.99, 1.99]
 }
 
 test "a lot that can't be cleared gets the best return, counting salvage" {
   ladder = plan_steady(kale_lot(quantity: 100, sell_by: january(2)), [4, 8, 9, 12])
-  expect ladder.prices() == [1.49, 1.49]
+  expect prices_of(ladder) == [1.49, 1.49]
   expect ladder.expected_return() == -34.16
 }
 
 test "a lot that nobody wants keeps its price" {
-  expect plan_steady(kale_lot(quantity: 5, sell_by: january(3)), [0, 0, 0, 0]).prices()
+  expect prices_of(plan_steady(kale_lot(quantity: 5, sell_by: january(3)), [0, 0, 0, 0]))
     == [1.99, 1.99, 1.99]
 }
 
 test "a sell-by date a year away isn't searched once the lot has to be gone" {
   sell_by = time.Date.of(2028, 1, 1) else panic("that's a date")
   var asked = List<Size>()
-  ladder = Ladder.plan(
+  ladder = plan_alone(
     kale_lot(quantity: 7, sell_by: sell_by),
     usual_endings,
     january(1),
@@ -74,7 +80,7 @@ test "a sell-by date a year away isn't searched once the lot has to be gone" {
     },
   )
 
-  expect ladder.prices() == [1.99, 1.99]
+  expect prices_of(ladder) == [1.99, 1.99]
   expect asked == [365, 364]
 }
 
@@ -87,7 +93,7 @@ test "the most valuable lot that's accepted is planned without overflow" {
 
 test "the model is told the days left, and the most units that could remain" {
   var asked = List<(Size, Size)>()
-  _ = Ladder.plan(
+  _ = plan_alone(
     kale_lot(quantity: 30, sell_by: january(3)),
     usual_endings,
     january(1),
@@ -103,14 +109,14 @@ test "the model is told the days left, and the most units that could remain" {
 test "some lots can't have a ladder" {
   lot = kale_lot(quantity: 5, sell_by: january(1))
   expect plan_steady(Lot { ..lot, quantity: 0 }, []) fails Unplannable.no_units
-  expect Ladder.plan(lot, usual_endings, january(2), (_, _, _) => []) fails Unplannable.expired
+  expect plan_alone(lot, usual_endings, january(2), (_, _, _) => []) fails Unplannable.expired
   expect plan_steady(Lot { ..lot, price: 1.20, salvage: 1.10 }, []) fails Unplannable.no_price
   expect plan_steady(Lot { ..lot, price: 0.49 }, []) fails Unplannable.no_price
 }
 
 test "a price may be up to 9,999.99 above salvage" {
   lot = kale_lot(quantity: 5, salvage: 0.99, price: 10_000.98, sell_by: january(1))
-  expect plan_steady(lot, List.filled(30_000, Size(5))).prices() == [10_000.49]
+  expect prices_of(plan_steady(lot, List.filled(30_000, Size(5)))) == [10_000.49]
   expect plan_steady(Lot { ..lot, price: 10_000.99 }, []) fails Unplannable.price_too_high
 }
 
@@ -151,7 +157,7 @@ type Week = List<[Units; 6]> where 1 <= it.size <= 7
 
 // `demand` has the units that each of the `permitted` prices would sell, for each day.
 fn expect_best(lot: Lot, endings: [Ending], permitted: [Int], demand: [List<Units>]) {
-  ladder = Ladder.plan(lot, endings, january(1), (candidates, days_left, remaining) => {
+  ladder = plan_alone(lot, endings, january(1), (candidates, days_left, remaining) => {
     expect candidates.map(price => price.units) == permitted
     List.filled_by(
       candidates.size,
@@ -205,7 +211,7 @@ fn check_store(
   }
 
   if permitted.is_empty() {
-    expect Ladder.plan(lot, endings, january(1), (_, _, _) => []) fails Unplannable.no_price
+    expect plan_alone(lot, endings, january(1), (_, _, _) => []) fails Unplannable.no_price
     return 0
   }
 
