@@ -5,26 +5,22 @@ part ladder_lemmas
 
 import time
 import ./lots { Lot }
-import ./prices { Ending, Money, PercentOff, is_off_by, is_permitted }
+import ./prices { Ending, Money, is_off_by, is_permitted }
 import ./queue { is_allowed }
 import ./scores { Score }
+import ./terms { Terms }
 
 // `sold` is the day's forecast, and `left` is what then remains.
 pub data Step { date: time.Date, price: Money, sold: Size, left: Size }
 
-pub type Ladder {
-  pub readonly lot: Lot,
-  pub readonly endings: List<Ending>,
-  pub readonly last_day_off: PercentOff,
-  pub readonly steps: List<Step>,
-}
+pub type Ladder { pub readonly lot: Lot, pub readonly terms: Terms, pub readonly steps: List<Step> }
   // A price never goes up.
   claim every step in @steps { step.price <= @lot.price }
   claim never_rises(@steps)
 
   // Nothing is priced below salvage or given away, and every price has a permitted ending.
   claim every step in @steps { step.price >= @lot.salvage and step.price > 0 }
-  claim every step in @steps { is_permitted(step.price, @endings) }
+  claim every step in @steps { is_permitted(step.price, @terms.endings) }
 
   // A day never sells more than remains, and every unit is either sold or left.
   claim accounts_for(@lot.quantity, @steps)
@@ -63,24 +59,19 @@ pub spec fn score(salvage: Money, steps: [Step]) -> Score {
   Score { income: takings(steps) + salvage.units * left, sold_out: if left == 0 { 1 } else { 0 } }
 }
 
-pub fn Ladder.new(
-  lot: Lot,
-  endings: [Ending],
-  last_day_off: PercentOff,
-  take steps: List<Step>,
-) -> Ladder {
-  proved require lot.is_countable() and is_ladder(steps, lot, endings)
+pub fn Ladder.new(lot: Lot, terms: Terms, take steps: List<Step>) -> Ladder {
+  proved require lot.is_countable() and is_ladder(steps, lot, terms.endings)
 
-  Ladder { lot, endings, last_day_off, steps }
+  Ladder { lot, terms, steps }
 }
 
 // A lot that's gone before its sell-by date needs no markdown.
 pub fn Ladder.keeps_promise(self) -> Bool {
   claim result == every step in @steps {
-    if step.date == @lot.sell_by { is_off_by(@last_day_off, step.price, @lot.price) }
+    if step.date == @lot.sell_by { is_off_by(@terms.last_day_off, step.price, @lot.price) }
   }
 
-  promised = prices.promised_price(@lot.price, @last_day_off)
+  promised = prices.promised_price(@lot.price, @terms.last_day_off)
   @steps.all(step => step.date != @lot.sell_by or step.price <= promised)
 }
 

@@ -90,15 +90,15 @@ pub spec fn opens_after(ahead: Outlook, quantity: Size, stocks: [Set<Size>]) -> 
 pub spec fn Lineup.is_for(self, queue: Queue) -> Bool {
   @outlooks.size == queue.lots.size and every at, outlook in @outlooks {
     describes(outlook, queue.lots[at], queue)
-      and has_prices(outlook.candidates, queue.lots, at, queue.endings)
+      and has_prices(outlook.candidates, queue.lots, at, queue.terms.endings)
   }
 }
 
 pub spec fn describes(outlook: Outlook, lot: Lot, queue: Queue) -> Bool {
   outlook.quantity == lot.quantity
     and outlook.salvage == lot.salvage
-    and outlook.demand.size == time.days_between(queue.today, lot.sell_by) + 1
-    and is_promised(outlook.promised, lot, queue.last_day_off)
+    and outlook.demand.size == time.days_between(queue.terms.today, lot.sell_by) + 1
+    and is_promised(outlook.promised, lot, queue.terms.last_day_off)
 }
 
 pub spec fn is_promised(promised: Money, lot: Lot, percent: prices.PercentOff) -> Bool {
@@ -161,15 +161,15 @@ fn gather_lot<E>(
   }
 
   lot = queue.lots[at]
-  candidates = prices.candidates(ceiling, lot.salvage, queue.endings)
+  candidates = prices.candidates(ceiling, lot.salvage, queue.terms.endings)
   proof lot_fits(queue, at, ceiling, candidates)
   proof if lot_ahead is some(ahead) { starts_as_high(queue, at, ahead, candidates) }
-  day_count = Size(time.days_between(queue.today, lot.sell_by) + 1)
+  day_count = Size(time.days_between(queue.terms.today, lot.sell_by) + 1)
   stocks = openings(lot_ahead, lot.quantity, day_count)
   spec units = Size(queue.lots[..at + 1].sum(each => each.quantity))
   prove is_at_most(units, stocks)
-  promised = prices.promised_price(lot.price, queue.last_day_off)
-  prove is_promised(promised, lot, queue.last_day_off)
+  promised = prices.promised_price(lot.price, queue.terms.last_day_off)
+  prove is_promised(promised, lot, queue.terms.last_day_off)
   outlook = Outlook.gather(lot.quantity, lot.salvage, candidates, promised, stocks, forecast)
   proof if lot_ahead is some(ahead) { still_opens(ahead, lot.quantity, stocks, outlook.stocks) }
   prove is_at_most(units, outlook.stocks)

@@ -1,6 +1,9 @@
 import ./samples { january, kale_lot }
+import ./terms { Terms }
 
-fn queue_of(shelf: [Lot]) -> Queue { Queue.form(shelf, [99, 49], january(1)).0 }
+fn queue_of(shelf: [Lot]) -> Queue {
+  Queue.form(shelf, Terms { endings: [99, 49], today: january(1) }).0
+}
 
 // Returns what the model is asked, if 10 a day sell at 1.99 and 15 at 1.49.
 fn questions(shelf: [Lot]) -> List<Text> {

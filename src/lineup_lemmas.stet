@@ -2,7 +2,7 @@
 part of lineup
 
 spec fn is_outlook_of(queue: Queue, at: Int, outlook: Outlook) -> Bool {
-  has_prices(outlook.candidates, queue.lots, at, queue.endings)
+  has_prices(outlook.candidates, queue.lots, at, queue.terms.endings)
     and describes(outlook, queue.lots[at], queue)
     and is_at_most(queue.lots[..at + 1].sum(lot => lot.quantity), outlook.stocks)
 }
@@ -62,7 +62,7 @@ proof fn lot_fits(queue: Queue, at: Int, ceiling: Money, candidates: [Money]) {
 
   require every price: Money {
     candidates.has(price)
-      == (lot.salvage <= price <= ceiling and prices.is_permitted(price, queue.endings))
+      == (lot.salvage <= price <= ceiling and prices.is_permitted(price, queue.terms.endings))
   }
 
   require is_falling(candidates), every price in candidates { lot.salvage <= price <= ceiling }
@@ -70,16 +70,17 @@ proof fn lot_fits(queue: Queue, at: Int, ceiling: Money, candidates: [Money]) {
   spec units = queue.lots[..at + 1].sum(each => each.quantity)
   claim units == queue.lots[..at].sum(each => each.quantity) + lot.quantity
   claim lot.quantity <= units <= Size.largest()
-  claim is_plannable(lot, queue.endings, queue.today) and ceiling <= lot.price
-  claim has_prices(candidates, queue.lots, at, queue.endings)
+  claim is_plannable(lot, queue.terms) and ceiling <= lot.price
+  claim has_prices(candidates, queue.lots, at, queue.terms.endings)
   claim outlook.fits(lot.quantity, lot.salvage, candidates)
 
   prove lot.price.units * lot.quantity <= Int.max_value()
-  prove has_price_up_to(ceiling, lot, queue.endings)
+  prove has_price_up_to(ceiling, lot, queue.terms.endings)
 }
 
 proof fn starts_as_high(queue: Queue, at: Int, ahead: Outlook, candidates: [Money]) {
-  require is_outlook_of(queue, at - 1, ahead), has_prices(candidates, queue.lots, at, queue.endings)
+  require is_outlook_of(queue, at - 1, ahead),
+    has_prices(candidates, queue.lots, at, queue.terms.endings)
   require candidates.size > 0, is_falling(candidates)
   claim ahead.candidates[0] <= candidates[0]
   claim queue.lots[at - 1].sell_by <= queue.lots[at].sell_by
@@ -94,7 +95,7 @@ proof fn promises_as_high(queue: Queue, at: Int, ahead: Outlook, behind: Outlook
 
   if ahead.demand.size == behind.demand.size {
     prove queue.lots[at - 1].sell_by == queue.lots[at].sell_by
-    prove is_off_by(queue.last_day_off, ahead.promised, queue.lots[at - 1].price)
+    prove is_off_by(queue.terms.last_day_off, ahead.promised, queue.lots[at - 1].price)
   }
 }
 

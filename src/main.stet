@@ -15,9 +15,10 @@ import ./lots { Lot }
 import ./mistyped
 import ./outlook
 import ./plan { Plan }
-import ./prices { Ending, Endings, PercentOff }
+import ./prices { Endings }
 import ./queue { Queue }
 import ./report
+import ./terms { Terms }
 
 // Steps down produce prices as their sell-by dates approach.
 data Options {
@@ -131,33 +132,25 @@ fn plan_queue(item: Str, queue: Queue, max_bytes: Int) -> Plan {
 }
 
 // Returns an answer for each of the lots that share a shelf.
-fn plan_shelf(
-  item: Str,
-  shelf: [Lot],
-  endings: [Ending],
-  today: time.Date,
-  off: PercentOff,
-) -> Map<Lot, Answer> {
+fn plan_shelf(item: Str, shelf: [Lot], terms: Terms) -> Map<Lot, Answer> {
   proved require every lot in shelf { lot.item == item and lot.is_countable() }
   claim every lot in shelf { result.has(lot) }
   claim every lot, answer in result {
-    if answer is :planned(ladder) { is_ladder_for(lot, ladder, endings, today, off) }
+    if answer is :planned(ladder) { is_ladder_for(lot, ladder, terms) }
   }
 
   // A lot's ladder is from its queue's plan. It's only skipped if it's refused or that fails.
-  claim before plan_queue(_, queue, _) {
-    Queue.form(shelf, endings, today, off) returned (queue, _)
-  }
+  claim before plan_queue(_, queue, _) { Queue.form(shelf, terms) returned (queue, _) }
 
   claim every lot, answer in result {
     if answer is :planned(ladder) {
       any plan_queue(_, _, _) returned plan { plan.ladders.has(ladder) }
     } else {
-      Queue.form(shelf, endings, today, off).1.has(lot) or plan_queue failed _
+      Queue.form(shelf, terms).1.has(lot) or plan_queue failed _
     }
   }
 
-  (queue, refused) = Queue.form(shelf, endings, today, off)
+  (queue, refused) = Queue.form(shelf, terms)
   var answers = Map<Lot, Answer>()
   for lot, reason in refused {
     invariant every done, _ in refused { _rest.has(done) or answers.has(done) }
@@ -186,19 +179,11 @@ fn plan_shelf(
   answers
 }
 
-// It's this lot's ladder, which keeps this store's endings, is planned for its promise and starts
-// today.
-spec fn is_ladder_for(
-  lot: Lot,
-  ladder: Ladder,
-  endings: [Ending],
-  today: time.Date,
-  off: PercentOff,
-) -> Bool {
+// It's this lot's ladder, which is planned under these terms and starts today.
+spec fn is_ladder_for(lot: Lot, ladder: Ladder, terms: Terms) -> Bool {
   ladder.lot == lot
-    and ladder.endings == endings
-    and ladder.last_day_off == off
-    and time.days_between(today, ladder.steps[0].date) == 0
+    and ladder.terms == terms
+    and time.days_between(terms.today, ladder.steps[0].date) == 0
 }
 
 fn print_ladder(ladder: Ladder) {
@@ -219,7 +204,7 @@ fn warn_of_broken_promise(ladder: Ladder) {
   claim Log.line called
 
   Log.line(
-    "markdown: lot {ladder.lot.id} can't be {ladder.last_day_off}% off on its sell-by date, so it's as low as the store's rules allow"
+    "markdown: lot {ladder.lot.id} can't be {ladder.terms.last_day_off}% off on its sell-by date, so it's as low as the store's rules allow"
   )
 }
 
@@ -235,39 +220,26 @@ spec fn was_answered(lot: Lot) -> Bool {
     or (any report_skipped(skipped, _) returned _ { skipped == lot })
 }
 
-spec fn was_given(
-  lot: Lot,
-  answer: Answer,
-  endings: [Ending],
-  today: time.Date,
-  off: PercentOff,
-) -> Bool {
-  (if answer is :planned(ladder) { is_ladder_for(lot, ladder, endings, today, off) })
-    and any plan_shelf(_, _, store_endings, day, percent) returned answers {
-      store_endings == endings and day == today and percent == off and answers.get(lot) == answer
+spec fn was_given(lot: Lot, answer: Answer, terms: Terms) -> Bool {
+  (if answer is :planned(ladder) { is_ladder_for(lot, ladder, terms) })
+    and any plan_shelf(_, _, asked) returned answers {
+      asked == terms and answers.get(lot) == answer
     }
 }
 
 // A shelf is planned when its first lot comes up, and its other answers wait for their turns.
-fn take_answer(
-  lot: Lot,
-  shelf: [Lot],
-  endings: [Ending],
-  today: time.Date,
-  off: PercentOff,
-  edit waiting: Map<Lot, Answer>,
-) -> Answer {
+fn take_answer(lot: Lot, shelf: [Lot], terms: Terms, edit waiting: Map<Lot, Answer>) -> Answer {
   proved require shelf.has(lot)
     and every other in shelf { other.item == lot.item and other.is_countable() }
-  claim (old waiting).get(lot) == result or was_given(lot, result, endings, today, off)
+  claim (old waiting).get(lot) == result or was_given(lot, result, terms)
   claim every other, answer in waiting {
-    (old waiting).get(other) == answer or was_given(other, answer, endings, today, off)
+    (old waiting).get(other) == answer or was_given(other, answer, terms)
   }
 
   if not waiting.has(lot) {
-    for planned, answer in plan_shelf(lot.item, shelf, endings, today, off) {
+    for planned, answer in plan_shelf(lot.item, shelf, terms) {
       invariant every other, given in waiting {
-        (old waiting).get(other) == given or was_given(other, given, endings, today, off)
+        (old waiting).get(other) == given or was_given(other, given, terms)
       }
 
       waiting[planned] = answer
@@ -277,13 +249,7 @@ fn take_answer(
   waiting.swap_remove(lot) else panic("a shelf has an answer for each of its lots")
 }
 
-fn print_ladders(
-  department: [Lot],
-  endings: [Ending],
-  today: time.Date,
-  off: PercentOff,
-  is_shared: Bool,
-) -> u8 {
+fn print_ladders(department: [Lot], terms: Terms, is_shared: Bool) -> u8 {
   proved require every lot in department { lot.is_countable() }
 
   // No lot is passed over in silence or answered twice, and the exit code says if any was skipped.
@@ -299,21 +265,14 @@ fn print_ladders(
     result == if report_skipped called { some_lots_skipped } else { 0 }
   }
 
-  // What's printed keeps this store's endings, is planned for its promise and starts today.
-  claim before print_ladder(ladder) {
-    ladder.endings == endings
-      and ladder.last_day_off == off
-      and time.days_between(today, ladder.steps[0].date) == 0
-  }
-
   // A shelf has all of an item's lots if it's shared, and otherwise just one.
-  claim before plan_shelf(item, shelf, _, _, _) {
+  claim before plan_shelf(item, shelf, _) {
     if is_shared { shelf == department.filter(lot => lot.item == item) } else { shelf.size == 1 }
   }
 
   // Each lot gets the answer from its shelf, and only lost output ends the run early.
-  claim before print_ladder(ladder) { was_given(ladder.lot, :planned(ladder), endings, today, off) }
-  claim before report_skipped(lot, reason) { was_given(lot, :skipped(reason), endings, today, off) }
+  claim before print_ladder(ladder) { was_given(ladder.lot, :planned(ladder), terms) }
+  claim before report_skipped(lot, reason) { was_given(lot, :skipped(reason), terms) }
   claim if fails { print failed _ }
 
   print(report.header)
@@ -323,10 +282,10 @@ fn print_ladders(
   for at, lot in department {
     invariant every done in department[..at] { was_answered(done) }
     invariant exit_code == if report_skipped called { some_lots_skipped } else { 0 }
-    invariant every other, answer in waiting { was_given(other, answer, endings, today, off) }
+    invariant every other, answer in waiting { was_given(other, answer, terms) }
 
     shelf = if is_shared { by_item[lot.item][..] } else { department[at..at + 1] }
-    match take_answer(lot, shelf, endings, today, off, edit waiting) {
+    match take_answer(lot, shelf, terms, edit waiting) {
       :planned(ladder) => print_ladder(ladder)
       :skipped(reason) => exit_code = report_skipped(lot, reason)
     }
@@ -363,12 +322,16 @@ fn warn_of_mistyped_price(sale: Sale) {
 
 fn run(options: Options) -> u8 {
   // All the lots that were read are planned, with the options that were given.
-  claim before print_ladders(department, endings, today, off, is_shared) {
+  claim before print_ladders(department, terms, is_shared) {
     (any lots.parse(_) returned parsed { parsed == department })
-      and endings == options.endings.cents
-      and off == (options.last_day_off else 0)
+      and terms.endings == options.endings.cents
+      and terms.last_day_off == (options.last_day_off else 0)
       and is_shared == options.shared_shelf
-      and if options.today is some(given) { today == given } else { local_date returned today }
+      and if options.today is some(given) {
+        terms.today == given
+      } else {
+        local_date returned terms.today
+      }
   }
 
   claim if succeeds { print_ladders returned result }
@@ -379,17 +342,12 @@ fn run(options: Options) -> u8 {
   }
 
   today = options.today else local_date()
+  terms = Terms { endings: options.endings.cents, today, last_day_off: options.last_day_off else 0 }
   department = read_input(options.lots, text => lots.parse(text))
   history = read_input(options.history, text => demand.parse_history(text))
   with forecasts.Loaded = forecasts.Cache(leave_out_mistyped(history)) {
     forecasts.load() catch e { fail Fatal { exit_code: could_not_start, message: "{e}" } }
-    print_ladders(
-      department,
-      options.endings.cents,
-      today,
-      options.last_day_off else 0,
-      options.shared_shelf,
-    )
+    print_ladders(department, terms, options.shared_shelf)
   }
 }
 

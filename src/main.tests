@@ -6,6 +6,7 @@ import ./command_tests/runs {
   history_header, kale, kale_sales, lots_header, run_on, run_on_files, usual_arguments,
 }
 import ./samples { january, kale_lot }
+import ./terms { Terms }
 
 test "a ladder starts on the store's date, and not UTC's" with scenarios {
   // At any moment, one of these zones has a different date from UTC.
@@ -94,7 +95,11 @@ fn kale_history(days: Size) -> List<demand.Sale> {
 }
 
 fn plan_alone(lot: Lot, max_bytes: Int) -> Ladder {
-  plan_queue(lot.item, Queue.form([lot], [99, 49], january(7)).0, max_bytes).ladders[0]
+  plan_queue(
+    lot.item,
+    Queue.form([lot], Terms { endings: [99, 49], today: january(7) }).0,
+    max_bytes,
+  ).ladders[0]
 }
 
 test "a lot that outgrows its memory is given up, and the next one is planned" {
@@ -120,7 +125,7 @@ test "the memory limit is for a queue's lots together" {
     expect plan_alone(shelf[0], max_bytes: 1 << 20) succeeds
     expect plan_queue(
       "kale",
-      Queue.form(shelf, [99, 49], january(7)).0,
+      Queue.form(shelf, Terms { endings: [99, 49], today: january(7) }).0,
       max_bytes: 1 << 20,
     ) fails Stopped { reason: :memory, lot_count: 30 }
   }

@@ -20,14 +20,12 @@ pub type Plan {
 }
   claim @lineup.is_for(@queue) and @ladders.size == @queue.lots.size
   claim every at, ladder in @ladders {
-    ladder.lot == @queue.lots[at]
-      and ladder.endings == @queue.endings
-      and ladder.last_day_off == @queue.last_day_off
+    ladder.lot == @queue.lots[at] and ladder.terms == @queue.terms
   }
 
   // Each ladder starts today, and has each day once, in order.
   claim every ladder in @ladders {
-    every day, step in ladder.steps { time.days_between(@queue.today, step.date) == day }
+    every day, step in ladder.steps { time.days_between(@queue.terms.today, step.date) == day }
   }
 
   claim keeps_rules(steps_of(@ladders), @queue, @lineup)
@@ -73,7 +71,7 @@ pub type Plan {
   claim every at, ladder in @ladders {
     day = ladder.steps.size - 1
     ladder.keeps_promise() or every price: Money {
-      if is_allowed(price, ladder.lot, ladder.endings)
+      if is_allowed(price, ladder.lot, ladder.terms.endings)
           and costs_at_most(price, day, steps_of(@ladders)[..at]) {
         ladder.steps[day].price <= price
       }
@@ -101,7 +99,7 @@ spec fn steps_of(ladders: [Ladder]) -> [List<Step>] { ladders.map(ladder => ladd
 // There's a ladder for each lot, which keeps its own rules and those of the shelf.
 spec fn keeps_rules(ladders: [List<Step>], queue: Queue, lineup: Lineup) -> Bool {
   ladders.size == queue.lots.size == lineup.outlooks.size and every at, steps in ladders {
-    is_ladder(steps, queue.lots[at], queue.endings)
+    is_ladder(steps, queue.lots[at], queue.terms.endings)
       and shares_shelf(steps, ladders[..at], lineup.outlooks[at])
   }
 }
@@ -123,11 +121,11 @@ spec fn shares_shelf(steps: [Step], ahead: [List<Step>], outlook: Outlook) -> Bo
 spec fn keeps_promise(ladders: [List<Step>], queue: Queue) -> Bool {
   opaque
   ladders.size == queue.lots.size
-    and (queue.last_day_off == 0 or every at, steps in ladders {
+    and (queue.terms.last_day_off == 0 or every at, steps in ladders {
       lot = queue.lots[at]
       every day, step in steps {
-        if day == time.days_between(queue.today, lot.sell_by) {
-          is_off_by(queue.last_day_off, step.price, lot.price)
+        if day == time.days_between(queue.terms.today, lot.sell_by) {
+          is_off_by(queue.terms.last_day_off, step.price, lot.price)
         }
       }
     })
@@ -216,9 +214,7 @@ fn follow_queue(strategy: Strategy, queue: Queue) -> Plan {
     invariant ladders.size == at and handovers.size == at + 1
     invariant handovers[0] == Handover { day: 0 } and handovers[at] == handover
     invariant every i, ladder in ladders {
-      ladder.lot == queue.lots[i]
-        and ladder.endings == queue.endings
-        and ladder.last_day_off == queue.last_day_off
+      ladder.lot == queue.lots[i] and ladder.terms == queue.terms
     }
 
     invariant every i, ladder in ladders {
@@ -226,12 +222,12 @@ fn follow_queue(strategy: Strategy, queue: Queue) -> Plan {
     }
 
     invariant every ladder in ladders {
-      every day, step in ladder.steps { time.days_between(queue.today, step.date) == day }
+      every day, step in ladder.steps { time.days_between(queue.terms.today, step.date) == day }
     }
 
-    (steps, next) = follow(strategy, at, queue.today.through(lot.sell_by), handover)
+    (steps, next) = follow(strategy, at, queue.terms.today.through(lot.sell_by), handover)
     proof turn_is_ladder(steps, handover, queue, lineup, at)
-    ladders.push(Ladder(lot, queue.endings, queue.last_day_off, steps))
+    ladders.push(Ladder(lot, queue.terms, steps))
     handover = next
     spec handovers = handovers + [next]
   }
@@ -250,7 +246,7 @@ fn follow_queue(strategy: Strategy, queue: Queue) -> Plan {
   prove every at, ladder in ladders {
     day = ladder.steps.size - 1
     is_kept(ladder.steps, lineup.outlooks[at]) or every price: Money {
-      if is_allowed(price, ladder.lot, ladder.endings)
+      if is_allowed(price, ladder.lot, ladder.terms.endings)
           and costs_at_most(price, day, steps_of(ladders)[..at]) {
         ladder.steps[day].price <= price
       }

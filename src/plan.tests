@@ -1,6 +1,7 @@
 import random
 import ./lots { Lot }
 import ./samples { january, kale_lot }
+import ./terms { Terms }
 
 // A slow model, from the ticket's words: each day, try every price for every lot that has a row,
 // whether or not it's waiting, and keep the best plan. Prices are in cents.
@@ -113,7 +114,7 @@ fn expect_best(lot_count: Int, days: Int, seed: u64, off: prices.PercentOff = 0)
 
   slope = rng.below(4)
   demand = List.filled_by(days, _ => List.filled_by(4, index => Size(rng.below(4) + slope * index)))
-  (queue, _) = Queue.form(shelf, [99, 49], january(1), off)
+  (queue, _) = Queue.form(shelf, Terms { endings: [99, 49], today: january(1), last_day_off: off })
   plan = Plan.find(queue, (candidates, days_left, remaining) => {
     candidates.map(price => min(demand[days_left][(199 - price.units) / 50], remaining))
   })
@@ -153,5 +154,6 @@ test "so is each of a thousand small ones with a promise" {
 }
 
 test "a queue with no lots has no ladders" {
-  expect Plan.find(Queue.form([], [99], january(1)).0, (_, _, _) => []).ladders.is_empty()
+  (empty, _) = Queue.form([], Terms { endings: [99], today: january(1) })
+  expect Plan.find(empty, (_, _, _) => []).ladders.is_empty()
 }

@@ -123,7 +123,7 @@ proof fn uses_candidates(ladders: [List<Step>], queue: Queue, lineup: Lineup, at
 
   prove every day in 0..steps.size { steps[day].price <= steps[0].price }
 
-  prove has_prices(lineup.outlooks[at].candidates, queue.lots, at, queue.endings)
+  prove has_prices(lineup.outlooks[at].candidates, queue.lots, at, queue.terms.endings)
 }
 
 proof fn turn_from_rules(steps: [Step], ahead: [List<Step>], handover: Handover, outlook: Outlook) {
@@ -393,7 +393,7 @@ proof fn is_unbeaten(queue: Queue, lineup: Lineup) {
 proof fn turn_is_ladder(steps: [Step], handover: Handover, queue: Queue, lineup: Lineup, at: Int) {
   require lineup.is_for(queue), 0 <= at < lineup.outlooks.size
   require takes_turn(steps, handover, lineup.outlooks[at])
-  claim is_ladder(steps, queue.lots[at], queue.endings)
+  claim is_ladder(steps, queue.lots[at], queue.terms.endings)
 }
 
 spec fn are_best_turns(ladders: [List<Step>], handovers: [Handover], lineup: Lineup) -> Bool {
@@ -452,7 +452,7 @@ proof fn promise_is_kept(ladders: [List<Step>], queue: Queue, lineup: Lineup) {
     prove describes(outlook, queue.lots[at], queue)
     if steps.size >= outlook.demand.size {
       prove is_off_by(
-        queue.last_day_off,
+        queue.terms.last_day_off,
         steps[outlook.demand.size - 1].price,
         queue.lots[at].price,
       )
@@ -478,8 +478,8 @@ proof fn promise_is_first(ours: [List<Step>], queue: Queue, lineup: Lineup) {
 }
 
 proof fn dates_agree(ladder: Ladder, outlook: Outlook, queue: Queue) {
-  require describes(outlook, ladder.lot, queue), ladder.last_day_off == queue.last_day_off
-  require every day, step in ladder.steps { time.days_between(queue.today, step.date) == day }
+  require describes(outlook, ladder.lot, queue), ladder.terms == queue.terms
+  require every day, step in ladder.steps { time.days_between(queue.terms.today, step.date) == day }
   claim ladder.keeps_promise() == is_kept(ladder.steps, outlook)
 }
 
@@ -491,7 +491,7 @@ proof fn is_lowest(ladders: [List<Step>], queue: Queue, lineup: Lineup, at: Int)
 
   spec day = ladders[at].size - 1
   claim is_kept(ladders[at], lineup.outlooks[at]) or every price: Money {
-    if is_allowed(price, queue.lots[at], queue.endings)
+    if is_allowed(price, queue.lots[at], queue.terms.endings)
         and costs_at_most(price, day, ladders[..at]) {
       ladders[at][day].price <= price
     }

@@ -3,7 +3,8 @@ must only panic explicitly
 
 import time
 import ./lots { Lot }
-import ./prices { Ending, Money, PercentOff, is_permitted }
+import ./prices { Ending, Money, is_permitted }
+import ./terms { Terms }
 
 const max_days_away = 365
 
@@ -21,18 +22,13 @@ pub Unplannable is Shown {
 }
 
 // Lots that are planned together, with the one that sells first at the front.
-pub type Queue {
-  pub readonly lots: List<Lot>,
-  pub readonly endings: List<Ending>,
-  pub readonly today: time.Date,
-  pub readonly last_day_off: PercentOff,
-}
-  claim every lot in @lots { is_plannable(lot, @endings, @today) }
+pub type Queue { pub readonly lots: List<Lot>, pub readonly terms: Terms }
+  claim every lot in @lots { is_plannable(lot, @terms) }
   claim is_rotated(@lots)
 
   // Each lot can be priced as low as any that's behind it.
   claim every at, lot in @lots {
-    every behind in at..@lots.size { has_price_up_to(@lots[behind].price, lot, @endings) }
+    every behind in at..@lots.size { has_price_up_to(@lots[behind].price, lot, @terms.endings) }
   }
 
 // The earliest date is first, and for equal dates the lowest price.
@@ -64,15 +60,17 @@ spec fn has_units_in_date(lot: Lot, today: time.Date) -> Bool {
 // Whatever the endings, the model can be asked about every permitted price of such a lot.
 spec fn is_in_reach(lot: Lot) -> Bool { lot.price - lot.salvage < 10_000.00 }
 
-pub spec fn is_plannable(lot: Lot, endings: [Ending], today: time.Date) -> Bool {
-  has_units_in_date(lot, today) and is_in_reach(lot) and has_price_up_to(lot.price, lot, endings)
+pub spec fn is_plannable(lot: Lot, terms: Terms) -> Bool {
+  has_units_in_date(lot, terms.today)
+    and is_in_reach(lot)
+    and has_price_up_to(lot.price, lot, terms.endings)
 }
 
-spec fn is_undercut(lot: Lot, shelf: [Lot], endings: [Ending], today: time.Date) -> Bool {
+spec fn is_undercut(lot: Lot, shelf: [Lot], terms: Terms) -> Bool {
   any fresher in shelf {
-    is_plannable(fresher, endings, today)
+    is_plannable(fresher, terms)
       and fresher.sell_by > lot.sell_by
-      and not has_price_up_to(fresher.price, lot, endings)
+      and not has_price_up_to(fresher.price, lot, terms.endings)
   }
 }
 
@@ -94,25 +92,26 @@ pub fn Queue.is_countable(self) -> Bool {
 }
 
 // Returns why the lot couldn't be planned even on a shelf of its own.
-pub fn refusal(lot: Lot, endings: [Ending], today: time.Date) -> Unplannable? {
+pub fn refusal(lot: Lot, terms: Terms) -> Unplannable? {
   // A lot is refused just when the reason that's given is true.
-  claim (result is none) == is_plannable(lot, endings, today)
+  claim (result is none) == is_plannable(lot, terms)
   claim (result == :no_units) == (lot.quantity == 0)
-  claim (result == :expired) == (lot.quantity > 0 and lot.sell_by < today)
-  claim (result == :too_far_off) == (lot.quantity > 0 and is_far_off(lot, today))
-  claim (result == :price_too_high) == (has_units_in_date(lot, today) and not is_in_reach(lot))
+  claim (result == :expired) == (lot.quantity > 0 and lot.sell_by < terms.today)
+  claim (result == :too_far_off) == (lot.quantity > 0 and is_far_off(lot, terms.today))
+  claim (result == :price_too_high)
+    == (has_units_in_date(lot, terms.today) and not is_in_reach(lot))
   claim (result == :no_price)
-    == (has_units_in_date(lot, today)
+    == (has_units_in_date(lot, terms.today)
       and is_in_reach(lot)
-      and not has_price_up_to(lot.price, lot, endings))
+      and not has_price_up_to(lot.price, lot, terms.endings))
 
   if lot.quantity == 0 { return :no_units }
-  if lot.sell_by < today { return :expired }
-  if time.days_between(today, lot.sell_by) > max_days_away { return :too_far_off }
+  if lot.sell_by < terms.today { return :expired }
+  if time.days_between(terms.today, lot.sell_by) > max_days_away { return :too_far_off }
 
   // There's at most one candidate for each cent. It would take minutes just to list too many.
   if (lot.price - lot.salvage).units >= prices.max_candidates { return :price_too_high }
-  if not prices.has_candidate(lot.price, lot.salvage, endings) { return :no_price }
+  if not prices.has_candidate(lot.price, lot.salvage, terms.endings) { return :no_price }
   none
 }
 
@@ -139,14 +138,8 @@ pub fn ceilings(lots: [Lot]) -> List<Money> {
 }
 
 // Returns the shelf's queue, and the reason for each lot that's left out of it.
-pub fn Queue.form(
-  shelf: [Lot],
-  endings: [Ending],
-  today: time.Date,
-  last_day_off: PercentOff = 0,
-) -> (Queue, Map<Lot, Unplannable>) {
-  claim result.0.endings == endings and result.0.today == today
-  claim result.0.last_day_off == last_day_off
+pub fn Queue.form(shelf: [Lot], terms: Terms) -> (Queue, Map<Lot, Unplannable>) {
+  claim result.0.terms == terms
   claim every lot: Lot {
     result.0.lots.has(lot) == (shelf.has(lot) and not result.1.has(lot))
   }
@@ -154,9 +147,9 @@ pub fn Queue.form(
   claim every lot, _ in result.1 { shelf.has(lot) }
   claim every lot in shelf {
     result.1.get(lot)
-      == if refusal(lot, endings, today) is some(reason) {
+      == if refusal(lot, terms) is some(reason) {
         reason
-      } else if is_undercut(lot, shelf, endings, today) {
+      } else if is_undercut(lot, shelf, terms) {
         :undercut
       } else {
         none
@@ -166,25 +159,24 @@ pub fn Queue.form(
   var refused = Map<Lot, Unplannable>()
   for at, lot in shelf {
     invariant every other: Lot {
-      refused.get(other)
-        == if shelf[..at].has(other) { refusal(other, endings, today) } else { none }
+      refused.get(other) == if shelf[..at].has(other) { refusal(other, terms) } else { none }
     }
 
-    if refusal(lot, endings, today) is some(reason) { refused[lot] = reason }
+    if refusal(lot, terms) is some(reason) { refused[lot] = reason }
   }
 
   // The sort is stable, which leaves ties in input order.
   var plannable = shelf.filter(lot => not refused.has(lot))
   plannable.sort_by(lot => (lot.sell_by, lot.price))
   prove every lot: Lot {
-    plannable.has(lot) == (shelf.has(lot) and is_plannable(lot, endings, today))
+    plannable.has(lot) == (shelf.has(lot) and is_plannable(lot, terms))
   }
 
   prove every lot: Lot {
-    is_undercut(lot, plannable, endings, today) == is_undercut(lot, shelf, endings, today)
+    is_undercut(lot, plannable, terms) == is_undercut(lot, shelf, terms)
   }
 
-  (queue, undercut) = leave_out_undercut(plannable, endings, today, last_day_off)
+  (queue, undercut) = leave_out_undercut(plannable, terms)
   spec before = refused
   for at, lot in undercut {
     invariant every other: Lot {
@@ -198,51 +190,43 @@ pub fn Queue.form(
 }
 
 // A lot that's undercut is dearer than its ceiling, so leaving it out changes no other's.
-fn leave_out_undercut(
-  sorted: [Lot],
-  endings: [Ending],
-  today: time.Date,
-  last_day_off: PercentOff,
-) -> (Queue, List<Lot>) {
-  proved require is_rotated(sorted) and every lot in sorted { is_plannable(lot, endings, today) }
-  claim result.0.endings == endings and result.0.today == today
-  claim result.0.last_day_off == last_day_off
+fn leave_out_undercut(sorted: [Lot], terms: Terms) -> (Queue, List<Lot>) {
+  proved require is_rotated(sorted) and every lot in sorted { is_plannable(lot, terms) }
+  claim result.0.terms == terms
   claim every lot: Lot {
-    result.0.lots.has(lot) == (sorted.has(lot) and not is_undercut(lot, sorted, endings, today))
+    result.0.lots.has(lot) == (sorted.has(lot) and not is_undercut(lot, sorted, terms))
   }
 
   claim every lot: Lot {
-    result.1.has(lot) == (sorted.has(lot) and is_undercut(lot, sorted, endings, today))
+    result.1.has(lot) == (sorted.has(lot) and is_undercut(lot, sorted, terms))
   }
 
   var lots = List<Lot>(), undercut = List<Lot>()
   highest = ceilings(sorted)
   for at, lot in sorted {
     invariant every other: Lot {
-      lots.has(other)
-        == (sorted[..at].has(other) and not is_undercut(other, sorted, endings, today))
+      lots.has(other) == (sorted[..at].has(other) and not is_undercut(other, sorted, terms))
     }
 
     invariant every other: Lot {
-      undercut.has(other)
-        == (sorted[..at].has(other) and is_undercut(other, sorted, endings, today))
+      undercut.has(other) == (sorted[..at].has(other) and is_undercut(other, sorted, terms))
     }
 
-    invariant every kept in lots { is_plannable(kept, endings, today) }
+    invariant every kept in lots { is_plannable(kept, terms) }
 
     invariant every i, kept in lots {
-      every j in i..lots.size { can_precede(kept, lots[j], endings) }
+      every j in i..lots.size { can_precede(kept, lots[j], terms.endings) }
     }
 
-    proof ceiling_decides(sorted, at, highest[at], endings, today)
-    if prices.has_candidate(highest[at], lot.salvage, endings) {
+    proof ceiling_decides(sorted, at, highest[at], terms)
+    if prices.has_candidate(highest[at], lot.salvage, terms.endings) {
       lots.push(lot)
     } else {
       undercut.push(lot)
     }
   }
 
-  (Queue { lots, endings, today, last_day_off }, undercut)
+  (Queue { lots, terms }, undercut)
 }
 
 spec fn can_precede(lot: Lot, behind: Lot, endings: [Ending]) -> Bool {
@@ -251,22 +235,16 @@ spec fn can_precede(lot: Lot, behind: Lot, endings: [Ending]) -> Bool {
     and has_price_up_to(behind.price, lot, endings)
 }
 
-proof fn ceiling_decides(
-  sorted: [Lot],
-  at: Int,
-  ceiling: Money,
-  endings: [Ending],
-  today: time.Date,
-) {
-  require is_rotated(sorted), every lot in sorted { is_plannable(lot, endings, today) }
+proof fn ceiling_decides(sorted: [Lot], at: Int, ceiling: Money, terms: Terms) {
+  require is_rotated(sorted), every lot in sorted { is_plannable(lot, terms) }
   require is_ceiling(ceiling, sorted, at), at < sorted.size
-  claim has_price_up_to(ceiling, sorted[at], endings)
-    == not is_undercut(sorted[at], sorted, endings, today)
-  claim has_price_up_to(ceiling, sorted[at], endings) == any price: Money {
-    sorted[at].salvage <= price <= ceiling and is_permitted(price, endings)
+  claim has_price_up_to(ceiling, sorted[at], terms.endings)
+    == not is_undercut(sorted[at], sorted, terms)
+  claim has_price_up_to(ceiling, sorted[at], terms.endings) == any price: Money {
+    sorted[at].salvage <= price <= ceiling and is_permitted(price, terms.endings)
   }
 
-  claim if has_price_up_to(ceiling, sorted[at], endings) {
-    every later in at..sorted.size { can_precede(sorted[at], sorted[later], endings) }
+  claim if has_price_up_to(ceiling, sorted[at], terms.endings) {
+    every later in at..sorted.size { can_precede(sorted[at], sorted[later], terms.endings) }
   }
 }

@@ -1,8 +1,9 @@
 import ./samples { january, kale_lot, usual_endings }
+import ./terms { Terms }
 
 // Returns the queue's ids, and each other lot's id and reason.
 fn line_up(shelf: [Lot]) -> (Text, Text) {
-  (queue, refused) = Queue.form(shelf, usual_endings, january(7))
+  (queue, refused) = Queue.form(shelf, Terms { endings: usual_endings, today: january(7) })
   (
     queue.lots.map(lot => "{lot.id}").join(" "),
     refused.map((lot, reason) => "{lot.id}:{reason.name}").sorted().join(" "),

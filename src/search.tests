@@ -1,10 +1,12 @@
 import ./queue { Queue }
 import ./samples { january, kale_lot }
+import ./terms { Terms }
 
 // The lots can be priced at 1.99, 1.49 or 0.99, and must all sell today.
 fn strategy_for(quantities: [Size], demand: [Size]) -> Strategy {
   shelf = quantities.map(quantity => kale_lot(quantity: quantity, sell_by: january(1)))
-  Strategy.find(Lineup.gather(Queue.form(shelf, [99, 49], january(1)).0, (_, _, remaining) => {
+  (queue, _) = Queue.form(shelf, Terms { endings: [99, 49], today: january(1) })
+  Strategy.find(Lineup.gather(queue, (_, _, remaining) => {
     demand.map(units => min(units, remaining))
   }))
 }

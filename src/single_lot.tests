@@ -7,27 +7,24 @@ import ./plan { Plan }
 import ./prices { Ending, Money }
 import ./queue { Queue, Unplannable }
 import ./samples { january, kale_lot, usual_endings }
+import ./terms { Terms }
+
+const usual_terms = Terms { endings: usual_endings, today: january(1) }
 
 // Plans a queue of just this lot, or fails with the reason that it's refused.
 fn plan_alone<E>(
   lot: Lot,
-  endings: [Ending],
-  today: time.Date,
+  terms: Terms,
   forecast: fn([Money], Size, Size) -> List<Size> fails E,
 ) -> Ladder {
-  (alone, refused) = Queue.form([lot], endings, today)
+  (alone, refused) = Queue.form([lot], terms)
   if refused.get(lot) is some(reason) { fail reason }
   Plan.find(alone, forecast).ladders[0]
 }
 
 // Plans from January 1, with the same demand every day.
 fn plan_steady(lot: Lot, demand: [Size]) -> Ladder {
-  plan_alone(
-    lot,
-    usual_endings,
-    january(1),
-    (_, _, remaining) => demand.map(units => min(units, remaining)),
-  )
+  plan_alone(lot, usual_terms, (_, _, remaining) => demand.map(units => min(units, remaining)))
 }
 
 fn prices_of(ladder: Ladder) -> List<Money> { ladder.steps.map(step => step.price) }
@@ -72,8 +69,7 @@ test "a sell-by date a year away isn't searched once the lot has to be gone" {
   var asked = List<Size>()
   ladder = plan_alone(
     kale_lot(quantity: 7, sell_by: sell_by),
-    usual_endings,
-    january(1),
+    usual_terms,
     (_, days_left, remaining) => {
       asked.push(days_left)
       [4, 8, 9, 20].map(units => Size(min(units, remaining)))
@@ -95,8 +91,7 @@ test "the model is told the days left, and the most units that could remain" {
   var asked = List<(Size, Size)>()
   _ = plan_alone(
     kale_lot(quantity: 30, sell_by: january(3)),
-    usual_endings,
-    january(1),
+    usual_terms,
     (_, days_left, remaining) => {
       asked.push((days_left, remaining))
       [4, 8, 9, 20]
@@ -109,7 +104,11 @@ test "the model is told the days left, and the most units that could remain" {
 test "some lots can't have a ladder" {
   lot = kale_lot(quantity: 5, sell_by: january(1))
   expect plan_steady(Lot { ..lot, quantity: 0 }, []) fails Unplannable.no_units
-  expect plan_alone(lot, usual_endings, january(2), (_, _, _) => []) fails Unplannable.expired
+  expect plan_alone(
+    lot,
+    Terms { ..usual_terms, today: january(2) },
+    (_, _, _) => [],
+  ) fails Unplannable.expired
   expect plan_steady(Lot { ..lot, price: 1.20, salvage: 1.10 }, []) fails Unplannable.no_price
   expect plan_steady(Lot { ..lot, price: 0.49 }, []) fails Unplannable.no_price
 }
@@ -157,7 +156,7 @@ type Week = List<[Units; 6]> where 1 <= it.size <= 7
 
 // `demand` has the units that each of the `permitted` prices would sell, for each day.
 fn expect_best(lot: Lot, endings: [Ending], permitted: [Int], demand: [List<Units>]) {
-  ladder = plan_alone(lot, endings, january(1), (candidates, days_left, remaining) => {
+  ladder = plan_alone(lot, Terms { ..usual_terms, endings }, (candidates, days_left, remaining) => {
     expect candidates.map(price => price.units) == permitted
     List.filled_by(
       candidates.size,
@@ -211,7 +210,11 @@ fn check_store(
   }
 
   if permitted.is_empty() {
-    expect plan_alone(lot, endings, january(1), (_, _, _) => []) fails Unplannable.no_price
+    expect plan_alone(
+      lot,
+      Terms { ..usual_terms, endings },
+      (_, _, _) => [],
+    ) fails Unplannable.no_price
     return 0
   }
 
