@@ -5,7 +5,7 @@ part ladder_lemmas
 
 import time
 import ./lots { Lot }
-import ./prices { Ending, Money, is_off_by, is_permitted }
+import ./prices { Ending, Money, is_as_promised, is_permitted }
 import ./queue { is_allowed }
 import ./scores { Score }
 import ./terms { Terms }
@@ -68,7 +68,7 @@ pub fn Ladder.new(lot: Lot, terms: Terms, take steps: List<Step>) -> Ladder {
 // A lot that's gone before its sell-by date needs no markdown.
 pub fn Ladder.keeps_promise(self) -> Bool {
   claim result == every step in @steps {
-    if step.date == @lot.sell_by { is_off_by(@terms.last_day_off, step.price, @lot.price) }
+    if step.date == @lot.sell_by { is_as_promised(@terms.last_day_off, step.price, @lot.price) }
   }
 
   promised = prices.promised_price(@lot.price, @terms.last_day_off)

@@ -6,7 +6,7 @@ part lineup_lemmas
 import time
 import ./lots { Lot }
 import ./outlook { Outlook, forecast_failed, is_at_most, is_falling, is_from_model }
-import ./prices { Ending, Money, is_off_by }
+import ./prices { Ending, Money, is_as_promised }
 import ./queue { Queue, ceilings, has_price_up_to, is_allowed, is_ceiling, is_plannable }
 
 pub type Lineup { pub readonly outlooks: List<Outlook> }
@@ -101,9 +101,11 @@ pub spec fn describes(outlook: Outlook, lot: Lot, queue: Queue) -> Bool {
     and is_promised(outlook.promised, lot, queue.terms.last_day_off)
 }
 
-pub spec fn is_promised(promised: Money, lot: Lot, percent: prices.PercentOff) -> Bool {
+pub spec fn is_promised(promised: Money, lot: Lot, promise: prices.PercentOff?) -> Bool {
   opaque
-  every price: Money { (price <= promised) == is_off_by(percent, price, lot.price) }
+  every price: Money {
+    (price <= promised) == is_as_promised(promise, price, lot.price)
+  }
 }
 
 pub spec fn has_prices(candidates: [Money], lots: [Lot], at: Int, endings: [Ending]) -> Bool {

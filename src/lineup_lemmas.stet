@@ -95,7 +95,7 @@ proof fn promises_as_high(queue: Queue, at: Int, ahead: Outlook, behind: Outlook
 
   if ahead.demand.size == behind.demand.size {
     prove queue.lots[at - 1].sell_by == queue.lots[at].sell_by
-    prove is_off_by(queue.terms.last_day_off, ahead.promised, queue.lots[at - 1].price)
+    prove is_as_promised(queue.terms.last_day_off, ahead.promised, queue.lots[at - 1].price)
   }
 }
 

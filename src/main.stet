@@ -15,22 +15,20 @@ import ./lots { Lot }
 import ./mistyped
 import ./outlook
 import ./plan { Plan }
-import ./prices { Endings }
+import ./prices { Endings, PercentOff }
 import ./queue { Queue }
 import ./report
 import ./terms { Terms }
 
 // Steps down produce prices as their sell-by dates approach.
 data Options {
-  lots: cli.File,          // CSV with lot, item, quantity, cost, salvage, price and sell_by
-  history: cli.File,       // past daily sales, as CSV with item, price, days_left and sold
-  endings: Endings,        // the cents that a price may end in, such as 99,49,29
-  today: time.Date?,       // the ladders' first day, if it isn't today
-  shared_shelf: Bool,      // plan each item's lots together, and sell the oldest first
-  last_day_off: Percent?,  // price each lot at least this much lower on its sell-by date
+  lots: cli.File,             // CSV with lot, item, quantity, cost, salvage, price and sell_by
+  history: cli.File,          // past daily sales, as CSV with item, price, days_left and sold
+  endings: Endings,           // the cents that a price may end in, such as 99,49,29
+  today: time.Date?,          // the ladders' first day, if it isn't today
+  shared_shelf: Bool,         // plan each item's lots together, and sell the oldest first
+  last_day_off: PercentOff?,  // price each lot at least this much lower on its sell-by date
 }
-
-type Percent = Int where 1 <= it <= 99
 
 Options is cli.Cli {
   lots as "LOTS",
@@ -196,15 +194,17 @@ fn print_ladder(ladder: Ladder) {
   }
 
   print(report.rows(ladder))
-  if not ladder.keeps_promise() { warn_of_broken_promise(ladder) }
+  if ladder.terms.last_day_off is some(percent) and not ladder.keeps_promise() {
+    warn_of_broken_promise(ladder.lot, percent)
+  }
 }
 
 // The lot still has its ladder, so this doesn't change the exit code.
-fn warn_of_broken_promise(ladder: Ladder) {
+fn warn_of_broken_promise(lot: Lot, percent: PercentOff) {
   claim Log.line called
 
   Log.line(
-    "markdown: lot {ladder.lot.id} can't be {ladder.terms.last_day_off}% off on its sell-by date, so it's as low as the store's rules allow"
+    "markdown: lot {lot.id} can't be {percent}% off on its sell-by date, so it's as low as the store's rules allow"
   )
 }
 
@@ -325,7 +325,7 @@ fn run(options: Options) -> u8 {
   claim before print_ladders(department, terms, is_shared) {
     (any lots.parse(_) returned parsed { parsed == department })
       and terms.endings == options.endings.cents
-      and terms.last_day_off == (options.last_day_off else 0)
+      and terms.last_day_off == options.last_day_off
       and is_shared == options.shared_shelf
       and if options.today is some(given) {
         terms.today == given
@@ -342,7 +342,7 @@ fn run(options: Options) -> u8 {
   }
 
   today = options.today else local_date()
-  terms = Terms { endings: options.endings.cents, today, last_day_off: options.last_day_off else 0 }
+  terms = Terms { endings: options.endings.cents, today, last_day_off: options.last_day_off }
   department = read_input(options.lots, text => lots.parse(text))
   history = read_input(options.history, text => demand.parse_history(text))
   with forecasts.Loaded = forecasts.Cache(leave_out_mistyped(history)) {

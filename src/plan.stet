@@ -7,7 +7,7 @@ import time
 import ./ladder { Ladder, Step, accounts_for, is_ladder, never_rises, score, takings }
 import ./lineup { Handover, Lineup, describes, has_prices, leaves_room }
 import ./outlook { Outlook, forecast_failed, is_from_model, left_after }
-import ./prices { Money, is_off_by }
+import ./prices { Money, is_as_promised }
 import ./queue { Queue, is_allowed }
 import ./scores { Score, best_after, best_at, best_from }
 import ./search { Strategy }
@@ -121,11 +121,11 @@ spec fn shares_shelf(steps: [Step], ahead: [List<Step>], outlook: Outlook) -> Bo
 spec fn keeps_promise(ladders: [List<Step>], queue: Queue) -> Bool {
   opaque
   ladders.size == queue.lots.size
-    and (queue.terms.last_day_off == 0 or every at, steps in ladders {
+    and (queue.terms.last_day_off is none or every at, steps in ladders {
       lot = queue.lots[at]
       every day, step in steps {
         if day == time.days_between(queue.terms.today, lot.sell_by) {
-          is_off_by(queue.terms.last_day_off, step.price, lot.price)
+          is_as_promised(queue.terms.last_day_off, step.price, lot.price)
         }
       }
     })

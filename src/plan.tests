@@ -1,5 +1,6 @@
 import random
 import ./lots { Lot }
+import ./prices { PercentOff }
 import ./samples { january, kale_lot }
 import ./terms { Terms }
 
@@ -20,7 +21,8 @@ fn Trial.with_row(self, at: Int, row: Row) -> Trial {
   next
 }
 
-fn is_off(percent: Int, cents: Int, lot: Lot) -> Bool {
+fn is_cheap_enough(off: PercentOff?, cents: Int, lot: Lot) -> Bool {
+  percent = off else return true
   100 * (lot.price.units - cents) >= percent * lot.price.units
 }
 
@@ -30,7 +32,7 @@ fn next_rows(
   at: Int,
   day: Int,
   demand: Demand,
-  off: Int,
+  off: PercentOff?,
 ) -> List<Trial> {
   lot = lots[at]
   days_left = time.days_between(january(1), lot.sell_by) - day
@@ -49,7 +51,7 @@ fn next_rows(
   for index, cents in permitted {
     if cents > (trial.rows[at].last()?.cents else lot.price.units) { continue }
     if cents < lot.salvage.units or cents < dearest_ahead { continue }
-    if days_left == 0 and not is_off(off, cents, lot) and cents != lowest { continue }
+    if days_left == 0 and not is_cheap_enough(off, cents, lot) and cents != lowest { continue }
     wanted = if is_waiting { 0 } else { max(demand[days_left][index] - sold_ahead, 0) }
     trials.push(trial.with_row(at, Row { cents, sold: min(wanted, trial.left[at]) }))
   }
@@ -66,17 +68,17 @@ fn Trial.income(self, lots: [Lot]) -> Int {
   cents
 }
 
-fn Trial.broken_promises(self, lots: [Lot], off: Int) -> Int {
+fn Trial.broken_promises(self, lots: [Lot], off: PercentOff?) -> Int {
   var count = 0
   for at, lot in lots {
     last_day = @rows[at].get(time.days_between(january(1), lot.sell_by)) else continue
-    if not is_off(off, last_day.cents, lot) { count += 1 }
+    if not is_cheap_enough(off, last_day.cents, lot) { count += 1 }
   }
 
   count
 }
 
-fn best_trial(lots: [Lot], demand: Demand, off: Int) -> Trial {
+fn best_trial(lots: [Lot], demand: Demand, off: PercentOff?) -> Trial {
   var trials: List<Trial> = [
     Trial { rows: lots.map(_ => List<Row>()), left: lots.map(lot => Int(lot.quantity)) },
   ]
@@ -99,7 +101,7 @@ fn best_trial(lots: [Lot], demand: Demand, off: Int) -> Trial {
 
 // The demand may rise with the price or jump from day to day. Its small numbers, and salvage values
 // that equal a price, make many ties.
-fn expect_best(lot_count: Int, days: Int, seed: u64, off: prices.PercentOff = 0) {
+fn expect_best(lot_count: Int, days: Int, seed: u64, off: PercentOff? = none) {
   var rng = random.new(seed)
   shelf = List.filled_by(
     lot_count,
@@ -131,7 +133,7 @@ fn expect_best(lot_count: Int, days: Int, seed: u64, off: prices.PercentOff = 0)
 }
 
 test "a queue's plan is the best of all plans" (seed: u64) {
-  (lot_count, days) = each((2, 4), (3, 3), (5, 2))
+  (lot_count, days) = each((1, 6), (2, 4), (3, 3), (5, 2))
   expect_best(lot_count, days, seed)
 }
 
@@ -140,16 +142,13 @@ test "so is each of a thousand small ones" {
 }
 
 // The larger discounts are often below salvage, or below the price of a lot ahead.
-test "with a promise, it's the best of the plans that break it least" (
-  seed: u64,
-  off: prices.PercentOff,
-) {
+test "with a promise, it's the best of the plans that break it least" (seed: u64, off: PercentOff) {
   (lot_count, days) = each((1, 6), (2, 4), (3, 3), (5, 2))
   expect_best(lot_count, days, seed, off)
 }
 
 test "so is each of a thousand small ones with a promise" {
-  off: prices.PercentOff = each(10, 30, 55)
+  off: PercentOff = each(10, 30, 55)
   for seed in 0..1000 { expect_best(lot_count: 3, days: 2, u64(seed), off) }
 }
 

@@ -451,7 +451,7 @@ proof fn promise_is_kept(ladders: [List<Step>], queue: Queue, lineup: Lineup) {
     outlook = lineup.outlooks[at]
     prove describes(outlook, queue.lots[at], queue)
     if steps.size >= outlook.demand.size {
-      prove is_off_by(
+      prove is_as_promised(
         queue.terms.last_day_off,
         steps[outlook.demand.size - 1].price,
         queue.lots[at].price,

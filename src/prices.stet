@@ -6,8 +6,8 @@ pub type Money = Decimal(2)
 // The cents that a price may end in.
 pub type Ending = Int where 0 <= it <= 99
 
-// How far below its current price a lot is promised to be on its sell-by date. 0 promises nothing.
-pub type PercentOff = Int where 0 <= it <= 99
+// How far below its current price a lot is promised to be on its sell-by date.
+pub type PercentOff = Int where 1 <= it <= 99
 
 // The most prices that the model may be asked about at once. Python's memory has no limit, and each
 // price takes some 150 bytes of it.
@@ -105,10 +105,16 @@ pub spec fn is_off_by(percent: PercentOff, price: Money, current: Money) -> Bool
   (current.units - price.units) * 100 >= current.units * percent
 }
 
-// Returns the most that's at least `percent` below `current`, whatever it ends in.
-pub fn promised_price(current: Money, percent: PercentOff) -> Money {
-  proved require current >= 0
-  claim every price: Money { (price <= result) == is_off_by(percent, price, current) }
+// With no promise, a lot may keep its `current` price to the end.
+pub spec fn is_as_promised(promise: PercentOff?, price: Money, current: Money) -> Bool {
+  if promise is some(percent) { is_off_by(percent, price, current) } else { price <= current }
+}
 
+// Returns the most that a lot may cost on its sell-by date, whatever that ends in.
+pub fn promised_price(current: Money, promise: PercentOff?) -> Money {
+  proved require current >= 0
+  claim every price: Money { (price <= result) == is_as_promised(promise, price, current) }
+
+  percent = promise else return current
   Money.units(current.units.mul_div(100 - percent, 100, :floor) else never)
 }

@@ -40,7 +40,7 @@ test "exactly the promised discount is enough, and a fraction of a cent less isn
   expect promised_price(2.97, 50) == 1.48
   expect promised_price(1.99, 1) == 1.97
   expect promised_price(0.99, 99) == 0.00
-  expect promised_price(1.99, 0) == 1.99
+  expect promised_price(1.99, none) == 1.99
 }
 
 test "the highest price can be discounted without overflow" {

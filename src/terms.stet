@@ -2,4 +2,9 @@
 import time
 import ./prices { Ending, PercentOff }
 
-pub data Terms { endings: List<Ending>, today: time.Date, last_day_off: PercentOff = 0 }
+pub data Terms {
+  endings: List<Ending>,
+  today: time.Date,
+  // This is none if no markdown is promised.
+  last_day_off: PercentOff? = none,
+}
