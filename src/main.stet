@@ -13,12 +13,12 @@ import ./forecasts
 import ./ladder { Ladder }
 import ./lots { Lot }
 import ./mistyped
-import ./outlook
 import ./plan { Plan }
 import ./prices { Endings, PercentOff }
 import ./queue { Queue }
 import ./report
 import ./terms { Terms }
+import ./planning
 
 // Steps down produce prices as their sell-by dates approach.
 data Options {
@@ -41,29 +41,6 @@ Options is cli.Cli {
 const some_lots_skipped: u8 = 1
 const could_not_start: u8 = 2
 const output_lost: u8 = 3
-
-// That's several times what 100,000 units take over 30 days, at 30 prices.
-const max_bytes_per_queue = 1 << 30
-
-type Stopped { reason: tasks.StopReason, lot_count: Size }
-
-Stopped is Shown {
-  fn text(self) -> LogLine {
-    if @reason != :memory {
-      "its planning was stopped: {@reason}"
-    } else if @lot_count == 1 {
-      "it's too large to plan, so check its price, quantity and date"
-    } else {
-      "it's too large to plan, so check its price, quantity and date, and those of its item's other lots"
-    }
-  }
-}
-
-type Uncountable {}
-
-Uncountable is Shown {
-  fn text(self) -> LogLine { "its item's lots are too large to total" }
-}
 
 type Answer = planned(Ladder) | skipped(LogLine)
 
@@ -94,41 +71,6 @@ fn print(text: Str) {
   }
 }
 
-fn plan_with_model(item: Str, queue: Queue) -> Plan {
-  proved require queue.is_countable()
-  proved require every lot in queue.lots { lot.item == item and lot.is_countable() }
-
-  // The planner is never given a forecast that isn't Python's answer for these lots' item.
-  claim not any outlook.call_forecast(candidates, days_left, remaining, _) returned units {
-    not forecasts.model_said(item, candidates, days_left, remaining, units)
-  }
-
-  Plan.find(queue, (candidates, days_left, remaining) => {
-    claim if succeeds {
-      forecasts.model_said(item, candidates, days_left, remaining, result)
-    }
-
-    forecasts.ask(item, candidates, days_left, remaining)
-  })
-}
-
-// A mistyped price, quantity or date can make a search of any size, which mustn't end the run.
-fn plan_queue(item: Str, queue: Queue, max_bytes: Int) -> Plan {
-  proved require every lot in queue.lots { lot.item == item and lot.is_countable() }
-  claim if succeeds { result.queue == queue }
-
-  // Unless it can't be totaled or its planning was stopped, a queue is only refused by the planner.
-  claim (fails Uncountable) == not queue.is_countable()
-  claim if fails and not (fails Stopped) and not (fails Uncountable) { Plan.find(queue) failed _ }
-
-  if not queue.is_countable() { fail Uncountable {} }
-  tasks.isolated(limits: tasks.Limits { memory: max_bytes }, count_nested: false, () => {
-    plan_with_model(item, queue)
-  }) catch tasks.StopReport(stop) {
-    fail Stopped { reason: stop.reason, lot_count: queue.lots.size }
-  }
-}
-
 // Returns an answer for each of the lots that share a shelf.
 fn plan_shelf(item: Str, shelf: [Lot], terms: Terms) -> Map<Lot, Answer> {
   proved require every lot in shelf { lot.item == item and lot.is_countable() }
@@ -138,13 +80,13 @@ fn plan_shelf(item: Str, shelf: [Lot], terms: Terms) -> Map<Lot, Answer> {
   }
 
   // A lot's ladder is from its queue's plan. It's only skipped if it's refused or that fails.
-  claim before plan_queue(_, queue, _) { Queue.form(shelf, terms) returned (queue, _) }
+  claim before planning.plan_queue(_, queue, _) { Queue.form(shelf, terms) returned (queue, _) }
 
   claim every lot, answer in result {
     if answer is :planned(ladder) {
-      any plan_queue(_, _, _) returned plan { plan.ladders.has(ladder) }
+      any planning.plan_queue(_, _, _) returned plan { plan.ladders.has(ladder) }
     } else {
-      Queue.form(shelf, terms).1.has(lot) or plan_queue failed _
+      Queue.form(shelf, terms).1.has(lot) or planning.plan_queue failed _
     }
   }
 
@@ -156,7 +98,7 @@ fn plan_shelf(item: Str, shelf: [Lot], terms: Terms) -> Map<Lot, Answer> {
     answers[lot] = :skipped("{reason}")
   }
 
-  plan = plan_queue(item, queue, max_bytes_per_queue) catch e {
+  plan = planning.plan_queue(item, queue, planning.max_bytes_per_queue) catch e {
     for at, lot in queue.lots {
       invariant every done, _ in refused { answers.has(done) }
       invariant every done in queue.lots[..at] { answers.has(done) }

@@ -1,12 +1,9 @@
 // The options, and what stops a whole run. command_tests/ has a file for each of the other topics.
 import glue
-import sim
 import server/scenarios { CommandResult, run_command, start_command, write_file }
 import ./command_tests/runs {
   history_header, kale, kale_sales, lots_header, run_on, run_on_files, usual_arguments,
 }
-import ./samples { january, kale_lot }
-import ./terms { Terms }
 
 test "a ladder starts on the store's date, and not UTC's" with scenarios {
   // At any moment, one of these zones has a different date from UTC.
@@ -86,54 +83,4 @@ test "output that can't be written is an error" with scenarios {
     process.close_output()
     expect process.wait_for_exit(1m) == 3
   })
-}
-
-const small_lot = kale_lot(quantity: 15, price: 9.99, sell_by: january(9))
-
-fn kale_history(days: Size) -> List<demand.Sale> {
-  List.filled(days, demand.Sale { item: "kale", price: 9.99, days_left: 2, sold: 10 })
-}
-
-fn plan_alone(lot: Lot, max_bytes: Int) -> Ladder {
-  plan_queue(
-    lot.item,
-    Queue.form([lot], Terms { endings: [99, 49], today: january(7) }).0,
-    max_bytes,
-  ).ladders[0]
-}
-
-test "a lot that outgrows its memory is given up, and the next one is planned" {
-  sim.allow_panics(1)
-
-  sell_by = january(7).plus_days(300) else panic("that's a date")
-  large_lot = kale_lot(quantity: 5000, price: 9.99, sell_by: sell_by)
-  with forecasts.Loaded = forecasts.Cache(kale_history(1)) {
-    expect plan_alone(large_lot, max_bytes: 1 << 20) fails Stopped { reason: :memory, lot_count: 1 }
-
-    expect plan_alone(small_lot, max_bytes: 1 << 20).steps.size == 2
-  }
-}
-
-test "the memory limit is for a queue's lots together" {
-  sim.allow_panics(1)
-
-  shelf = List.filled_by(
-    30,
-    number => kale_lot("K{number}", quantity: 100, price: 9.99, sell_by: january(27)),
-  )
-  with forecasts.Loaded = forecasts.Cache(kale_history(1)) {
-    expect plan_alone(shelf[0], max_bytes: 1 << 20) succeeds
-    expect plan_queue(
-      "kale",
-      Queue.form(shelf, Terms { endings: [99, 49], today: january(7) }).0,
-      max_bytes: 1 << 20,
-    ) fails Stopped { reason: :memory, lot_count: 30 }
-  }
-}
-
-// Otherwise a crash, which makes the next forecast load the model, could cost a lot its ladder.
-test "loading the model doesn't count toward a lot's memory" {
-  with forecasts.Loaded = forecasts.Cache(kale_history(50_000)) {
-    expect plan_alone(small_lot, max_bytes: 1 << 20).steps.size == 2
-  }
 }
