@@ -9,10 +9,12 @@ import tasks
 import time
 import zone
 import ./demand { Sale }
+import ./exits { Fatal, could_not_start, some_lots_skipped }
 import ./forecasts
 import ./ladder { Ladder }
 import ./lots { Lot }
 import ./mistyped
+import ./output { print, print_ladder, report_skipped, warn_of_mistyped_price }
 import ./plan { Plan }
 import ./prices { Endings, PercentOff }
 import ./queue { Queue }
@@ -38,14 +40,7 @@ Options is cli.Cli {
   last_day_off as "--last-day-off PERCENT"
 }
 
-const some_lots_skipped: u8 = 1
-const could_not_start: u8 = 2
-const output_lost: u8 = 3
-
 type Answer = planned(Ladder) | skipped(LogLine)
-
-// A failure that ends the whole run.
-type Fatal { exit_code: u8, message: LogLine }
 
 fn read_input<T: Owned, E: Shown>(file: cli.File, parse: fn(Str) -> T fails E) -> T {
   text = io.read_text(file.path()) catch e {
@@ -63,12 +58,6 @@ fn local_date() -> time.Date {
   }
 
   here.to_local(Clock.now()).date
-}
-
-fn print(text: Str) {
-  io.write_stdout(text) catch e {
-    fail Fatal { exit_code: output_lost, message: "output was lost: {e}" }
-  }
 }
 
 // Returns an answer for each of the lots that share a shelf.
@@ -124,36 +113,6 @@ spec fn is_ladder_for(lot: Lot, ladder: Ladder, terms: Terms) -> Bool {
   ladder.lot == lot
     and ladder.terms == terms
     and time.days_between(terms.today, ladder.steps[0].date) == 0
-}
-
-fn print_ladder(ladder: Ladder) {
-  claim if succeeds {
-    any io.write_stdout(text) returned _ { text == report.rows(ladder).bytes }
-  }
-
-  claim if succeeds {
-    (warn_of_broken_promise called) == not ladder.keeps_promise()
-  }
-
-  print(report.rows(ladder))
-  if ladder.terms.last_day_off is some(percent) and not ladder.keeps_promise() {
-    warn_of_broken_promise(ladder.lot, percent)
-  }
-}
-
-// The lot still has its ladder, so this doesn't change the exit code.
-fn warn_of_broken_promise(lot: Lot, percent: PercentOff) {
-  claim Log.line called
-
-  Log.line(
-    "markdown: lot {lot.id} can't be {percent}% off on its sell-by date, so it's as low as the store's rules allow"
-  )
-}
-
-fn report_skipped(lot: Lot, reason: LogLine) -> u8 {
-  claim io.report called and result == some_lots_skipped
-
-  io.report(some_lots_skipped, "markdown: lot {lot.id} has no ladder: {reason}")
 }
 
 // The lot's ladder was printed, or it was reported as having none.
@@ -252,14 +211,6 @@ fn leave_out_mistyped(take history: List<Sale>) -> List<Sale> {
   }
 
   kept
-}
-
-fn warn_of_mistyped_price(sale: Sale) {
-  claim Log.line called
-
-  Log.line(
-    "markdown: a row of history for {sale.item} at {sale.price} is left out, since that's {mistyped.times_median} or more times its item's median price"
-  )
 }
 
 fn run(options: Options) -> u8 {
