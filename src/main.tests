@@ -4,6 +4,7 @@ import server/scenarios { CommandResult, run_command, start_command, write_file 
 import ./command_tests/runs {
   history_header, kale, kale_sales, lots_header, run_on, run_on_files, usual_arguments,
 }
+import ./report
 
 test "a ladder starts on the store's date, and not UTC's" with scenarios {
   // At any moment, one of these zones has a different date from UTC.
