@@ -44,6 +44,20 @@ pub spec fn Outlook.demand_at(self, day: Int, price: Money) -> Int {
   if @candidates.find(price) is some(rung) { @demand[day].get(rung) else 0 } else { 0 }
 }
 
+// Says whether this is the day that the lot takes over, in mid-day, from one that sells out. Only
+// then does its stock include units of the lots ahead.
+//
+// It turns the lot's choice of price around. On any other day, the lot may hold its price or go
+// lower. On this one, it has waited at its highest price, and mustn't go below the lot ahead.
+pub fn Outlook.is_taking_over(self, stock: Size) -> Bool {
+  claim result == @takes_over_with(stock)
+
+  stock > @quantity
+}
+
+// The same, for claims and spec functions, which don't rely on the code that they check.
+pub spec fn Outlook.takes_over_with(self, stock: Size) -> Bool { stock > @quantity }
+
 // Returns the lowest rung that's no cheaper than `price`.
 pub fn Outlook.lowest_rung(self, price: Money) -> Size {
   proved require price <= @candidates[0]

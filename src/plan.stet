@@ -293,7 +293,7 @@ fn follow(
     invariant if day == handover.day {
       rung == handover.start(outlook).1
     } else {
-      steps[day - 1].price == outlook.candidates[rung] and stock <= outlook.quantity
+      steps[day - 1].price == outlook.candidates[rung] and not outlook.takes_over_with(stock)
     }
 
     // Until its turn, it sells nothing, and only its sell-by date can bring its price down.

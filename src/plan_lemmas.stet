@@ -205,14 +205,14 @@ proof fn no_rung_beats_best(
   rung: Int,
 ) {
   require lineup.lists(at, day, stock), day < lineup.outlooks[at].demand.size
-  require if stock > lineup.outlooks[at].quantity {
+  require if lineup.outlooks[at].takes_over_with(stock) {
     0 <= rung <= start < lineup.outlooks[at].candidates.size
   } else {
     0 <= start <= rung < lineup.outlooks[at].candidates.size
   }
 
   require rung >= lineup.outlooks[at].highest_rung(day)
-    or (stock > lineup.outlooks[at].quantity and rung == start)
+    or (lineup.outlooks[at].takes_over_with(stock) and rung == start)
   decreases max(rung - start, start - rung)
   claim not best_at(lineup, at, day, stock, rung).beats(best_from(lineup, at, day, stock, start))
 
@@ -293,9 +293,11 @@ proof fn no_steps_beat_best(
 
   require lineup.lists(at, day, stock), lineup.allows(at + 1, next)
   require if day == steps.size { steps[day - 1].price == outlook.candidates[start] }
-  require day == steps.size or stock <= outlook.quantity or start == handover.start(outlook).1
   require day == steps.size
-    or if stock > outlook.quantity {
+    or not outlook.takes_over_with(stock)
+    or start == handover.start(outlook).1
+  require day == steps.size
+    or if outlook.takes_over_with(stock) {
       steps[day].price >= outlook.candidates[start]
     } else {
       steps[day].price <= outlook.candidates[start]

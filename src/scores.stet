@@ -41,7 +41,7 @@ pub spec fn best_from(lineup: Lineup, at: Int, day: Size, stock: Size, rung: Int
     lineup.outlooks.size - at,
     0,
     lineup.outlooks[at].demand.size - day,
-    if stock > lineup.outlooks[at].quantity {
+    if lineup.outlooks[at].takes_over_with(stock) {
       rung + 1
     } else {
       lineup.outlooks[at].candidates.size - rung
@@ -57,7 +57,7 @@ pub spec fn best_from(lineup: Lineup, at: Int, day: Size, stock: Size, rung: Int
   }
 
   here = best_at(lineup, at, day, stock, rung)
-  next = if stock > outlook.quantity { rung - 1 } else { rung + 1 }
+  next = if outlook.takes_over_with(stock) { rung - 1 } else { rung + 1 }
   highest = outlook.highest_rung(day)
   if (next < rung and next < highest) or next == outlook.candidates.size { return here }
   other = best_from(lineup, at, day, stock, next)

@@ -57,6 +57,17 @@ spec fn has_best(lineup: Lineup, at: Int, day: Size, stock: Size, row: [Outcome]
     }
 }
 
+// The same, if the day has to sell at exactly that rung.
+spec fn has_best_at(lineup: Lineup, at: Int, day: Size, stock: Size, row: [Outcome]) -> Bool {
+  lineup.lists(at, day, stock)
+    and day < lineup.outlooks[at].demand.size
+    and row.size == lineup.outlooks[at].candidates.size
+    and every rung, outcome in row {
+      outcome.score() == best_at(lineup, at, day, stock, rung)
+        and is_possible(lineup, at, stock, outcome)
+    }
+}
+
 spec fn is_possible(lineup: Lineup, at: Int, stock: Size, outcome: Outcome) -> Bool {
   require 0 <= at < lineup.outlooks.size
 
@@ -76,7 +87,7 @@ spec fn keeps_best(lineup: Lineup, at: Int, day: Size, stock: Size, row: [Bool])
     and row.size == lineup.outlooks[at].candidates.size
     and every rung, is_staying in row {
       best = best_from(lineup, at, day, stock, rung)
-      next = if stock > lineup.outlooks[at].quantity { rung - 1 } else { rung + 1 }
+      next = if lineup.outlooks[at].takes_over_with(stock) { rung - 1 } else { rung + 1 }
       highest = lineup.outlooks[at].highest_rung(day)
       if is_staying {
         (next < rung or rung >= highest) and best == best_at(lineup, at, day, stock, rung)
@@ -223,59 +234,101 @@ fn solve_stock(
     rung => sell_at(lineup, at, day, stock, Size(rung), outcomes),
   )
 
-  // A tie goes to the higher price, so that nothing is marked down sooner than it has to be.
-  var stays = List.filled(best.size, true)
-  highest = outlook.highest_rung(day)
-  if stock > outlook.quantity {
-    for rung in 1..best.size {
-      invariant best.size == stays.size == outlook.candidates.size
-      invariant every outcome in best { is_possible(lineup, at, stock, outcome) }
-      invariant every i in rung..best.size {
-        stays[i] and best[i].score() == best_at(lineup, at, day, stock, i)
-      }
-
-      invariant every i in 0..rung { best[i].score() == best_from(lineup, at, day, stock, i) }
-      invariant every i in 0..rung {
-        if stays[i] {
-          best[i].score() == best_at(lineup, at, day, stock, i)
-        } else {
-          i > highest and best[i] == best[i - 1]
-        }
-      }
-
-      if rung > highest and best[rung - 1] >= best[rung] {
-        best[rung] = best[rung - 1]
-        stays[rung] = false
-      }
-    }
+  stays = if outlook.is_taking_over(stock) {
+    weigh_higher_prices(lineup, at, day, stock, edit best)
   } else {
-    for rung in reverse 0..best.size - 1 {
-      invariant best.size == stays.size == outlook.candidates.size
-      invariant every outcome in best { is_possible(lineup, at, stock, outcome) }
-      invariant every i in 0..rung {
-        stays[i] and best[i].score() == best_at(lineup, at, day, stock, i)
-      }
-
-      invariant every i in rung..best.size {
-        best[i].score() == best_from(lineup, at, day, stock, i)
-      }
-
-      invariant every i in rung..best.size {
-        if stays[i] {
-          i >= highest and best[i].score() == best_at(lineup, at, day, stock, i)
-        } else {
-          i + 1 < best.size and best[i] == best[i + 1]
-        }
-      }
-
-      if rung < highest or best[rung + 1] > best[rung] {
-        best[rung] = best[rung + 1]
-        stays[rung] = false
-      }
-    }
+    weigh_lower_prices(lineup, at, day, stock, edit best)
   }
 
   (best, stays)
+}
+
+// A lot that takes over may be dearer than the one ahead, but not cheaper. So each rung gets the
+// best outcome of its own price and the higher ones. The loop starts from the highest price, so
+// that the rung before already has the best of those. Returns whether each rung's own outcome was
+// the best.
+//
+// A tie goes to the higher price, so that nothing is marked down sooner than it has to be.
+fn weigh_higher_prices(
+  lineup: Lineup,
+  at: Size,
+  day: Size,
+  stock: Size,
+  edit best: List<Outcome>,
+) -> List<Bool> {
+  proved require has_best_at(lineup, at, day, stock, best)
+    and lineup.outlooks[at].takes_over_with(stock)
+  claim never panics
+  claim has_best(lineup, at, day, stock, best) and keeps_best(lineup, at, day, stock, result)
+
+  var stays = List.filled(best.size, true)
+  highest = lineup.outlooks[at].highest_rung(day)
+  for rung in 1..best.size {
+    invariant best.size == stays.size == lineup.outlooks[at].candidates.size
+    invariant every outcome in best { is_possible(lineup, at, stock, outcome) }
+    invariant every i in rung..best.size {
+      stays[i] and best[i].score() == best_at(lineup, at, day, stock, i)
+    }
+
+    invariant every i in 0..rung { best[i].score() == best_from(lineup, at, day, stock, i) }
+    invariant every i in 0..rung {
+      if stays[i] {
+        best[i].score() == best_at(lineup, at, day, stock, i)
+      } else {
+        i > highest and best[i] == best[i - 1]
+      }
+    }
+
+    if rung > highest and best[rung - 1] >= best[rung] {
+      best[rung] = best[rung - 1]
+      stays[rung] = false
+    }
+  }
+
+  stays
+}
+
+// On any other day, a lot may hold its price or go lower. So each rung gets the best outcome of its
+// own price and the lower ones, and the loop starts from the lowest. A tie again goes to the higher
+// price, which here means staying.
+fn weigh_lower_prices(
+  lineup: Lineup,
+  at: Size,
+  day: Size,
+  stock: Size,
+  edit best: List<Outcome>,
+) -> List<Bool> {
+  proved require has_best_at(lineup, at, day, stock, best)
+    and not lineup.outlooks[at].takes_over_with(stock)
+  claim never panics
+  claim has_best(lineup, at, day, stock, best) and keeps_best(lineup, at, day, stock, result)
+
+  var stays = List.filled(best.size, true)
+  highest = lineup.outlooks[at].highest_rung(day)
+  for rung in reverse 0..best.size - 1 {
+    invariant best.size == stays.size == lineup.outlooks[at].candidates.size
+    invariant every outcome in best { is_possible(lineup, at, stock, outcome) }
+    invariant every i in 0..rung {
+      stays[i] and best[i].score() == best_at(lineup, at, day, stock, i)
+    }
+
+    invariant every i in rung..best.size { best[i].score() == best_from(lineup, at, day, stock, i) }
+
+    invariant every i in rung..best.size {
+      if stays[i] {
+        i >= highest and best[i].score() == best_at(lineup, at, day, stock, i)
+      } else {
+        i + 1 < best.size and best[i] == best[i + 1]
+      }
+    }
+
+    if rung < highest or best[rung + 1] > best[rung] {
+      best[rung] = best[rung + 1]
+      stays[rung] = false
+    }
+  }
+
+  stays
 }
 
 // Returns the best outcome of selling at exactly `rung` on `day`.
@@ -343,13 +396,13 @@ pub fn Strategy.choose(self, at: Size, day: Size, stock: Size, start: Size) -> S
   claim never panics
   claim terminates
   claim result < @lineup.outlooks[at].candidates.size
-  claim if stock > @lineup.outlooks[at].quantity { result <= start } else { start <= result }
+  claim if @lineup.outlooks[at].takes_over_with(stock) { result <= start } else { start <= result }
   claim result >= @lineup.outlooks[at].highest_rung(day)
-    or (stock > @lineup.outlooks[at].quantity and result == start)
+    or (@lineup.outlooks[at].takes_over_with(stock) and result == start)
   claim best_at(@lineup, at, day, stock, result) == best_from(@lineup, at, day, stock, start)
 
   stays = @stays[at][day].get(stock) else panic("every stock that's left was solved")
-  is_taking_over = stock > @lineup.outlooks[at].quantity
+  is_taking_over = @lineup.outlooks[at].is_taking_over(stock)
   var rung = start
   while not stays[rung] {
     invariant rung < stays.size and if is_taking_over { rung <= start } else { start <= rung }
