@@ -8,7 +8,7 @@ import ./prices { Money }
 // Crashes are occasional, so a call that crashes this many times in a row would never succeed.
 const max_attempts = 3
 
-// Having a limit of its own, however generous, keeps a load from counting toward a lot's memory.
+// Having a limit of its own, however generous, keeps a load from counting toward a queue's memory.
 const own_memory = tasks.Limits { memory: 64 << 30 }
 
 pub type ModelFailure =

@@ -21,7 +21,7 @@ pub data Handover { day: Size, sold: Size = 0, price: Money = 0.00 }
 // Returns the stock that the lot then has, and the rung that its choices start from. If its turn
 // comes too late, that's the rung that it waits at on its sell-by date.
 pub fn Handover.start(self, outlook: Outlook) -> (Size, Size) {
-  proved require @fits(outlook)
+  proved require @is_foreseen_by(outlook)
 
   rung = if @sold > 0 {
     outlook.lowest_rung(@price)
@@ -34,7 +34,8 @@ pub fn Handover.start(self, outlook: Outlook) -> (Size, Size) {
   (@sold + outlook.quantity, rung)
 }
 
-pub spec fn Handover.fits(self, outlook: Outlook) -> Bool {
+// The outlook lists the stock that this handover gives the lot, and has a price that's as high.
+pub spec fn Handover.is_foreseen_by(self, outlook: Outlook) -> Bool {
   @price <= outlook.candidates[0]
     and @sold + outlook.quantity <= Size.largest()
     and @day < outlook.stocks.size
@@ -43,7 +44,7 @@ pub spec fn Handover.fits(self, outlook: Outlook) -> Bool {
 
 // Either the lot at this place in the queue is ready for the handover, or the queue has ended.
 pub spec fn Lineup.allows(self, at: Int, handover: Handover) -> Bool {
-  0 <= at <= @outlooks.size and (at == @outlooks.size or handover.fits(@outlooks[at]))
+  0 <= at <= @outlooks.size and (at == @outlooks.size or handover.is_foreseen_by(@outlooks[at]))
 }
 
 // The lot at this place in the queue could begin `day` with this stock.
@@ -164,7 +165,7 @@ fn gather_lot<E>(
 
   lot = queue.lots[at]
   candidates = prices.candidates(ceiling, lot.salvage, queue.terms.endings)
-  proof lot_fits(queue, at, ceiling, candidates)
+  proof lot_can_be_gathered(queue, at, ceiling, candidates)
   proof if lot_ahead is some(ahead) { starts_as_high(queue, at, ahead, candidates) }
   day_count = Size(time.days_between(queue.terms.today, lot.sell_by) + 1)
   stocks = openings(lot_ahead, lot.quantity, day_count)

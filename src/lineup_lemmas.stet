@@ -55,7 +55,7 @@ proof fn is_worth_at_most(outlooks: [Outlook], queue: Queue, count: Int) {
   }
 }
 
-proof fn lot_fits(queue: Queue, at: Int, ceiling: Money, candidates: [Money]) {
+proof fn lot_can_be_gathered(queue: Queue, at: Int, ceiling: Money, candidates: [Money]) {
   require queue.is_countable(), is_ceiling(ceiling, queue.lots, at), at < queue.lots.size
 
   spec lot = queue.lots[at]
@@ -72,7 +72,7 @@ proof fn lot_fits(queue: Queue, at: Int, ceiling: Money, candidates: [Money]) {
   claim lot.quantity <= units <= Size.largest()
   claim is_plannable(lot, queue.terms) and ceiling <= lot.price
   claim has_prices(candidates, queue.lots, at, queue.terms.endings)
-  claim outlook.fits(lot.quantity, lot.salvage, candidates)
+  claim outlook.has_sound_amounts(lot.quantity, lot.salvage, candidates)
 
   prove lot.price.units * lot.quantity <= Int.max_value()
   prove has_price_up_to(ceiling, lot, queue.terms.endings)

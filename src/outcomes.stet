@@ -19,12 +19,12 @@ data Gain { income: Money, sold_out: u32 }
 
 // For each stock that a lot could begin a day with, a row of the best outcome from each rung.
 //
-// Nearly always, all `lot_count` lots keep the promise. So `kept` only has the other rows, and a
-// search with no promise spends no memory on it.
+// Nearly always, all `lot_count` lots keep the promise. So a row's counts are only stored if some
+// outcome in it breaks the promise, and a search with no promise spends no memory on them.
 pub type Outcomes {
   lot_count: u32,
   gains: Map<Size, List<Gain>> = Map(),
-  kept: Map<Size, List<u32>> = Map(),
+  kept_in_broken_rows: Map<Size, List<u32>> = Map(),
   pub readonly rows: ProofOnly<SpecMap<Size, List<Outcome>>> =
     proof_only(SpecMap<Size, List<Outcome>>()),
 }
@@ -35,7 +35,7 @@ pub type Outcomes {
         and (every rung, gain in gains {
           gain.income == row[rung].income and gain.sold_out == row[rung].sold_out
         })
-        and if @kept.get(stock) is some(counts) {
+        and if @kept_in_broken_rows.get(stock) is some(counts) {
           counts.size == row.size and every rung, count in counts { count == row[rung].kept }
         } else {
           every outcome in row { outcome.kept == @lot_count }
@@ -51,9 +51,9 @@ pub fn Outcomes.put(edit self, stock: Size, row: List<Outcome>) {
 
   @gains[stock] = row.map(outcome => Gain { income: outcome.income, sold_out: outcome.sold_out })
   if row.all(outcome => outcome.kept == @lot_count) {
-    _ = @kept.swap_remove(stock)
+    _ = @kept_in_broken_rows.swap_remove(stock)
   } else {
-    @kept[stock] = row.map(outcome => outcome.kept)
+    @kept_in_broken_rows[stock] = row.map(outcome => outcome.kept)
   }
 
   @rows = proof_only(@rows.with_entry(stock, row))
@@ -65,6 +65,6 @@ pub fn Outcomes.get(self, stock: Size, rung: Size) -> Outcome {
   claim @rows.get(stock) is some(row) and result == row[rung]
 
   gain = (@gains.get(stock) else panic("every stock that's asked for was solved"))[rung]
-  kept = if @kept.get(stock) is some(counts) { counts[rung] } else { @lot_count }
+  kept = if @kept_in_broken_rows.get(stock) is some(counts) { counts[rung] } else { @lot_count }
   Outcome { kept, income: gain.income, sold_out: gain.sold_out }
 }

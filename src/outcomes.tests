@@ -12,5 +12,5 @@ test "a row is read back as it was put, and its counts are only stored if a prom
   outcomes.put(7, row_of([1, 2]))
   expect [outcomes.get(5, 0), outcomes.get(5, 1)] == row_of([2, 2])
   expect [outcomes.get(7, 0), outcomes.get(7, 1)] == row_of([1, 2])
-  expect outcomes.kept.keys() == [7]
+  expect outcomes.kept_in_broken_rows.keys() == [7]
 }

@@ -24,7 +24,7 @@ pub type Outlook {
   // Every stock that each day could begin with, apart from none, and then those that could be left.
   pub readonly stocks: List<Set<Size>>,
 }
-  claim fits(@quantity, @salvage, @candidates)
+  claim has_sound_amounts(@quantity, @salvage, @candidates)
   claim is_falling(@candidates)
   claim @stocks.size == @demand.size + 1 and @demand.size > 0
   claim every day, forecast in @demand {
@@ -88,7 +88,7 @@ pub spec fn is_falling(candidates: [Money]) -> Bool {
 }
 
 // No amount is above the first price, and the whole lot at that price can be counted.
-pub spec fn fits(quantity: Size, salvage: Money, candidates: [Money]) -> Bool {
+pub spec fn has_sound_amounts(quantity: Size, salvage: Money, candidates: [Money]) -> Bool {
   quantity > 0
     and candidates.size > 0
     and candidates[0].units * quantity <= Int.max_value()
@@ -131,7 +131,7 @@ pub fn Outlook.gather<E>(
   openings: [Set<Size>],
   forecast: fn([Money], Size, Size) -> List<Size> fails E,
 ) -> Outlook {
-  proved require fits(quantity, salvage, candidates) and is_falling(candidates)
+  proved require has_sound_amounts(quantity, salvage, candidates) and is_falling(candidates)
   proved require candidates.size <= prices.max_candidates
   proved require openings.size > 1 and every listed in openings { not listed.has(0) }
   proved require every stock in openings[openings.size - 1] { stock <= quantity }

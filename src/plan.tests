@@ -4,7 +4,7 @@ import ./prices { PercentOff }
 import ./samples { january, kale_lot }
 import ./terms { Terms }
 
-// A slow model, from the ticket's words: each day, try every price for every lot that has a row,
+// A slow model, from the rules in NOTES.md: each day, try every price for every lot that has a row,
 // whether or not it's waiting, and keep the best plan. Prices are in cents.
 const permitted: List<Int> = [199, 149, 99, 49]
 
@@ -137,17 +137,20 @@ test "a queue's plan is the best of all plans" (seed: u64) {
   expect_best(lot_count, days, seed)
 }
 
-test "so is each of a thousand small ones" {
+test "each of a thousand small queues gets the best of all plans" {
   for seed in 0..1000 { expect_best(lot_count: 3, days: 2, u64(seed)) }
 }
 
 // The larger discounts are often below salvage, or below the price of a lot ahead.
-test "with a promise, it's the best of the plans that break it least" (seed: u64, off: PercentOff) {
+test "with a promise, a queue's plan is the best of those that break it least" (
+  seed: u64,
+  off: PercentOff,
+) {
   (lot_count, days) = each((1, 6), (2, 4), (3, 3), (5, 2))
   expect_best(lot_count, days, seed, off)
 }
 
-test "so is each of a thousand small ones with a promise" {
+test "each of a thousand small queues gets the best of the plans that break a promise least" {
   off: PercentOff = each(10, 30, 55)
   for seed in 0..1000 { expect_best(lot_count: 3, days: 2, u64(seed), off) }
 }

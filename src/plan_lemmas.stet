@@ -5,7 +5,7 @@
 part of plan
 
 // These ladders hold the shelf until the handover's day, and sell just its units on that day.
-spec fn leave(ahead: [List<Step>], handover: Handover) -> Bool {
+spec fn hold_shelf_until(ahead: [List<Step>], handover: Handover) -> Bool {
   day = handover.day
   (every earlier in 0..day { has_units_after(earlier, ahead) })
     and not has_units_after(day, ahead)
@@ -64,7 +64,7 @@ spec fn is_step(day: Int, step: Step, handover: Handover, outlook: Outlook) -> B
 }
 
 spec fn takes_turn(steps: [Step], handover: Handover, outlook: Outlook) -> Bool {
-  handover.fits(outlook)
+  handover.is_foreseen_by(outlook)
     and 0 < steps.size <= outlook.demand.size
     and handover.day <= steps.size
     and (steps.size == outlook.demand.size or steps[steps.size - 1].left == 0)
@@ -75,7 +75,7 @@ spec fn takes_turn(steps: [Step], handover: Handover, outlook: Outlook) -> Bool 
 }
 
 spec fn stock_on(day: Int, steps: [Step], handover: Handover, outlook: Outlook) -> Size {
-  require handover.fits(outlook), handover.day <= day <= steps.size
+  require handover.is_foreseen_by(outlook), handover.day <= day <= steps.size
 
   if day == handover.day { handover.sold + outlook.quantity } else { steps[day - 1].left }
 }
@@ -127,7 +127,9 @@ proof fn uses_candidates(ladders: [List<Step>], queue: Queue, lineup: Lineup, at
 }
 
 proof fn turn_from_rules(steps: [Step], ahead: [List<Step>], handover: Handover, outlook: Outlook) {
-  require leave(ahead, handover), handover.fits(outlook), shares_shelf(steps, ahead, outlook)
+  require hold_shelf_until(ahead, handover),
+    handover.is_foreseen_by(outlook),
+    shares_shelf(steps, ahead, outlook)
   require never_rises(steps),
     accounts_for(outlook.quantity, steps),
     is_marked_down(steps, ahead, outlook)
@@ -141,7 +143,7 @@ proof fn turn_from_rules(steps: [Step], ahead: [List<Step>], handover: Handover,
 }
 
 proof fn rules_from_turn(steps: [Step], ahead: [List<Step>], handover: Handover, outlook: Outlook) {
-  require leave(ahead, handover), takes_turn(steps, handover, outlook)
+  require hold_shelf_until(ahead, handover), takes_turn(steps, handover, outlook)
   require every day in 0..min(handover.day, outlook.demand.size - 1) {
     costs_at_most(steps[day].price, day, ahead)
   }
@@ -151,9 +153,9 @@ proof fn rules_from_turn(steps: [Step], ahead: [List<Step>], handover: Handover,
 }
 
 proof fn hands_on(ladders: [List<Step>], at: Int, handover: Handover, outlook: Outlook) {
-  require 0 <= at < ladders.size, leave(ladders[..at], handover)
+  require 0 <= at < ladders.size, hold_shelf_until(ladders[..at], handover)
   require takes_turn(ladders[at], handover, outlook)
-  claim leave(ladders[..at + 1], handover_after(ladders[at], handover, outlook))
+  claim hold_shelf_until(ladders[..at + 1], handover_after(ladders[at], handover, outlook))
 
   steps = ladders[at]
   all = ladders[..at + 1]
@@ -184,7 +186,7 @@ proof fn stock_is_listed(steps: [Step], handover: Handover, outlook: Outlook, da
 }
 
 proof fn turn_is_covered(steps: [Step], ahead: [List<Step>], handover: Handover, outlook: Outlook) {
-  require leave(ahead, handover), takes_turn(steps, handover, outlook)
+  require hold_shelf_until(ahead, handover), takes_turn(steps, handover, outlook)
   claim is_covered(steps, ahead, outlook)
 
   prove every day in handover.day..steps.size {
@@ -238,7 +240,7 @@ proof fn next_is_ready(lineup: Lineup, at: Int, steps: [Step], handover: Handove
 
 // A lot is only above its highest rung if it couldn't be lower without undercutting the one ahead.
 proof fn is_low_enough(steps: [Step], handover: Handover, outlook: Outlook, day: Size, rung: Int) {
-  require handover.fits(outlook),
+  require handover.is_foreseen_by(outlook),
     ends_low(steps, handover, outlook),
     day < steps.size <= outlook.demand.size
   require 0 <= rung < outlook.candidates.size, outlook.candidates[rung] == steps[day].price
@@ -362,7 +364,7 @@ proof fn none_beats_best(
   handover: Handover,
 ) {
   require keeps_rules(others, queue, lineup), are_marked_down(others, lineup), lineup.is_for(queue)
-  require lineup.allows(at, handover), leave(others[..at], handover)
+  require lineup.allows(at, handover), hold_shelf_until(others[..at], handover)
   decreases others.size - at
   claim not total(others, lineup, at).beats(best_after(lineup, at, handover))
   claim every i in at..others.size { is_covered(others[i], others[..i], lineup.outlooks[i]) }
@@ -409,7 +411,7 @@ proof fn achieves_best(ladders: [List<Step>], handovers: [Handover], lineup: Lin
   require are_best_turns(ladders, handovers, lineup), ladders.size == lineup.outlooks.size
   require 0 <= at <= ladders.size,
     lineup.allows(at, handovers[at]),
-    leave(ladders[..at], handovers[at])
+    hold_shelf_until(ladders[..at], handovers[at])
   require at == ladders.size or every steps in ladders[..at] {
     every step in steps { step.price <= lineup.outlooks[at].candidates[0] }
   }
