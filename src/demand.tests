@@ -117,13 +117,19 @@ fn Shoppers.demand(self, price: Money, days_left: Size) -> F64 {
 
 // Draws 100 histories, in which any day may sell up to half more or less than its true demand.
 // Returns how many of them forecast the sell-by date to within `factor`, at 2.49 and at 1.49.
-fn Shoppers.close_forecasts(self, days: Int, prices: [Price], ages: [Size], factor: F64) -> Int {
+fn Shoppers.close_forecasts(
+  self,
+  days: Int,
+  prices: [Price],
+  all_days_left: [Size],
+  factor: F64,
+) -> Int {
   var rng = random.new(1), close = 0
   for _ in 0..100 {
     var history = List<Sale>()
     for _ in 0..days {
       price = prices[rng.below(prices.size)]
-      days_left = ages[rng.below(ages.size)]
+      days_left = all_days_left[rng.below(all_days_left.size)]
       sold = @demand(price, days_left) * (0.5 + rng.float())
       history.push(kale(price, days_left, Size(sold.round().to_int() else panic("it's finite"))))
     }
@@ -172,7 +178,7 @@ test "any history gives forecasts in range" (
   days_left: Size,
   remaining: Size,
 ) {
-  var history = more.map(((price, age, sold)) => kale(price, age, sold))
+  var history = more.map(((price, days_to_go, sold)) => kale(price, days_to_go, sold))
   history.push(kale(first.0, first.1, first.2))
   answer = load(history)
     .forecast("kale", candidates.map(price => Money.units(price.units)), days_left, remaining)
@@ -184,17 +190,17 @@ test "any history gives forecasts in range" (
 }
 
 type Cents = Int where 1 <= it <= 999
-type Age = Int where 0 <= it <= 14
+type DaysLeft = Int where 0 <= it <= 14
 type Sold = Int where 0 <= it <= 500
 
 // Without a sale, there would be no forecasts to compare.
-type Days = List<(Cents, Age, Sold)> where it.any(((_, _, sold)) => sold > 0)
+type Days = List<(Cents, DaysLeft, Sold)> where it.any(((_, _, sold)) => sold > 0)
 
 fn history_of(days: Days) -> List<Sale> {
-  days.map(((cents, age, sold)) => kale(Price(Money.units(cents)), age, sold))
+  days.map(((cents, days_to_go, sold)) => kale(Price(Money.units(cents)), days_to_go, sold))
 }
 
-test "whatever the history, a higher price never sells more" (days: Days, days_left: Age) {
+test "whatever the history, a higher price never sells more" (days: Days, days_left: DaysLeft) {
   model = load(history_of(days))
   rising: List<Money> = [0.29, 0.99, 2.49, 4.99, 9.99, 19.99]
   expect rising.map(price => daily_demand(model, price, days_left)).reversed().is_sorted()
@@ -207,8 +213,8 @@ test "beyond the history's ages, a forecast is that of the nearest age in it" (
   history = history_of(days)
   model = load(history)
   price = Money.units(cents)
-  ages = history.map(sale => sale.days_left).sorted()
-  (fewest, most) = (ages[0], ages[ages.size - 1])
+  all_days_left = history.map(sale => sale.days_left).sorted()
+  (fewest, most) = (all_days_left[0], all_days_left[all_days_left.size - 1])
   for older in 0..fewest {
     expect daily_demand(model, price, Size(older)) == daily_demand(model, price, fewest)
   }
@@ -227,7 +233,7 @@ fn most_gain(history: [Sale], cents: Int) -> F64 {
 
 test "beyond any history's prices, a cut never sells less, nor more than the limit allows" (
   days: Days,
-  days_left: Age,
+  days_left: DaysLeft,
   step: Cents,
 ) {
   history = history_of(days)

@@ -8,9 +8,9 @@ import ./runs { history_header, kale_sales, reported, run_on }
 type Produce = kale | figs
 
 // There are few prices, so that ties and exact multiples are common.
-type Row { item: Produce, price: PriceIndex, days_left: Age, sold: Sold }
+type Row { item: Produce, price: PriceIndex, days_left: DaysLeft, sold: Sold }
 type PriceIndex = Int where 0 <= it < 7
-type Age = Int where 0 <= it <= 5
+type DaysLeft = Int where 0 <= it <= 5
 type Sold = Int where 0 <= it <= 40
 type FewSold = Int where 0 <= it <= 1
 
