@@ -45,7 +45,6 @@ pub fn print_ladders(department: [Lot], terms: Terms, is_shared: Bool) -> u8 {
   var waiting = Map<Lot, Answer>(), exit_code: u8 = 0
   for at, lot in department {
     invariant every done in department[..at] { was_answered(done) }
-    invariant exit_code == if report_skipped called { some_lots_skipped } else { 0 }
     invariant every other, answer in waiting { was_given(other, answer, terms) }
 
     shelf = if is_shared { by_item[lot.item][..] } else { department[at..at + 1] }

@@ -234,7 +234,6 @@ fn follow_queue(strategy: Strategy, queue: Queue) -> Plan {
 
   proof achieves_best(steps_of(ladders), handovers, lineup, 0)
   prove keeps_rules(steps_of(ladders), queue, lineup)
-  prove are_marked_down(steps_of(ladders), lineup)
   proof is_unbeaten(queue, lineup)
   proof promise_is_first(steps_of(ladders), queue, lineup)
   prove every at, ladder in ladders {
@@ -296,8 +295,9 @@ fn follow(
       steps[day - 1].price == outlook.candidates[rung] and not outlook.takes_over_with(stock)
     }
 
-    // Until its turn, it sells nothing, and only its sell-by date can bring its price down.
     invariant never_rises(steps) and accounts_for(outlook.quantity, steps)
+
+    // Until its turn, it sells nothing, and only its sell-by date can bring its price down.
     invariant every i in 0..handover.day {
       (i + 1 == dates.size or steps[i].price == outlook.candidates[0])
         and steps[i].left == outlook.quantity
@@ -311,9 +311,7 @@ fn follow(
     left = left_after(outlook.quantity, stock, outlook.demand[day][rung])
     step = Step { date: dates[day], price, sold: min(stock, outlook.quantity) - left, left }
     prove is_step(day, step, handover, outlook)
-    spec earlier = takings(steps)
     steps.push(step)
-    prove takings(steps) == earlier + price.units * step.sold
     prove never_rises(steps) and accounts_for(outlook.quantity, steps)
     if left == 0 {
       next = Handover { day, sold: stock, price }

@@ -502,5 +502,4 @@ proof fn is_lowest(ladders: [List<Step>], queue: Queue, lineup: Lineup, at: Int)
   }
 
   uses_candidates(ladders, queue, lineup, at)
-  prove lineup.outlooks[at].candidates.has(ladders[at][day].price)
 }

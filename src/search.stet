@@ -116,7 +116,6 @@ pub fn Strategy.find(take lineup: Lineup) -> Strategy {
     invariant every i, solved in outcomes { is_solved(lineup, i, day, solved) }
 
     for at in reverse 0..lineup.outlooks.size {
-      invariant outcomes.size == stays.size == lineup.outlooks.size
       invariant every i, days in stays {
         is_decided_from(lineup, i, if i < at { day + 1 } else { day }, days)
       }
@@ -264,20 +263,12 @@ fn weigh_higher_prices(
   var stays = List.filled(best.size, true)
   highest = lineup.outlooks[at].highest_rung(day)
   for rung in 1..best.size {
-    invariant best.size == stays.size == lineup.outlooks[at].candidates.size
     invariant every outcome in best { is_possible(lineup, at, stock, outcome) }
     invariant every i in rung..best.size {
       stays[i] and best[i].score() == best_at(lineup, at, day, stock, i)
     }
 
     invariant every i in 0..rung { best[i].score() == best_from(lineup, at, day, stock, i) }
-    invariant every i in 0..rung {
-      if stays[i] {
-        best[i].score() == best_at(lineup, at, day, stock, i)
-      } else {
-        i > highest and best[i] == best[i - 1]
-      }
-    }
 
     if rung > highest and best[rung - 1] >= best[rung] {
       best[rung] = best[rung - 1]
@@ -306,21 +297,12 @@ fn weigh_lower_prices(
   var stays = List.filled(best.size, true)
   highest = lineup.outlooks[at].highest_rung(day)
   for rung in reverse 0..best.size - 1 {
-    invariant best.size == stays.size == lineup.outlooks[at].candidates.size
     invariant every outcome in best { is_possible(lineup, at, stock, outcome) }
     invariant every i in 0..rung {
       stays[i] and best[i].score() == best_at(lineup, at, day, stock, i)
     }
 
     invariant every i in rung..best.size { best[i].score() == best_from(lineup, at, day, stock, i) }
-
-    invariant every i in rung..best.size {
-      if stays[i] {
-        i >= highest and best[i].score() == best_at(lineup, at, day, stock, i)
-      } else {
-        i + 1 < best.size and best[i] == best[i + 1]
-      }
-    }
 
     if rung < highest or best[rung + 1] > best[rung] {
       best[rung] = best[rung + 1]
@@ -370,7 +352,6 @@ fn sell_at(
 
   prove outcomes[at].rows.get(left) is some(row) and has_best(lineup, at, day + 1, left, row)
   rest = outcomes[at].get(left, rung)
-  prove is_possible(lineup, at, left, rest)
   Outcome { ..rest, income: takings + rest.income }
 }
 
