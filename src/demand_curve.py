@@ -10,6 +10,7 @@ effect, and price has a limited one.
 """
 import math
 from dataclasses import dataclass
+from operator import mul
 
 
 # A fit makes one of these for each day of history, and freezing them would make that slower.
@@ -178,7 +179,7 @@ def _fit_effects(points, sold, dispersion, fit_price=True):
         )
 
         def covariance(gaps, other_gaps):
-            return weight * math.fsum(share * a * b for share, a, b in zip(shares, gaps, other_gaps))
+            return weight * math.fsum(map(mul, map(mul, shares, gaps), other_gaps))
 
         price_gaps = [point.price - mean.price for point in points]
         age_gaps = [point.age - mean.age for point in points]
